@@ -84,3 +84,11 @@ pub fn judge(rules: Tables, situation: Situation, faults: Set<Text>) -> Verdict 
   left = best_shared(offers) else return :forbidden
   if left == no_limits { :unrestricted } else { :time_limited(left) }
 }
+
+pub fn Verdict.is_better_than(self, other: Verdict) -> Bool {
+  match (self, other) {
+    (:forbidden, _) | (_, :unrestricted) => false
+    (:unrestricted, _) | (_, :forbidden) => true
+    (:time_limited(mine), :time_limited(theirs)) => mine > theirs
+  }
+}

@@ -1,0 +1,67 @@
+// Finds the faults that decide a verdict, and the repairs that would improve it.
+//
+// There can be exponentially many such sets, so these searches don't list them all. They rely on
+// the rule that one more fault never makes a verdict better.
+import ./tables { Tables }
+import ./verdict { Situation, Verdict, judge }
+
+// Components to repair together, and the verdict once that's done.
+pub data Repair { components: List<Text>, verdict: Verdict }
+
+// Drops each name that `is_enough` can do without. None of those that remain can be spared.
+fn pared_down(names: [Text], is_enough: fn(Set<Text>) -> Bool) -> List<Text> {
+  var kept = Set.of(names)
+  for name in reverse names {
+    kept.swap_remove(name)
+    if not is_enough(kept) { kept.add(name) }
+  }
+
+  names.filter(name => kept.has(name))
+}
+
+// Returns faults that give the engine's verdict by themselves, and wouldn't with any one repaired.
+pub fn deciding_faults(rules: Tables, situation: Situation) -> List<Text> {
+  failed = situation.history.failed
+  present = judge(rules, situation, failed)
+  pared_down(failed.keys().sorted(), faults => judge(rules, situation, faults) == present)
+}
+
+// Returns sets of repairs that are enough, with none to spare. Each has the repairs that can't be
+// avoided. If one more is enough, every such choice is given, and otherwise one larger set is.
+fn ways_to_repair(faults: [Text], is_enough: fn(Set<Text>) -> Bool) -> List<List<Text>> {
+  unavoidable = faults.filter(fault => not is_enough(Set.of(faults.filter(each => each != fault))))
+  if is_enough(Set.of(unavoidable)) { return [unavoidable] }
+
+  ways = faults.map(fault => unavoidable + [fault]).filter(way => is_enough(Set.of(way)))
+  if ways.is_empty() { [pared_down(faults, is_enough)] } else { ways.map(way => way.sorted()) }
+}
+
+fn after_repair(rules: Tables, situation: Situation, repaired: Set<Text>) -> Verdict {
+  judge(rules, situation, situation.history.failed.difference(repaired))
+}
+
+// Returns ways to get any better verdict, and ways to get to unrestricted. They include every
+// single repair that helps. The smallest come first, and among those the best.
+pub fn suggest_repairs(rules: Tables, situation: Situation) -> List<Repair> {
+  present = judge(rules, situation, situation.history.failed)
+  if present is :unrestricted { return [] }
+
+  faults = situation.history.failed.keys().sorted()
+  to_better =
+    ways_to_repair(faults, way => after_repair(rules, situation, way).is_better_than(present))
+  to_unrestricted =
+    ways_to_repair(faults, way => after_repair(rules, situation, way) is :unrestricted)
+
+  var repairs = List<Repair>()
+  for components in Set.of(to_better + to_unrestricted) {
+    repairs.push(Repair { components, verdict: after_repair(rules, situation, Set.of(components)) })
+  }
+
+  repairs.sort_with((a, b) => a.goes_before(b))
+  repairs
+}
+
+fn Repair.goes_before(self, other: Repair) -> Bool {
+  if @components.size != other.components.size { return @components.size < other.components.size }
+  @verdict.is_better_than(other.verdict)
+}
