@@ -1,0 +1,62 @@
+import ./sample { example_tables, fault, limited }
+import ./tables { TablesError }
+
+fn case_with(faults: List<Text>, conditions: List<Name> = []) -> Case {
+  now = Reading { hours: Hours { minutes: 90 }, flights: 1 }
+  Case { name: "case", history: faults.map(name => fault(name)), now, conditions }
+}
+
+test "an assessment says what is lost, and why each allowance can't be used" {
+  expect assess(example_tables(), case_with(["sensor_supply", "p3_a", "air_data"])) == Assessment {
+    verdict: :forbidden,
+    faults: ["air_data", "p3_a", "sensor_supply"],
+    unlisted_faults: ["air_data"],
+    lost_components: ["p3_b", "t2_b"],
+    lost_functions: ["burner_pressure", "cross_check"],
+    lost_essential_functions: ["burner_pressure"],
+    entries: [
+      entry_of("sensor_supply", [("SUPPLY", :refused(:backup_out("p3_a")))]),
+      entry_of("t2_b", [
+        ("T2-B", usable("498:30")),
+        ("T2-B-AIR", :refused(:backup_out("air_data"))),
+      ]),
+      entry_of("p3_a", [("P3-A", :refused(:backup_out("p3_b")))]),
+      entry_of("p3_b", [("P3-B", :refused(:backup_out("p3_a")))]),
+    ],
+    deciding_faults: ["air_data"],
+    repairs: [
+      Repair { components: ["air_data", "sensor_supply"], verdict: limited("248:30") },
+      Repair { components: ["air_data", "p3_a"], verdict: limited("123:30") },
+      Repair { components: ["air_data", "p3_a", "sensor_supply"], verdict: :unrestricted },
+    ],
+  }
+}
+
+fn entry_of(name: Text, allowances: List<(Text, Standing)>) -> EntryFinding {
+  findings = allowances.map(((each, standing)) => AllowanceFinding { name: each, standing })
+  EntryFinding { combination: [name], allowances: findings }
+}
+
+fn usable(time: Str) -> Standing {
+  :time_limited(left) = limited(time) else panic("it's limited")
+  :usable(left)
+}
+
+test "a misspelled condition is refused" {
+  expect assess(example_tables(), case_with([], ["no_ice"])) fails TablesError.unknown_condition(
+    "no_ice"
+  )
+}
+
+test "a case needs its history, and a planned flight takes some time" {
+  start = `[{"name": "case", "now": {"hours": "1:30", "flights": 1}`
+  expect cases_from_json(start + `, "history": []}]`) == [case_with([])]
+
+  rest = each(
+    "}]",
+    `, "history": null}]`,
+    `, "history": [], "next_flight": "0"}]`,
+    `, "history": [], "next_fligth": "2"}]`,
+  )
+  expect cases_from_json(start + rest) fails json.Error { .. }
+}
