@@ -1,0 +1,67 @@
+// Writes an assessment for people to read.
+import printf
+import ./dispatch { Assessment, EntryFinding }
+import ./hours { Hours }
+import ./remaining { Remaining, no_limits }
+import ./verdict { Standing, Verdict }
+
+fn describe_remaining(left: Remaining) -> Text {
+  var parts = List<Text>()
+  if not left.minutes.is_unlimited { parts.push("{Hours { minutes: left.minutes.count }} hours") }
+  if not left.flights.is_unlimited {
+    parts.push(left.flights.count.with_noun("flight", "flights"))
+  }
+
+  "{parts.join(" and ")} left"
+}
+
+fn describe_verdict(outcome: Verdict) -> Text {
+  match outcome {
+    :unrestricted => "UNRESTRICTED"
+    :time_limited(left) => "TIME LIMITED, {describe_remaining(left)}"
+    :forbidden => "FORBIDDEN"
+  }
+}
+
+fn describe_standing(standing: Standing) -> Text {
+  match standing {
+    :usable(left) => if left == no_limits { "no limit" } else { describe_remaining(left) }
+    :refused(:backup_out(name)) => "backup {name} is out"
+    :refused(:condition_unmet(name)) => "condition {name} isn't met"
+    :refused(:too_few_minutes(0)) => "no time left"
+    :refused(:too_few_minutes(minutes)) if minutes < 0 => "overrun by {Hours { minutes: -minutes }}"
+    :refused(:too_few_minutes(minutes)) => "only {Hours { minutes }} left for the next flight"
+    :refused(:no_flights_left) => "no flights left"
+  }
+}
+
+fn describe_entry(entry: EntryFinding) -> List<Text> {
+  combination = entry.combination.join(" + ")
+  if entry.allowances.is_empty() { return ["{combination}: forbidden by the tables"] }
+  entry.allowances.map(
+    each => "{combination} under {each.name}: {describe_standing(each.standing)}"
+  )
+}
+
+// Returns one line, or none if there's nothing to list.
+fn listing(label: Str, names: [Text]) -> List<Text> {
+  if names.is_empty() { [] } else { ["{label}: {names.join(", ")}"] }
+}
+
+pub fn render(case_name: Str, found: Assessment) -> Text {
+  var details = listing("faults", found.faults)
+  details += listing("deciding combination", found.deciding_faults)
+  details += listing("components lost with them", found.lost_components)
+  details += listing("functions lost", found.lost_functions)
+  details += listing("essential functions lost", found.lost_essential_functions)
+  details += listing("no allowance listed", found.unlisted_faults)
+  details += found.entries.flat_map(entry => describe_entry(entry))
+  details += found.repairs.map(repair => {
+    "repair {repair.components.join(" + ")}: {describe_verdict(repair.verdict)}"
+  })
+
+  // A line break in a name could otherwise pass for another case's verdict.
+  var text = "{printf.replace_control_chars(case_name)}: {describe_verdict(found.verdict)}\n"
+  for line in details { text.add("  {printf.replace_control_chars(line)}\n") }
+  text
+}
