@@ -1,0 +1,265 @@
+// Compares the library with a slow model on random tables and histories. The model shares only the
+// input types with it: it flies the history a minute at a time, with a stopwatch for each entry,
+// and then tries every way of choosing the allowances.
+import random { Rng }
+import ./dispatch { Case, assess }
+import ./engine { Component, Function, Name }
+import ./history { Event, Reading }
+import ./hours { Hours }
+import ./remaining { Amount }
+import ./tables { Allowance, Draft, Entry, Tables }
+import ./verdict { Verdict }
+
+// The model's verdict is the minutes and flights that are left, and a greater one is better.
+type Left = (Int, Int)
+
+const endless = 1_000_000
+const grounded: Left = (0, 0)
+const free: Left = (endless, endless)
+
+fn works(draft: Draft, failed: [Text], name: Str) -> Bool {
+  if draft.components.first_where(each => each.name == name) is some(component) {
+    return not failed.has(component.name)
+      and component.needs.all(each => works(draft, failed, each))
+  }
+
+  function = draft.functions.first_where(each => each.name == name) else panic("it's declared")
+  function.sources.count(each => works(draft, failed, each)) >= function.at_least
+}
+
+fn all_out(draft: Draft, failed: [Text], entry: Entry) -> Bool {
+  entry.combination.all(name => not works(draft, failed, name))
+}
+
+type Run { failed: List<Text> = [], minutes: Int = 0, flights: Int = 0, stopwatches: List<Left> }
+
+fn Run.fly_to(edit self, draft: Draft, minutes: Int, flights: Int) {
+  while (@minutes, @flights) != (minutes, flights) {
+    step = if @minutes < minutes { (1, 0) } else { (0, 1) }
+    @minutes += step.0
+    @flights += step.1
+    for i, entry in draft.entries {
+      running = (@stopwatches[i].0 + step.0, @stopwatches[i].1 + step.1)
+      @stopwatches[i] = if all_out(draft, @failed, entry) { running } else { (0, 0) }
+    }
+  }
+}
+
+fn fly(draft: Draft, case: Case) -> Run {
+  var run = Run { stopwatches: draft.entries.map(_ => (0, 0)) }
+  for event in case.history {
+    run.fly_to(draft, event.hours.minutes, event.flights)
+    run.failed.retain(name => name != event.component)
+    if event.event is :fault { run.failed.push(event.component) }
+  }
+
+  run.fly_to(draft, case.now.hours.minutes, case.now.flights)
+  run
+}
+
+fn model_verdict(draft: Draft, case: Case) -> Left {
+  run = fly(draft, case)
+  for fault in run.failed {
+    if not draft.entries.any(entry => entry.combination == [fault]) { return grounded }
+  }
+
+  for function in draft.functions {
+    if function.essential and not works(draft, run.failed, function.name) { return grounded }
+  }
+
+  var plans: List<Left> = [free]
+  for i, entry in draft.entries {
+    if not all_out(draft, run.failed, entry) { continue }
+    var extended = Set<Left>()
+    for allowance in entry.allowances {
+      if not allowance.backups.all(name => works(draft, run.failed, name)) { continue }
+      if not allowance.conditions.all(name => case.conditions.has(name)) { continue }
+      minutes = allowance.hours.map(limit => limit.minutes - run.stopwatches[i].0) else endless
+      flights = allowance.flights.map(limit => limit - run.stopwatches[i].1) else endless
+      for plan in plans { extended.add((min(plan.0, minutes), min(plan.1, flights))) }
+    }
+
+    plans = extended.keys()
+  }
+
+  plans.filter(plan => plan.0 >= case.next_flight.minutes and plan.1 >= 1).max() else grounded
+}
+
+fn plain(amount: Amount) -> Int {
+  if amount.is_unlimited { endless } else { amount.count }
+}
+
+fn as_left(outcome: Verdict) -> Left {
+  match outcome {
+    :unrestricted => free
+    :time_limited(left) => (plain(left.minutes), plain(left.flights))
+    :forbidden => grounded
+  }
+}
+
+const component_names: List<Name> = ["a", "b", "c", "d", "e"]
+const item_names: List<Name> = ["a", "b", "f", "c", "d", "e", "g"]
+const condition_names: List<Name> = ["dry", "short"]
+
+fn some_of(edit rng: Rng, names: [Name], one_in: Int) -> List<Name> {
+  names.filter(_ => rng.below(one_in) == 0)
+}
+
+fn random_allowance(edit rng: Rng, name: Name) -> Allowance {
+  hours: Hours? = if rng.below(3) > 0 { Hours { minutes: rng.below(60) } } else { none }
+  flights: Int? = if rng.below(2) > 0 { rng.below(12) } else { none }
+  Allowance {
+    name,
+    backups: some_of(edit rng, item_names, 8),
+    conditions: some_of(edit rng, condition_names, 6),
+    hours,
+    flights,
+    unrestricted: hours is none and flights is none,
+  }
+}
+
+fn random_draft(edit rng: Rng) -> Draft {
+  var draft = Draft { components: [], conditions: condition_names, entries: [] }
+  for i, name in item_names {
+    if component_names.has(name) {
+      draft.components.push(Component { name, needs: some_of(edit rng, item_names[..i], 6) })
+    } else {
+      sources = some_of(edit rng, item_names[..i - 1], 2) + [item_names[i - 1]]
+      at_least = 1 + rng.below(sources.size)
+      draft.functions.push(Function { name, sources, at_least, essential: rng.below(5) == 0 })
+    }
+  }
+
+  rng.shuffle(edit draft.components)
+  var combinations = Set<List<Name>>()
+  for name in item_names {
+    if rng.below(12) > 0 { combinations.add([name]) }
+    if rng.below(2) > 0 { combinations.add(some_of(edit rng, item_names, 3)) }
+  }
+
+  for combination in combinations {
+    if combination.is_empty() { continue }
+    count = if rng.below(20) == 0 { 0 } else { 1 + rng.below(4) }
+    label = combination.join("")
+    allowances = List.filled_by(count, i => random_allowance(edit rng, "{label}{i}"))
+    draft.entries.push(Entry { combination, allowances })
+  }
+
+  draft
+}
+
+// Half of the readings are the same as the one before, so that events often coincide.
+fn a_little_later(edit rng: Rng, reading: Reading) -> Reading {
+  if rng.below(2) == 0 { return reading }
+  minutes = reading.hours.minutes + rng.below(8)
+  Reading { hours: Hours { minutes }, flights: reading.flights + rng.below(2) }
+}
+
+fn random_case(edit rng: Rng) -> Case {
+  var now = Reading { hours: Hours { minutes: 0 }, flights: 0 }
+  var events = List<Event>(), failed = Set<Text>()
+  for _ in 0..rng.below(9) {
+    now = a_little_later(edit rng, now)
+    component = component_names[rng.below(component_names.size)]
+    is_repair = rng.below(3) > 0 and failed.swap_remove(component)
+    if not is_repair { failed.add(component) }
+    events.push(Event {
+      event: if is_repair { :repair } else { :fault },
+      component,
+      hours: now.hours,
+      flights: now.flights,
+    })
+  }
+
+  Case {
+    name: "random",
+    history: events,
+    now: a_little_later(edit rng, now),
+    conditions: some_of(edit rng, condition_names, 2),
+    next_flight: Hours { minutes: 1 + rng.below(3) },
+  }
+}
+
+// The model's verdict once these repairs have really been entered in the history.
+fn after_repairs(draft: Draft, case: Case, components: [Text]) -> Left {
+  events = components.map(component => {
+    Event { event: :repair, component, hours: case.now.hours, flights: case.now.flights }
+  })
+
+  model_verdict(draft, Case { ..case, history: case.history + events })
+}
+
+fn without(names: [Text], name: Str) -> List<Text> { names.filter(each => each != name) }
+
+// Runs `check` on the same 3,000 random worlds each time.
+fn in_random_worlds<E>(check: fn(Draft, Case) fails E) {
+  var rng = random.new(1)
+  for _ in 0..3000 { check(random_draft(edit rng), random_case(edit rng)) }
+}
+
+test "the verdict, and what is lost, match the model" {
+  var categories = Map<Text, Int>()
+  in_random_worlds((draft, case) => {
+    found = assess(Tables(draft), case)
+    expect as_left(found.verdict) == model_verdict(draft, case)
+
+    failed = fly(draft, case).failed
+    expect found.faults == failed.sorted()
+    expect (found.faults + found.lost_components + found.lost_functions).sorted()
+      == item_names.filter(name => not works(draft, failed, name)).sorted()
+
+    categories.increment(match found.verdict {
+      :unrestricted => "unrestricted"
+      :time_limited(_) => "time limited"
+      :forbidden => "forbidden"
+    })
+  })
+
+  expect categories.size == 3 and categories.all((_, count) => count >= 300)
+}
+
+test "one more fault, at any point in the history, never makes the verdict better" {
+  in_random_worlds((draft, case) => {
+    rules = Tables(draft)
+    before = as_left(assess(rules, case).verdict)
+    for at, next in case.history {
+      var worse = case
+      component = component_names[(at + case.history.size) % component_names.size]
+      worse.history.insert(at, Event { ..next, event: :fault, component })
+      expect as_left(assess(rules, worse).verdict) <= before
+    }
+  })
+}
+
+test "the deciding faults give the verdict by themselves, and none can be spared" {
+  in_random_worlds((draft, case) => {
+    found = assess(Tables(draft), case)
+    present = model_verdict(draft, case)
+    others = found.faults.filter(name => not found.deciding_faults.has(name))
+    expect after_repairs(draft, case, others) == present
+    for name in found.deciding_faults {
+      expect after_repairs(draft, case, others + [name]) > present
+    }
+  })
+}
+
+test "each repair gives what it promises, with no wasted work, and no single repair is missed" {
+  in_random_worlds((draft, case) => {
+    found = assess(Tables(draft), case)
+    present = model_verdict(draft, case)
+    for repair in found.repairs {
+      promised = as_left(repair.verdict)
+      expect promised == after_repairs(draft, case, repair.components) and promised > present
+      for name in repair.components {
+        expect after_repairs(draft, case, without(repair.components, name)) < promised
+      }
+    }
+
+    for name in found.faults {
+      is_suggested = found.repairs.any(repair => repair.components == [name])
+      expect is_suggested == (after_repairs(draft, case, [name]) > present)
+    }
+
+    expect found.repairs.any(repair => repair.verdict is :unrestricted) == (present != free)
+  })
+}
