@@ -1,0 +1,65 @@
+#!/usr/bin/env python3
+# Runs the built program on tables far larger than a real engine's, and on many cases.
+import json
+import os
+import subprocess
+
+
+def judge(tables, cases):
+    for name, value in [("tables.json", tables), ("cases.json", cases)]:
+        with open(name, "w") as file:
+            json.dump(value, file)
+    command = [os.environ["PROGRAM"], "tables.json", "cases.json"]
+    return subprocess.run(command, check=True, capture_output=True, text=True).stdout.splitlines()
+
+
+def event(kind, component, hours):
+    return {"event": kind, "component": component, "hours": str(hours), "flights": hours}
+
+
+def case(history, hours):
+    return {"name": "case", "history": history, "now": {"hours": str(hours), "flights": hours}}
+
+
+def paired_sensors(pairs):
+    components, functions, entries = [{"name": "supply"}], [], []
+    for i in range(pairs):
+        a, b = f"a{i}", f"b{i}"
+        functions.append({"name": f"f{i}", "sources": [a, b], "essential": True})
+        for sensor, backup in [(a, b), (b, a)]:
+            components.append({"name": sensor, "needs": ["supply"]})
+            allowance = {"name": sensor, "backups": [backup], "hours": "5000"}
+            entries.append({"combination": [sensor], "allowances": [allowance]})
+    return {"components": components, "functions": functions, "entries": entries}
+
+
+# 2,000 sensors, with 300 faults at once.
+report = judge(paired_sensors(1000), [case([event("fault", f"a{i}", i) for i in range(300)], 300)])
+assert report[0] == "case: TIME LIMITED, 4700:00 hours left", report[0]
+assert "  deciding combination: a0" in report
+assert "  repair a0: TIME LIMITED, 4701:00 hours left" in report
+
+# 100 lost pairs can be repaired in 2^100 ways.
+history = [event("fault", f"{side}{i}", i) for i in range(100) for side in "ab"]
+report = judge(paired_sensors(1000), [case(history, 100)])
+assert report[0] == "case: FORBIDDEN", report[0]
+assert [line.count("+") + 1 for line in report if line.startswith("  repair")] == [100, 200]
+
+# One clock runs through 20,000 other events.
+history = [event("fault", "a0", 0)]
+history += [event(["fault", "repair"][i % 2], "a1", i // 5) for i in range(20000)]
+report = judge(paired_sensors(1000), [case(history, 4000)])
+assert report[0] == "case: TIME LIMITED, 1000:00 hours left", report[0]
+
+# Every pair of faults among 100 sensors.
+names = [f"{side}{i}" for i in range(50) for side in "ab"]
+cases = [case([event("fault", x, 0), event("fault", y, 1)], 2) for x in names for y in names if x < y]
+report = judge(paired_sensors(50), cases)
+assert report.count("case: FORBIDDEN") == 50
+assert report.count("case: TIME LIMITED, 4998:00 hours left") == len(cases) - 50
+
+# A chain of 100,000 dependencies, declared from the far end.
+chain = [{"name": f"c{i}", "needs": [f"c{i + 1}"]} for i in range(100000)] + [{"name": "c100000"}]
+allowance = {"name": "A", "backups": ["c0"], "unrestricted": True}
+tables = {"components": chain, "entries": [{"combination": ["c100000"], "allowances": [allowance]}]}
+assert "  c100000 under A: backup c0 is out" in judge(tables, [case([event("fault", "c100000", 0)], 1)])
