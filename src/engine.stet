@@ -19,6 +19,16 @@ pub data Item { name: Text, role: Role, inputs: List<Text>, at_least: Int }
 
 // Each item comes after its inputs, so one pass finds everything that is out.
 pub type Engine { pub readonly items: List<Item>, roles: Map<Text, Role> }
+  claim is_in_order(@items)
+
+// No item has the name of an earlier one, or is an input of itself or of an earlier one.
+spec fn is_in_order(items: [Item]) -> Bool {
+  every j in 0..items.size {
+    not items[j].inputs.has(items[j].name) and every i in 0..j {
+      items[i].name != items[j].name and not items[i].inputs.has(items[j].name)
+    }
+  }
+}
 
 pub type EngineError =
   | declared_twice(Text)
@@ -84,20 +94,52 @@ fn in_dependency_order(items: [Item]) -> List<Item> {
   }
 }
 
+// Checks the sort's answer, which everything else relies on.
+fn check_order(items: [Item]) {
+  claim is_in_order(items)
+
+  var mentioned = Set<Text>()
+  for at, item in items {
+    invariant is_in_order(items[..at])
+    invariant every i in 0..at {
+      mentioned.has(items[i].name) and every input in items[i].inputs { mentioned.has(input) }
+    }
+
+    mentioned.extend(item.inputs)
+    if not mentioned.add(item.name) { panic("the sort puts each item after its inputs") }
+  }
+}
+
 // The components and functions may be given in any order.
 pub fn Engine.new(components: [Component], functions: [Function]) -> Engine {
   declared = components.map(each => each.item()) + functions.map(each => each.item())
   items = in_dependency_order(declared)
+  check_order(items)
   Engine { items, roles: Map.of(items, item => (item.name, item.role)) }
 }
 
 pub fn Engine.role(self, name: Str) -> Role? { @roles.get(name) }
 
+spec fn lacks_inputs(item: Item, out: Set<Text>) -> Bool {
+  item.inputs.count(input => not out.has(input)) < item.at_least
+}
+
 // Returns the names of all that doesn't work: the failed components, and every component and
 // function that is lost with them.
 pub fn Engine.out(self, failed: Set<Text>) -> Set<Text> {
+  claim every name in failed { result.has(name) }
+  claim every item in @items {
+    result.has(item.name) == (failed.has(item.name) or lacks_inputs(item, result))
+  }
+
   var out = copy failed
-  for item in @items {
+  for at, item in @items {
+    invariant every name in failed { out.has(name) }
+    invariant every i in at..@items.size { out.has(@items[i].name) == failed.has(@items[i].name) }
+    invariant every i in 0..at {
+      out.has(@items[i].name) == (failed.has(@items[i].name) or lacks_inputs(@items[i], out))
+    }
+
     if item.inputs.count(input => not out.has(input)) < item.at_least { out.add(item.name) }
   }
 

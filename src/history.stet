@@ -34,6 +34,7 @@ pub type History {
   // When each outage began, for whatever was out on the way to the present reading.
   clocks: Map<Text, Reading>,
 }
+  claim every _, began in @clocks { began.is_no_later_than(@now) }
 
 // The history of a new engine.
 pub fn History.new() -> History {
@@ -43,11 +44,27 @@ pub fn History.new() -> History {
 
 // The last reading up to which this component or function worked. Its limits are counted from
 // there.
-pub fn History.last_worked(self, name: Str) -> Reading { @clocks.get(name) else @now }
+pub fn History.last_worked(self, name: Str) -> Reading {
+  claim result.is_no_later_than(@now)
+
+  @clocks.get(name) else @now
+}
 
 // Runs the engine, with the faults that it has, up to a later reading. Nothing else touches the
 // clocks, so a repair only stops one if the engine then runs with that item working.
 pub fn History.run_to(edit self, engine: Engine, reading: Reading) {
+  claim succeeds == (old @now).is_no_later_than(reading)
+  claim identical(@failed, old @failed)
+  claim if succeeds { @now == reading }
+
+  // Whatever is out keeps its clock, and everything else has worked up to the new reading.
+  claim if succeeds {
+    every name: Text {
+      keeps_clock = engine.out(@failed).has(name) or reading == old @now
+      @last_worked(name) == if keeps_clock { (old self).last_worked(name) } else { reading }
+    }
+  }
+
   if not @now.is_no_later_than(reading) { fail HistoryError.goes_backward(reading) }
   if reading == @now { return }
 
@@ -60,6 +77,25 @@ pub fn History.run_to(edit self, engine: Engine, reading: Reading) {
 
 // A fault that is already known may be reported again, and that changes nothing.
 pub fn History.record(edit self, engine: Engine, event: Event) {
+  claim if fails { identical(self, old self) }
+  claim if succeeds {
+    @failed.has(event.component) == (event.event is :fault) and every other: Text {
+      other == event.component or @failed.has(other) == (old @failed).has(other)
+    }
+  }
+
+  // No event restarts the clock of an earlier fault, or of anything that was lost with it.
+  claim every earlier: Text {
+    if (old @failed).has(earlier) or engine.out(old @failed).has(earlier) {
+      @last_worked(earlier) == (old self).last_worked(earlier)
+    }
+  }
+
+  // A component that was working until its fault is timed from that fault.
+  claim if succeeds and @now != old @now and not engine.out(old @failed).has(event.component) {
+    @last_worked(event.component) == Reading { hours: event.hours, flights: event.flights }
+  }
+
   name = event.component
   if engine.role(name) != :component { fail HistoryError.not_a_component(name) }
 

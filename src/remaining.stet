@@ -20,12 +20,23 @@ pub fn Remaining.covers(self, wanted: Remaining) -> Bool {
   @minutes >= wanted.minutes and @flights >= wanted.flights
 }
 
+pub spec fn all_cover(offers: [List<Remaining>], wanted: Remaining) -> Bool {
+  every choices in offers {
+    any choice in choices { choice.covers(wanted) }
+  }
+}
+
 // Each entry offers a choice of allowances, and one of them has to cover both the minutes and the
 // flights. Returns the best that all the entries can cover, or none if one offers nothing.
 //
 // The minutes are settled first, so that an entry doesn't give up flights for minutes that another
 // entry would cut short anyway.
 pub fn best_shared(offers: [List<Remaining>]) -> Remaining? {
+  claim if result is some(best) { all_cover(offers, best) }
+  claim every wanted: Remaining {
+    if all_cover(offers, wanted) { result is some(best) and wanted <= best }
+  }
+
   var minutes = unlimited
   for choices in offers {
     longest = try choices.max_by(choice => choice.minutes)
