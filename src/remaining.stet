@@ -37,6 +37,16 @@ pub fn best_shared(offers: [List<Remaining>]) -> Remaining? {
     if all_cover(offers, wanted) { result is some(best) and wanted <= best }
   }
 
+  // Each number comes from one of the choices.
+  claim if result is some(best) {
+    (best.minutes == unlimited or any choices in offers {
+      any choice in choices { choice.minutes == best.minutes }
+    })
+      and (best.flights == unlimited or any choices in offers {
+        any choice in choices { choice.flights == best.flights }
+      })
+  }
+
   var minutes = unlimited
   for choices in offers {
     longest = try choices.max_by(choice => choice.minutes)

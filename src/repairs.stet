@@ -43,6 +43,11 @@ fn after_repair(rules: Tables, situation: Situation, repaired: Set<Text>) -> Ver
 // Returns ways to get any better verdict, and ways to get to unrestricted. They include every
 // single repair that helps. The smallest come first, and among those the best.
 pub fn suggest_repairs(rules: Tables, situation: Situation) -> List<Repair> {
+  claim every repair in result {
+    repair.verdict
+      == judge(rules, situation, situation.history.failed.difference(Set.of(repair.components)))
+  }
+
   present = judge(rules, situation, situation.history.failed)
   if present is :unrestricted { return [] }
 

@@ -41,6 +41,11 @@ pub type Tables {
   // The names that have an entry to themselves, with at least one allowance.
   pub readonly listed: Set<Text>,
 }
+  claim every name: Text { @listed.has(name) == is_listed(@entries, name) }
+
+pub spec fn is_listed(entries: [Entry], name: Text) -> Bool {
+  any entry in entries { entry.combination == [name] and entry.allowances.size > 0 }
+}
 
 pub type TablesError =
   | unknown_item(Text)
@@ -101,8 +106,12 @@ fn check_no_repeats(entries: [Entry]) {
 }
 
 fn listed_names(entries: [Entry]) -> Set<Text> {
+  claim every name: Text { result.has(name) == is_listed(entries, name) }
+
   var listed = Set<Text>()
-  for entry in entries {
+  for at, entry in entries {
+    invariant every name: Text { listed.has(name) == is_listed(entries[..at], name) }
+
     if entry.combination.size == 1 and not entry.allowances.is_empty() {
       listed.add(entry.combination[0])
     }

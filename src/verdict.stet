@@ -1,8 +1,8 @@
 // Decides whether an engine may be dispatched, and for how long.
 import ./history { History }
 import ./hours { Count, Hours }
-import ./remaining { Amount, Remaining, best_shared, exactly, no_limits, unlimited }
-import ./tables { Allowance, Entry, Tables }
+import ./remaining { Amount, Remaining, all_cover, best_shared, exactly, no_limits, unlimited }
+import ./tables { Allowance, Entry, Tables, is_listed }
 
 pub type FlightTime = Hours where it.minutes > 0, "must be at least a minute"
 
@@ -16,6 +16,77 @@ pub type Refusal = backup_out(Text) | condition_unmet(Text) | too_few_minutes(In
 
 pub type Standing = usable(Remaining) | refused(Refusal)
 
+// Whether a limit leaves room for `wanted` more, after `used`.
+spec fn has_room(limit: Count?, used: Int, wanted: Amount) -> Bool {
+  if limit is some(allowed) {
+    not wanted.is_unlimited and used + wanted.count <= allowed
+  } else {
+    true
+  }
+}
+
+// A combination has been out only for as long as each of its members has.
+spec fn lasts(allowance: Allowance, entry: Entry, past: History, wanted: Remaining) -> Bool {
+  (any name in entry.combination {
+    used = past.now.hours.minutes - past.last_worked(name).hours.minutes
+    has_room(allowance.hours?.minutes, used, wanted.minutes)
+  })
+    and any name in entry.combination {
+      has_room(allowance.flights, past.now.flights - past.last_worked(name).flights, wanted.flights)
+    }
+}
+
+spec fn is_backed(allowance: Allowance, situation: Situation, out: Set<Text>) -> Bool {
+  (every backup in allowance.backups { not out.has(backup) })
+    and every condition in allowance.conditions { situation.conditions.has(condition) }
+}
+
+spec fn is_excused(entry: Entry, situation: Situation, out: Set<Text>, wanted: Remaining) -> Bool {
+  any allowance in entry.allowances {
+    is_backed(allowance, situation, out) and lasts(allowance, entry, situation.history, wanted)
+  }
+}
+
+spec fn all_excused(
+  entries: [Entry],
+  situation: Situation,
+  out: Set<Text>,
+  wanted: Remaining,
+) -> Bool {
+  every entry in entries {
+    if entry.combination.all(name => out.has(name)) { is_excused(entry, situation, out, wanted) }
+  }
+}
+
+spec fn fits_next_flight(situation: Situation, left: Remaining) -> Bool {
+  (left.minutes.is_unlimited or left.minutes.count >= situation.next_flight.minutes)
+    and (left.flights.is_unlimited or left.flights.count >= 1)
+}
+
+// The whole rule: whether the tables let the engine fly on for `wanted`.
+spec fn permits(
+  rules: Tables,
+  situation: Situation,
+  faults: Set<Text>,
+  out: Set<Text>,
+  wanted: Remaining,
+) -> Bool {
+  fits_next_flight(situation, wanted)
+    and (every fault in faults { is_listed(rules.entries, fault) })
+    and (every item in rules.engine.items {
+      item.role != :essential_function or not out.has(item.name)
+    })
+    and all_excused(rules.entries, situation, out, wanted)
+}
+
+spec fn granted(outcome: Verdict) -> Remaining? {
+  match outcome {
+    :unrestricted => no_limits
+    :time_limited(left) => left
+    :forbidden => none
+  }
+}
+
 pub fn applies(entry: Entry, out: Set<Text>) -> Bool {
   entry.combination.all(name => out.has(name))
 }
@@ -23,8 +94,25 @@ pub fn applies(entry: Entry, out: Set<Text>) -> Bool {
 // An entry's clock starts when the last of its combination goes out. The entries for the earlier
 // faults still apply, on their own clocks.
 fn remaining_of(allowance: Allowance, entry: Entry, past: History) -> Remaining {
+  claim every wanted: Remaining {
+    result.covers(wanted) == lasts(allowance, entry, past, wanted)
+  }
+
   var minutes_began: Count = 0, flights_began: Count = 0
-  for name in entry.combination {
+  for at, name in entry.combination {
+    invariant every done in entry.combination[..at] {
+      past.last_worked(done).hours.minutes <= minutes_began
+        and past.last_worked(done).flights <= flights_began
+    }
+
+    invariant if at == 0 {
+      minutes_began == 0 and flights_began == 0
+    } else {
+      (any done in entry.combination[..at] {
+        past.last_worked(done).hours.minutes == minutes_began
+      }) and any done in entry.combination[..at] { past.last_worked(done).flights == flights_began }
+    }
+
     began = past.last_worked(name)
     minutes_began = max(minutes_began, began.hours.minutes)
     flights_began = max(flights_began, began.flights)
@@ -60,15 +148,77 @@ pub fn Situation.standing(self, entry: Entry, allowance: Allowance, out: Set<Tex
 }
 
 fn Situation.choices(self, entry: Entry, out: Set<Text>) -> List<Remaining> {
+  claim every choice in result { fits_next_flight(self, choice) }
+  claim every wanted: Remaining {
+    if fits_next_flight(self, wanted) {
+      (any choice in result { choice.covers(wanted) }) == is_excused(entry, self, out, wanted)
+    }
+  }
+
   entry.allowances.filter_map(allowance => match @standing(entry, allowance, out) {
     :usable(left) => left
     :refused(_) => none
   })
 }
 
+// Returns the choices of each entry that applies.
+fn Situation.offers(self, entries: [Entry], out: Set<Text>) -> List<List<Remaining>> {
+  claim every offer in result {
+    every choice in offer { fits_next_flight(self, choice) }
+  }
+
+  claim every wanted: Remaining {
+    if fits_next_flight(self, wanted) {
+      all_cover(result, wanted) == all_excused(entries, self, out, wanted)
+    }
+  }
+
+  var offers = List<List<Remaining>>()
+  for at, entry in entries {
+    invariant every offer in offers {
+      every choice in offer { fits_next_flight(self, choice) }
+    }
+
+    invariant every wanted: Remaining {
+      if fits_next_flight(self, wanted) {
+        all_cover(offers, wanted) == all_excused(entries[..at], self, out, wanted)
+      }
+    }
+
+    if applies(entry, out) { offers.push(@choices(entry, out)) }
+  }
+
+  offers
+}
+
 // Judges the engine as if it carried just these of its faults, and the others had been repaired a
 // moment ago.
 pub fn judge(rules: Tables, situation: Situation, faults: Set<Text>) -> Verdict {
+  // The tables permit what is granted, and nothing better.
+  claim if granted(result) is some(left) {
+    permits(rules, situation, faults, rules.engine.out(faults), left)
+  }
+
+  claim every wanted: Remaining {
+    if permits(rules, situation, faults, rules.engine.out(faults), wanted) {
+      granted(result) is some(left) and wanted <= left
+    }
+  }
+
+  claim result != :time_limited(no_limits)
+
+  // No engine flies with a fault unless that fault has an allowance of its own with no failed
+  // backup.
+  claim if result is not :forbidden {
+    every fault in faults {
+      any entry in rules.entries {
+        entry.combination == [fault] and any allowance in entry.allowances {
+          every backup in allowance.backups { not faults.has(backup) }
+        }
+      }
+    }
+  }
+
   if not rules.listed.has_all(faults) { return :forbidden }
 
   out = rules.engine.out(faults)
@@ -76,11 +226,7 @@ pub fn judge(rules: Tables, situation: Situation, faults: Set<Text>) -> Verdict 
     return :forbidden
   }
 
-  var offers = List<List<Remaining>>()
-  for entry in rules.entries {
-    if applies(entry, out) { offers.push(situation.choices(entry, out)) }
-  }
-
+  offers = situation.offers(rules.entries, out)
   left = best_shared(offers) else return :forbidden
   if left == no_limits { :unrestricted } else { :time_limited(left) }
 }
