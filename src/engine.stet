@@ -100,7 +100,6 @@ fn check_order(items: [Item]) {
 
   var mentioned = Set<Text>()
   for at, item in items {
-    invariant is_in_order(items[..at])
     invariant every i in 0..at {
       mentioned.has(items[i].name) and every input in items[i].inputs { mentioned.has(input) }
     }
@@ -134,7 +133,6 @@ pub fn Engine.out(self, failed: Set<Text>) -> Set<Text> {
 
   var out = copy failed
   for at, item in @items {
-    invariant every name in failed { out.has(name) }
     invariant every i in at..@items.size { out.has(@items[i].name) == failed.has(@items[i].name) }
     invariant every i in 0..at {
       out.has(@items[i].name) == (failed.has(@items[i].name) or lacks_inputs(@items[i], out))

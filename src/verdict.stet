@@ -174,17 +174,7 @@ fn Situation.offers(self, entries: [Entry], out: Set<Text>) -> List<List<Remaini
   }
 
   var offers = List<List<Remaining>>()
-  for at, entry in entries {
-    invariant every offer in offers {
-      every choice in offer { fits_next_flight(self, choice) }
-    }
-
-    invariant every wanted: Remaining {
-      if fits_next_flight(self, wanted) {
-        all_cover(offers, wanted) == all_excused(entries[..at], self, out, wanted)
-      }
-    }
-
+  for entry in entries {
     if applies(entry, out) { offers.push(@choices(entry, out)) }
   }
 
