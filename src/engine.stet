@@ -110,7 +110,7 @@ fn check_order(items: [Item]) {
 }
 
 // The components and functions may be given in any order.
-pub fn Engine.new(components: [Component], functions: [Function]) -> Engine {
+pub fn Engine.new(components: [Component], functions: [Function]) -> Engine fails EngineError {
   declared = components.map(each => each.item()) + functions.map(each => each.item())
   items = in_dependency_order(declared)
   check_order(items)

@@ -5,7 +5,7 @@
 import cli
 import io
 import system
-import ./dispatch
+import /dispatch
 import ./report
 import ./tables { Tables }
 

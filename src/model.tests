@@ -2,7 +2,7 @@
 // input types with it: it flies the history a minute at a time, with a stopwatch for each entry,
 // and then tries every way of choosing the allowances.
 import random { Rng }
-import ./dispatch { Case, assess }
+import /dispatch { Case, assess }
 import ./engine { Component, Function, Name }
 import ./history { Event, Reading }
 import ./hours { Hours }

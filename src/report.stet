@@ -1,6 +1,6 @@
 // Writes an assessment for people to read.
 import printf
-import ./dispatch { Assessment, EntryFinding }
+import /dispatch { Assessment, EntryFinding }
 import ./hours { Hours }
 import ./remaining { Remaining, no_limits }
 import ./verdict { Standing, Verdict }

@@ -1,6 +1,6 @@
 // The dispatch tables: what may be carried, with which backups, and for how long.
 import json { Json }
-import ./engine { Component, Engine, Function, Name, repeated_name }
+import ./engine { Component, Engine, EngineError, Function, Name, repeated_name }
 import ./hours { Count, Hours }
 
 // One way to carry an entry's combination. It can be used while all its backups work, all its
@@ -120,7 +120,7 @@ fn listed_names(entries: [Entry]) -> Set<Text> {
   listed
 }
 
-pub fn Tables.new(draft: Draft) -> Tables {
+pub fn Tables.new(draft: Draft) -> Tables fails EngineError | TablesError {
   system = Engine(draft.components, draft.functions)
   conditions = Set<Text>.of(draft.conditions)
   for entry in draft.entries { check_entry(entry, system, conditions) }
@@ -129,4 +129,6 @@ pub fn Tables.new(draft: Draft) -> Tables {
 }
 
 // Unknown fields are refused, since a misspelled limit or condition would otherwise be dropped.
-pub fn Tables.from_json(source: [u8]) -> Tables { Tables(json.decode_strict<Draft>(source)) }
+pub fn Tables.from_json(source: [u8]) -> Tables fails EngineError | TablesError | json.Error {
+  Tables(json.decode_strict<Draft>(source))
+}

@@ -1,11 +1,48 @@
+pub module
+
 // The library's entry point: judges one case against the tables, and explains the answer.
 import json { Json }
-import ./engine { Name }
-import ./history { Event, History, Reading }
-import ./hours { Hours }
-import ./repairs { Repair, deciding_faults, suggest_repairs }
-import ./tables { Entry, Tables, check_conditions }
-import ./verdict { FlightTime, Situation, Standing, Verdict, applies, judge }
+import ./src/engine
+import ./src/history
+import ./src/hours
+import ./src/remaining
+import ./src/repairs
+import ./src/tables
+import ./src/verdict
+
+// What the tables are made of.
+pub type Tables = tables.Tables
+pub type Draft = tables.Draft
+pub type Engine = engine.Engine
+pub type Item = engine.Item
+pub type Role = engine.Role
+pub type Component = engine.Component
+pub type Function = engine.Function
+pub type Entry = tables.Entry
+pub type Combination = tables.Combination
+pub type Allowance = tables.Allowance
+pub type Name = engine.Name
+
+// What a case is made of.
+pub type Event = history.Event
+pub type Change = history.Change
+pub type Reading = history.Reading
+pub type Hours = hours.Hours
+pub type Count = hours.Count
+pub type FlightTime = verdict.FlightTime
+
+// What an assessment is made of.
+pub type Verdict = verdict.Verdict
+pub type Remaining = remaining.Remaining
+pub type Amount = remaining.Amount
+pub type Standing = verdict.Standing
+pub type Refusal = verdict.Refusal
+pub type Repair = repairs.Repair
+
+// Mistakes in the input.
+pub type EngineError = engine.EngineError
+pub type TablesError = tables.TablesError
+pub type HistoryError = history.HistoryError
 
 // A fault history, oldest event first, to be judged at the reading `now`. `conditions` are the
 // relief conditions that are met. If no flight is planned, one minute has to be left.
@@ -35,18 +72,20 @@ pub data Assessment {
   repairs: List<Repair>,
 }
 
-pub fn cases_from_json(source: [u8]) -> List<Case> { json.decode_strict<List<Case>>(source) }
+pub fn cases_from_json(source: [u8]) -> List<Case> fails json.Error {
+  json.decode_strict<List<Case>>(source)
+}
 
-pub fn Case.situation(self, rules: Tables) -> Situation {
-  check_conditions(rules.conditions, @conditions)
-  Situation {
-    history: History.of(rules.engine, @history, @now),
+fn Case.situation(self, rules: Tables) -> verdict.Situation {
+  tables.check_conditions(rules.conditions, @conditions)
+  verdict.Situation {
+    history: history.History.of(rules.engine, @history, @now),
     conditions: Set.of(@conditions),
     next_flight: @next_flight,
   }
 }
 
-fn finding(entry: Entry, situation: Situation, out: Set<Text>) -> EntryFinding {
+fn finding(entry: Entry, situation: verdict.Situation, out: Set<Text>) -> EntryFinding {
   allowances = entry.allowances.map(allowance => {
     AllowanceFinding { name: allowance.name, standing: situation.standing(entry, allowance, out) }
   })
@@ -55,23 +94,23 @@ fn finding(entry: Entry, situation: Situation, out: Set<Text>) -> EntryFinding {
 }
 
 // Fails if the case names something that the tables don't declare, or its history is impossible.
-pub fn assess(rules: Tables, case: Case) -> Assessment {
+pub fn assess(rules: Tables, case: Case) -> Assessment fails HistoryError | TablesError {
   situation = case.situation(rules)
   failed = situation.history.failed
   faults = failed.keys().sorted()
   out = rules.engine.out(failed)
   lost = out.difference(failed).keys().sorted()
-  applicable = rules.entries.filter(entry => applies(entry, out))
+  applicable = rules.entries.filter(entry => verdict.applies(entry, out))
 
   Assessment {
-    verdict: judge(rules, situation, failed),
+    verdict: verdict.judge(rules, situation, failed),
     faults,
     unlisted_faults: faults.filter(name => not rules.listed.has(name)),
     lost_components: lost.filter(name => rules.engine.role(name) == :component),
     lost_functions: lost.filter(name => rules.engine.role(name) != :component),
     lost_essential_functions: lost.filter(name => rules.engine.role(name) == :essential_function),
     entries: applicable.map(entry => finding(entry, situation, out)),
-    deciding_faults: deciding_faults(rules, situation),
-    repairs: suggest_repairs(rules, situation),
+    deciding_faults: repairs.deciding_faults(rules, situation),
+    repairs: repairs.suggest_repairs(rules, situation),
   }
 }

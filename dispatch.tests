@@ -1,5 +1,4 @@
-import ./sample { example_tables, fault, limited }
-import ./tables { TablesError }
+import ./src/sample { example_tables, fault, limited }
 
 fn case_with(faults: List<Text>, conditions: List<Name> = []) -> Case {
   now = Reading { hours: Hours { minutes: 90 }, flights: 1 }
