@@ -15,3 +15,14 @@ Where the spec is silent, the safer reading was taken.
 4. A second fault never restarts the first one's clock.
 5. One more fault never makes the verdict better.
 6. A suggested repair gives just the verdict that it promises.
+
+## Other rules
+- Where an entry has several usable allowances, the verdict is the most minutes that every entry can cover, and then the most flights. Both numbers come from the same allowance of each entry. "Better" means the same order, so a repair may give more minutes and fewer flights.
+- Dispatch needs at least one minute and one flight left. A flight that ends exactly on the limit is allowed.
+- Every allowance of an entry runs on that entry's clock. If a backup fails and a shorter allowance takes over, it may have run out already.
+- Reporting a known fault again changes nothing. A repair only stops a clock if the engine then runs with that item working, so a repair and a new fault at the same reading leave the clock running.
+- A fault counts from its own reading. To count the flight on which it appeared, give the flights completed before that one.
+- Only the present is judged. A limit that was overrun before a repair isn't reported, and the time left assumes that the relief conditions stay met.
+- Tables are refused for an unknown field, an undeclared name, a circular dependency, two entries for one combination, a name that two items or two allowances share, or a name repeated among an item's inputs or in a combination.
+- A case is refused for an unknown field or name, a reading that goes backward, a fault in a function, or a repair of something that hadn't failed. The command then prints no verdicts at all.
+- Names are compared exactly, including their case.
