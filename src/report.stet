@@ -16,6 +16,10 @@ fn describe_remaining(left: Remaining) -> Text {
 }
 
 fn describe_verdict(outcome: Verdict) -> Text {
+  claim (result == "UNRESTRICTED") == (outcome is :unrestricted)
+  claim result.starts_with("TIME LIMITED, ") == (outcome is :time_limited(_))
+  claim (result == "FORBIDDEN") == (outcome is :forbidden)
+
   match outcome {
     :unrestricted => "UNRESTRICTED"
     :time_limited(left) => "TIME LIMITED, {describe_remaining(left)}"
@@ -24,6 +28,8 @@ fn describe_verdict(outcome: Verdict) -> Text {
 }
 
 fn describe_standing(standing: Standing) -> Text {
+  claim (result == "no limit") == (standing == :usable(no_limits))
+
   match standing {
     :usable(left) => if left == no_limits { "no limit" } else { describe_remaining(left) }
     :refused(:backup_out(name)) => "backup {name} is out"
