@@ -1,4 +1,4 @@
-import ./src/sample { example_tables, fault, limited }
+import ./src/sample { example_tables, fault, limited, with_null_field, without_field }
 
 fn case_with(faults: List<Text>, conditions: List<Name> = []) -> Case {
   now = Reading { hours: Hours { minutes: 90 }, flights: 1 }
@@ -58,4 +58,38 @@ test "a case needs its history, and a planned flight takes some time" {
     `, "history": [], "next_fligth": "2"}]`,
   )
   expect cases_from_json(start + rest) fails json.Error { .. }
+}
+
+test "a case that plans no flight needs just one minute" {
+  history = `[{"event": "fault", "component": "t2_a", "hours": "0", "flights": 0}]`
+  (now, expected) = each(("499:59", limited("0:01")), ("500:00", Verdict.forbidden))
+  cases = cases_from_json(
+    "[\{\"name\": \"x\", \"history\": {history}, \"now\": \{\"hours\": \"{now}\", \"flights\": 1}}]"
+  )
+  expect cases[0].next_flight == Hours { minutes: 1 }
+  expect assess(example_tables(), cases[0]).verdict == expected
+}
+
+test "a case that lists no conditions meets none" {
+  source = `[{"name": "x", "history": [], "now": {"hours": "0", "flights": 0}}]`
+  expect cases_from_json(source)[0].conditions.is_empty()
+}
+
+test "no other field of a case may be left out, or be null" {
+  source = `[{"name": "x", "now": {"hours": "2", "flights": 2}, "history": `
+    + `[{"event": "fault", "component": "a", "hours": "1", "flights": 1}]}]`
+  expect cases_from_json(source) succeeds
+
+  field = each(
+    `"name": "x"`,
+    `"now": {"hours": "2", "flights": 2}`,
+    `"hours": "2"`,
+    `"flights": 2`,
+    `"event": "fault"`,
+    `"component": "a"`,
+    `"hours": "1"`,
+    `"flights": 1`,
+  )
+  expect cases_from_json(without_field(source, field)) fails json.Error { .. }
+  expect cases_from_json(with_null_field(source, field)) fails json.Error { .. }
 }

@@ -1,4 +1,5 @@
 // Helpers for tests that use the example tables.
+import json
 import ./history { Event, History, Reading }
 import ./hours { Count, Hours }
 import ./remaining { Remaining, exactly, unlimited }
@@ -32,4 +33,15 @@ pub fn situation_after(
 pub fn limited(time: Str, flights: Int? = none) -> Verdict {
   flights_left = if flights is some(count) { exactly(count) } else { unlimited }
   :time_limited(Remaining { minutes: exactly(hours_of(time).minutes), flights: flights_left })
+}
+
+// Removes a field such as `"a": 1`, and its comma, so that what's left is still valid JSON.
+pub fn without_field(source: Str, field: Str) -> Text {
+  shorter = source.replace(if source.contains(", {field}") { ", {field}" } else { "{field}, " }, "")
+  expect source.count(field) == 1 and json.decode<json.Tree>(shorter) succeeds
+  shorter
+}
+
+pub fn with_null_field(source: Str, field: Str) -> Text {
+  source.replace(field, "{field.cut(':').0}: null")
 }

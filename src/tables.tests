@@ -1,3 +1,6 @@
+import ./engine { Item, Role }
+import ./sample { tables_json, with_null_field, without_field }
+
 fn with_entries(entries: Str) -> Tables {
   declared = `"components": [{"name": "a"}, {"name": "b"}], "conditions": ["dry"]`
   Tables.from_json("\{{declared}, \"entries\": [{entries}]}")
@@ -63,4 +66,55 @@ test "an empty or ambiguous entry is refused" {
 
   allowance = `{"name": "A", "backups": [], "flights": 1}`
   expect with_allowances("{allowance}, {allowance}") fails TablesError.repeated_allowance("A")
+}
+
+const component_list = `"components": [{"name": "a"}, {"name": "b"}]`
+const entry_list = `"entries": [{"combination": ["a"], "allowances": []}]`
+
+fn with_function(fields: Str) -> Text {
+  "\{{component_list}, \"functions\": [\{{fields}}], {entry_list}}"
+}
+
+test "a function is read with its role, and needs one source unless it says otherwise" {
+  (fields, role, at_least) = each(
+    (`"essential": true`, Role.essential_function, 1),
+    (`"essential": false`, Role.function, 1),
+    (`"essential": true, "at_least": 2`, Role.essential_function, 2),
+  )
+  tables = Tables.from_json(with_function(`"name": "f", "sources": ["a", "b"], ` + fields))
+  expect tables.engine.items.last() == Item { name: "f", role, inputs: ["a", "b"], at_least }
+}
+
+test "a function has to say whether it's essential, and no other needed field is guessed" {
+  source = with_function(`"name": "f", "sources": ["a", "b"], "essential": true`)
+  expect Tables.from_json(source) succeeds
+
+  field = each(
+    `"essential": true`,
+    `"name": "f"`,
+    `"sources": ["a", "b"]`,
+    `"combination": ["a"]`,
+    `"allowances": []`,
+    component_list,
+    entry_list,
+  )
+  expect Tables.from_json(without_field(source, field)) fails json.Error { .. }
+  expect Tables.from_json(with_null_field(source, field)) fails json.Error { .. }
+}
+
+test "a misspelled field is refused, wherever it is" {
+  field = each("needs", "at_least", "functions", "conditions", "flights")
+  source = tables_json.replace("\"{field}\"", "\"{field}x\"")
+  expect Tables.from_json(source) fails json.Error { .. }
+}
+
+test "a name can't be blank, and has to match exactly" {
+  expect Tables.from_json(`{"components": [{"name": " "}], "entries": []}`) fails json.Error { .. }
+  expect with_entries(`{"combination": ["A"], "allowances": []}`) fails TablesError.unknown_item(_)
+}
+
+test "allowances of different entries can't share a name" {
+  rest = `"allowances": [{"name": "A", "backups": [], "flights": 1}]}`
+  entries = `{"combination": ["a"], ` + rest + `, {"combination": ["b"], ` + rest
+  expect with_entries(entries) fails TablesError.repeated_allowance("A")
 }
