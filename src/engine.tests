@@ -48,3 +48,14 @@ test "a mistaken description is refused" {
   expect Engine([part("a", ["a"])], []) fails EngineError.circular(["a"])
   expect Engine([part("a", ["f"])], [voted("f", 1, ["a"])]) fails EngineError.circular(_)
 }
+
+test "each mistake has its own words" {
+  (mistake, words) = each(
+    (EngineError.declared_twice("a"), "a is declared twice"),
+    (EngineError.unknown_input("a", "b"), "a depends on b, which isn't declared"),
+    (EngineError.repeated_input("f", "a"), "f lists a twice"),
+    (EngineError.impossible_count("f"), "f: at_least must be from 1 to the number of its sources"),
+    (EngineError.circular(["a", "b"]), "these depend on each other in a circle: a, b"),
+  )
+  expect "{mistake}" == words
+}

@@ -65,6 +65,26 @@ test "a mistake in the input gives no verdicts" with scenarios {
   })
 }
 
+test "a mistake in the last case withholds the verdicts of those before it" with scenarios {
+  (sound, mistaken, words) = each(
+    (
+      `"repair", "component": "t2_b"`,
+      `"repair", "component": "t2_a"`,
+      "t2_a is repaired, but it hadn't failed",
+    ),
+    (
+      `"now": {"hours": "61:05"`,
+      `"now": {"hours": "61:04"`,
+      "hours 61:04, flights 24 is less than an earlier reading",
+    ),
+  )
+  with_tool(() => {
+    write_file("cases", cases_json.replace(sound, mistaken))
+    expect run_command("tables cases")
+      == CommandResult { exit_code: 1, stderr: "dispatch: in case Wrong repair: {words}\n" }
+  })
+}
+
 test "damaged input is judged or refused, and never causes a panic" (
   in_tables: Bool,
   position: u16,

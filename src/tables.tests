@@ -118,3 +118,14 @@ test "allowances of different entries can't share a name" {
   entries = `{"combination": ["a"], ` + rest + `, {"combination": ["b"], ` + rest
   expect with_entries(entries) fails TablesError.repeated_allowance("A")
 }
+
+test "each mistake has its own words" {
+  (mistake, words) = each(
+    (TablesError.unknown_item("a"), "a isn't a declared component or function"),
+    (TablesError.unknown_condition("dry"), "dry isn't a declared condition"),
+    (TablesError.repeated_in_combination("a"), "a combination lists a twice"),
+    (TablesError.repeated_entry(["a", "b"]), "there are two entries for a + b"),
+    (TablesError.repeated_allowance("A"), "two allowances are named A"),
+  )
+  expect "{mistake}" == words
+}
