@@ -20,6 +20,11 @@ pub data Item { name: Text, role: Role, inputs: List<Text>, at_least: Int }
 // Each item comes after its inputs, so one pass finds everything that is out.
 pub type Engine { pub readonly items: List<Item>, roles: Map<Text, Role> }
   claim is_in_order(@items)
+  claim every item in @items { item.at_least <= item.inputs.size }
+  claim every item in @items { @roles.get(item.name) == item.role }
+  claim every name, _ in @roles {
+    any item in @items { item.name == name }
+  }
 
 // No item has the name of an earlier one, or is an input of itself or of an earlier one.
 spec fn is_in_order(items: [Item]) -> Bool {
@@ -51,8 +56,17 @@ pub EngineError is Shown {
 
 // Returns a name that appears more than once, if there is one.
 pub fn repeated_name(names: [Text]) -> Text? {
+  claim (result is none) == every j in 0..names.size {
+    every i in 0..j { names[i] != names[j] }
+  }
+
   var seen = Set<Text>()
-  for name in names {
+  for at, name in names {
+    invariant every each: Text { seen.has(each) == names[..at].has(each) }
+    invariant every j in 0..at {
+      every i in 0..j { names[i] != names[j] }
+    }
+
     if not seen.add(name) { return name }
   }
 
@@ -70,6 +84,10 @@ fn Function.item(self) -> Item {
 }
 
 fn in_dependency_order(items: [Item]) -> List<Item> {
+  claim if succeeds {
+    (every item in items { result.has(item) }) and every item in result { items.has(item) }
+  }
+
   if repeated_name(items.map(item => item.name)) is some(name) {
     fail EngineError.declared_twice(name)
   }
@@ -89,9 +107,31 @@ fn in_dependency_order(items: [Item]) -> List<Item> {
   }
 
   match graph.dependency_order(by_name.keys(), edges) {
-    :sorted(names) => names.map(name => by_name[name])
+    :sorted(names) => arranged(by_name, names)
     :cycle(names) => fail EngineError.circular(names)
   }
+}
+
+// Puts the items in the sort's order. An essential function that it left out would never be lost.
+fn arranged(take by_name: Map<Text, Item>, names: [Text]) -> List<Item> {
+  claim every _, item in old by_name { result.has(item) }
+  claim every item in result {
+    any _, each in old by_name { each == item }
+  }
+
+  var items = List<Item>()
+  for name in names {
+    invariant every key, item in old by_name { items.has(item) or by_name.get(key) == item }
+    invariant every key, item in by_name { (old by_name).get(key) == item }
+    invariant every item in items {
+      any _, each in old by_name { each == item }
+    }
+
+    items.push(by_name.swap_remove(name) else panic("the sort gives each name once"))
+  }
+
+  if not by_name.is_empty() { panic("the sort gives every name") }
+  items
 }
 
 // Checks the sort's answer, which everything else relies on.
@@ -109,15 +149,53 @@ fn check_order(items: [Item]) {
   }
 }
 
+spec fn stands_for_component(item: Item, component: Component) -> Bool {
+  item.name == component.name
+    and item.role is :component
+    and item.inputs == component.needs
+    and item.at_least == component.needs.size
+}
+
+spec fn stands_for_function(item: Item, function: Function) -> Bool {
+  item.name == function.name
+    and item.role == (if function.essential { Role.essential_function } else { Role.function })
+    and item.inputs == function.sources
+    and item.at_least == function.at_least
+}
+
+// The items are these components and functions, just as they were declared, and nothing else.
+pub spec fn is_made_of(items: [Item], components: [Component], functions: [Function]) -> Bool {
+  (every component in components {
+    any item in items { stands_for_component(item, component) }
+  })
+    and (every function in functions {
+      any item in items { stands_for_function(item, function) }
+    })
+    and every item in items {
+      (any component in components { stands_for_component(item, component) })
+        or any function in functions { stands_for_function(item, function) }
+    }
+}
+
 // The components and functions may be given in any order.
 pub fn Engine.new(components: [Component], functions: [Function]) -> Engine fails EngineError {
+  claim if succeeds { is_made_of(result.items, components, functions) }
+
   declared = components.map(each => each.item()) + functions.map(each => each.item())
   items = in_dependency_order(declared)
   check_order(items)
   Engine { items, roles: Map.of(items, item => (item.name, item.role)) }
 }
 
-pub fn Engine.role(self, name: Str) -> Role? { @roles.get(name) }
+pub spec fn has_role(items: [Item], name: Text, role: Role) -> Bool {
+  any item in items { item.name == name and item.role == role }
+}
+
+pub fn Engine.role(self, name: Str) -> Role? {
+  claim every role: Role { (result == role) == has_role(@items, name, role) }
+
+  @roles.get(name)
+}
 
 spec fn lacks_inputs(item: Item, out: Set<Text>) -> Bool {
   item.inputs.count(input => not out.has(input)) < item.at_least

@@ -1,6 +1,6 @@
 // The dispatch tables: what may be carried, with which backups, and for how long.
 import json { Json }
-import ./engine { Component, Engine, EngineError, Function, Name, repeated_name }
+import ./engine { Component, Engine, EngineError, Function, Name, is_made_of, repeated_name }
 import ./hours { Count, Hours }
 
 // One way to carry an entry's combination. It can be used while all its backups work, all its
@@ -121,6 +121,15 @@ fn listed_names(entries: [Entry]) -> Set<Text> {
 }
 
 pub fn Tables.new(draft: Draft) -> Tables fails EngineError | TablesError {
+  // The tables that are applied are the ones that were drafted.
+  claim if succeeds {
+    is_made_of(result.engine.items, draft.components, draft.functions)
+      and result.entries == draft.entries
+      and every name: Text {
+        result.conditions.has(name) == any each in draft.conditions { each == name }
+      }
+  }
+
   system = Engine(draft.components, draft.functions)
   conditions = Set<Text>.of(draft.conditions)
   for entry in draft.entries { check_entry(entry, system, conditions) }
