@@ -201,6 +201,42 @@ spec fn lacks_inputs(item: Item, out: Set<Text>) -> Bool {
   item.inputs.count(input => not out.has(input)) < item.at_least
 }
 
+// All that is out while these components have failed.
+pub spec fn out_with(items: [Item], failed: [Text]) -> [Text] {
+  claim every name in failed { result.has(name) }
+
+  last = items.last() else return failed
+  out = out_with(items[..items.size - 1], failed)
+  if last.inputs.count(input => not out.has(input)) < last.at_least {
+    out + [last.name]
+  } else {
+    out
+  }
+}
+
+// Whatever is out with some faults is out with more of them.
+pub proof fn more_faults_put_more_out(items: [Item], fewer: [Text], more: [Text]) {
+  require every name in fewer { more.has(name) }
+  claim every name in out_with(items, fewer) { out_with(items, more).has(name) }
+
+  if items.last() is some(last) {
+    earlier = items[..items.size - 1]
+    more_faults_put_more_out(earlier, fewer, more)
+    fewer_inputs_work(last.inputs, out_with(earlier, fewer), out_with(earlier, more))
+  }
+}
+
+proof fn fewer_inputs_work(inputs: [Text], less_out: [Text], more_out: [Text]) {
+  require every name in less_out { more_out.has(name) }
+  claim inputs.count(input => not more_out.has(input))
+    <= inputs.count(input => not less_out.has(input))
+}
+
+pub proof fn nothing_is_out_without_faults(items: [Item]) {
+  require every item in items { item.at_least <= item.inputs.size }
+  claim out_with(items, []).is_empty()
+}
+
 // Returns the names of all that doesn't work: the failed components, and every component and
 // function that is lost with them.
 pub fn Engine.out(self, failed: Set<Text>) -> Set<Text> {
@@ -209,8 +245,16 @@ pub fn Engine.out(self, failed: Set<Text>) -> Set<Text> {
     result.has(item.name) == (failed.has(item.name) or lacks_inputs(item, result))
   }
 
+  claim every name: Text {
+    result.has(name) == out_with(@items, failed.keys()).has(name)
+  }
+
   var out = copy failed
   for at, item in @items {
+    invariant every name: Text {
+      out.has(name) == out_with(@items[..at], failed.keys()).has(name)
+    }
+
     invariant every i in at..@items.size { out.has(@items[i].name) == failed.has(@items[i].name) }
     invariant every i in 0..at {
       out.has(@items[i].name) == (failed.has(@items[i].name) or lacks_inputs(@items[i], out))
