@@ -201,23 +201,25 @@ spec fn lacks_inputs(item: Item, out: Set<Text>) -> Bool {
   item.inputs.count(input => not out.has(input)) < item.at_least
 }
 
+pub spec fn members(names: Set<Text>) -> SpecSet<Text> { SpecSet.of(names.keys()) }
+
 // All that is out while these components have failed.
-pub spec fn out_with(items: [Item], failed: [Text]) -> [Text] {
-  claim every name in failed { result.has(name) }
+pub spec fn out_with(items: [Item], failed: SpecSet<Text>) -> SpecSet<Text> {
+  claim result.has_all(failed)
 
   last = items.last() else return failed
   out = out_with(items[..items.size - 1], failed)
   if last.inputs.count(input => not out.has(input)) < last.at_least {
-    out + [last.name]
+    out.with_key(last.name)
   } else {
     out
   }
 }
 
 // Whatever is out with some faults is out with more of them.
-pub proof fn more_faults_put_more_out(items: [Item], fewer: [Text], more: [Text]) {
-  require every name in fewer { more.has(name) }
-  claim every name in out_with(items, fewer) { out_with(items, more).has(name) }
+pub proof fn more_faults_put_more_out(items: [Item], fewer: SpecSet<Text>, more: SpecSet<Text>) {
+  require more.has_all(fewer)
+  claim out_with(items, more).has_all(out_with(items, fewer))
 
   if items.last() is some(last) {
     earlier = items[..items.size - 1]
@@ -226,15 +228,23 @@ pub proof fn more_faults_put_more_out(items: [Item], fewer: [Text], more: [Text]
   }
 }
 
-proof fn fewer_inputs_work(inputs: [Text], less_out: [Text], more_out: [Text]) {
-  require every name in less_out { more_out.has(name) }
+proof fn fewer_inputs_work(inputs: [Text], less_out: SpecSet<Text>, more_out: SpecSet<Text>) {
+  require more_out.has_all(less_out)
   claim inputs.count(input => not more_out.has(input))
     <= inputs.count(input => not less_out.has(input))
 }
 
+pub proof fn same_faults_put_same_out(items: [Item], one: SpecSet<Text>, other: SpecSet<Text>) {
+  require one == other
+  claim out_with(items, one) == out_with(items, other)
+
+  more_faults_put_more_out(items, one, other)
+  more_faults_put_more_out(items, other, one)
+}
+
 pub proof fn nothing_is_out_without_faults(items: [Item]) {
   require every item in items { item.at_least <= item.inputs.size }
-  claim out_with(items, []).is_empty()
+  claim out_with(items, SpecSet<Text>()).is_empty()
 }
 
 // Returns the names of all that doesn't work: the failed components, and every component and
@@ -246,13 +256,13 @@ pub fn Engine.out(self, failed: Set<Text>) -> Set<Text> {
   }
 
   claim every name: Text {
-    result.has(name) == out_with(@items, failed.keys()).has(name)
+    result.has(name) == out_with(@items, members(failed)).has(name)
   }
 
   var out = copy failed
   for at, item in @items {
     invariant every name: Text {
-      out.has(name) == out_with(@items[..at], failed.keys()).has(name)
+      out.has(name) == out_with(@items[..at], members(failed)).has(name)
     }
 
     invariant every i in at..@items.size { out.has(@items[i].name) == failed.has(@items[i].name) }

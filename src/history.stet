@@ -1,6 +1,9 @@
 // One engine's faults and repairs, and the clock that each outage has started.
 import json { Json }
-import ./engine { Engine }
+import ./engine {
+  Engine, Item, has_role, members, same_faults_put_same_out, nothing_is_out_without_faults,
+  out_with,
+}
 import ./hours { Count, Hours }
 
 // The engine's running totals at some moment: its operating time, and the flights it has completed.
@@ -26,6 +29,45 @@ pub HistoryError is Shown {
       :nothing_to_repair(name) => "{name} is repaired, but it hadn't failed"
     }
   }
+}
+
+pub spec fn reading_of(event: Event) -> Reading {
+  Reading { hours: event.hours, flights: event.flights }
+}
+
+// The components whose latest event is a fault.
+pub spec fn faults_after(events: [Event]) -> SpecSet<Text> {
+  last = events.last() else return SpecSet<Text>()
+  before = faults_after(events[..events.size - 1])
+  if last.event is :fault {
+    before.with_key(last.component)
+  } else {
+    before.without(last.component)
+  }
+}
+
+pub spec fn out_after(items: [Item], events: [Event]) -> SpecSet<Text> {
+  out_with(items, faults_after(events))
+}
+
+// No reading goes backward, each event names a component, and each repair is of one that had
+// failed.
+pub spec fn is_possible(items: [Item], events: [Event], now: Reading) -> Bool {
+  last = events.last() else return true
+  earlier = events[..events.size - 1]
+  is_possible(items, earlier, reading_of(last))
+    and last.hours.minutes <= now.hours.minutes
+    and last.flights <= now.flights
+    and has_role(items, last.component, :component)
+    and (last.event is :fault or faults_after(earlier).has(last.component))
+}
+
+// Where an item's clock starts. Looking back from `now`, that's the end of the first stretch
+// between two readings in which the engine ran with the item working.
+pub spec fn clock_start(items: [Item], events: [Event], now: Reading, name: Text) -> Reading {
+  last = events.last() else return now
+  if now != reading_of(last) and not out_after(items, events).has(name) { return now }
+  clock_start(items, events[..events.size - 1], reading_of(last), name)
 }
 
 pub type History {
@@ -60,7 +102,7 @@ pub fn History.run_to(edit self, engine: Engine, reading: Reading) {
   // Whatever is out keeps its clock, and everything else has worked up to the new reading.
   claim if succeeds {
     every name: Text {
-      keeps_clock = engine.out(@failed).has(name) or reading == old @now
+      keeps_clock = out_with(engine.items, members(@failed)).has(name) or reading == old @now
       @last_worked(name) == if keeps_clock { (old self).last_worked(name) } else { reading }
     }
   }
@@ -77,7 +119,12 @@ pub fn History.run_to(edit self, engine: Engine, reading: Reading) {
 
 // A fault that is already known may be reported again, and that changes nothing.
 pub fn History.record(edit self, engine: Engine, event: Event) {
+  claim succeeds
+    == (has_role(engine.items, event.component, :component)
+      and (event.event is :fault or (old @failed).has(event.component))
+      and (old @now).is_no_later_than(reading_of(event)))
   claim if fails { identical(self, old self) }
+  claim if succeeds { @now == reading_of(event) }
   claim if succeeds {
     @failed.has(event.component) == (event.event is :fault) and every other: Text {
       other == event.component or @failed.has(other) == (old @failed).has(other)
@@ -96,6 +143,14 @@ pub fn History.record(edit self, engine: Engine, event: Event) {
     @last_worked(event.component) == Reading { hours: event.hours, flights: event.flights }
   }
 
+  // So is everything else that was working, unless the engine hasn't run since the last event.
+  claim if succeeds {
+    every other: Text {
+      keeps_clock = out_with(engine.items, members(old @failed)).has(other) or @now == old @now
+      @last_worked(other) == if keeps_clock { (old self).last_worked(other) } else { @now }
+    }
+  }
+
   name = event.component
   if engine.role(name) != :component { fail HistoryError.not_a_component(name) }
 
@@ -109,10 +164,55 @@ pub fn History.record(edit self, engine: Engine, event: Event) {
   }
 }
 
+// The faults and clocks are the ones that these events give.
+pub spec fn History.follows(self, items: [Item], events: [Event]) -> Bool {
+  members(@failed) == faults_after(events)
+    and every name: Text { @last_worked(name) == clock_start(items, events, @now, name) }
+}
+
 // Replays the events, oldest first, and then runs on to the reading `now`.
 pub fn History.of(engine: Engine, events: [Event], now: Reading) -> History {
+  claim succeeds == is_possible(engine.items, events, now)
+  claim if succeeds { result.now == now and result.follows(engine.items, events) }
+
+  proof nothing_is_out_without_faults(engine.items)
   var history = History()
-  for event in events { history.record(engine, event) }
+  for at, event in events {
+    invariant history.follows(engine.items, events[..at])
+    invariant is_possible(engine.items, events[..at], history.now)
+    invariant history.now
+      == if at == 0 {
+        Reading { hours: Hours { minutes: 0 }, flights: 0 }
+      } else {
+        reading_of(events[at - 1])
+      }
+
+    proof same_faults_put_same_out(
+      engine.items,
+      members(history.failed),
+      faults_after(events[..at]),
+    )
+    proof earlier_part_is_possible(engine.items, events, now, at)
+    history.record(engine, event)
+  }
+
+  proof same_faults_put_same_out(engine.items, members(history.failed), faults_after(events))
   history.run_to(engine, now)
   history
+}
+
+proof fn earlier_part_is_possible(items: [Item], events: [Event], now: Reading, at: Int) {
+  require 0 <= at < events.size
+  claim if is_possible(items, events, now) {
+    is_possible(items, events[..at + 1], reading_of(events[at]))
+  }
+
+  if at < events.size - 1 {
+    earlier_part_is_possible(
+      items,
+      events[..events.size - 1],
+      reading_of(events[events.size - 1]),
+      at,
+    )
+  }
 }
