@@ -1,8 +1,10 @@
 // One engine's faults and repairs, and the clock that each outage has started.
+part proofs/history
+
 import json { Json }
 import ./engine {
-  Engine, Item, has_role, members, same_faults_put_same_out, nothing_is_out_without_faults,
-  out_with,
+  Engine, Item, has_role, members, more_faults_put_more_out, same_faults_put_same_out,
+  nothing_is_out_without_faults, out_with,
 }
 import ./hours { Count, Hours }
 
@@ -199,20 +201,4 @@ pub fn History.of(engine: Engine, events: [Event], now: Reading) -> History {
   proof same_faults_put_same_out(engine.items, members(history.failed), faults_after(events))
   history.run_to(engine, now)
   history
-}
-
-proof fn earlier_part_is_possible(items: [Item], events: [Event], now: Reading, at: Int) {
-  require 0 <= at < events.size
-  claim if is_possible(items, events, now) {
-    is_possible(items, events[..at + 1], reading_of(events[at]))
-  }
-
-  if at < events.size - 1 {
-    earlier_part_is_possible(
-      items,
-      events[..events.size - 1],
-      reading_of(events[events.size - 1]),
-      at,
-    )
-  }
 }

@@ -1,0 +1,116 @@
+part of history
+
+// What follows from `clock_start`, which is where `History.of` is proved to start each clock.
+
+// Whether the engine ran with this item working, between the first `count` events and the next
+// reading.
+spec fn ran_with(items: [Item], events: [Event], now: Reading, name: Text, count: Int) -> Bool {
+  require 1 <= count <= events.size
+
+  next = if count == events.size { now } else { reading_of(events[count]) }
+  next != reading_of(events[count - 1]) and not out_after(items, events[..count]).has(name)
+}
+
+// If an item worked up to some event, and the engine hasn't run with it working since, then its
+// clock starts at that event's reading.
+pub proof fn a_clock_starts_where_the_outage_began(
+  items: [Item],
+  events: [Event],
+  now: Reading,
+  name: Text,
+  at: Int,
+) {
+  require 0 <= at < events.size
+  require at == 0 or ran_with(items, events, now, name, at)
+  require every count in at + 1..=events.size { not ran_with(items, events, now, name, count) }
+  claim clock_start(items, events, now, name) == reading_of(events[at])
+
+  last = events.size - 1
+  prove not ran_with(items, events, now, name, events.size)
+  if at < last {
+    prove every count in 1..=last {
+      ran_with(items, events[..last], reading_of(events[last]), name, count)
+        == ran_with(items, events, now, name, count)
+    }
+
+    a_clock_starts_where_the_outage_began(items, events[..last], reading_of(events[last]), name, at)
+  }
+}
+
+// Once an item is out, no number of further faults moves its clock.
+pub proof fn later_faults_never_restart_a_clock(
+  items: [Item],
+  events: [Event],
+  now: Reading,
+  name: Text,
+  count: Int,
+  then: Reading,
+) {
+  require 1 <= count <= events.size
+  require out_after(items, events[..count]).has(name)
+  require every at in count..events.size { events[at].event is :fault }
+  claim out_after(items, events).has(name)
+  claim clock_start(items, events, now, name) == clock_start(items, events[..count], then, name)
+
+  last = events.size - 1
+  if count <= last {
+    later_faults_never_restart_a_clock(
+      items,
+      events[..last],
+      reading_of(events[last]),
+      name,
+      count,
+      then,
+    )
+    more_faults_put_more_out(items, faults_after(events[..last]), faults_after(events))
+  }
+}
+
+// Whether this event is a fault that no later event repairs.
+pub spec fn is_open_fault(events: [Event], at: Int) -> Bool {
+  0 <= at < events.size and events[at].event is :fault and every later in at + 1..events.size {
+    events[later].event is :fault or events[later].component != events[at].component
+  }
+}
+
+// A fault that hasn't been repaired is never forgotten, and all the time since its report counts.
+pub proof fn an_open_fault_is_timed_from_its_report(
+  items: [Item],
+  events: [Event],
+  now: Reading,
+  at: Int,
+) {
+  require is_possible(items, events, now), is_open_fault(events, at)
+  claim faults_after(events).has(events[at].component)
+  claim clock_start(items, events, now, events[at].component).hours.minutes
+    <= events[at].hours.minutes
+  claim clock_start(items, events, now, events[at].component).flights <= events[at].flights
+
+  last = events.size - 1
+  if at < last {
+    an_open_fault_is_timed_from_its_report(items, events[..last], reading_of(events[last]), at)
+  } else {
+    no_clock_starts_after_now(items, events[..last], reading_of(events[last]), events[at].component)
+  }
+}
+
+proof fn no_clock_starts_after_now(items: [Item], events: [Event], now: Reading, name: Text) {
+  require is_possible(items, events, now)
+  claim clock_start(items, events, now, name).is_no_later_than(now)
+}
+
+proof fn earlier_part_is_possible(items: [Item], events: [Event], now: Reading, at: Int) {
+  require 0 <= at < events.size
+  claim if is_possible(items, events, now) {
+    is_possible(items, events[..at + 1], reading_of(events[at]))
+  }
+
+  if at < events.size - 1 {
+    earlier_part_is_possible(
+      items,
+      events[..events.size - 1],
+      reading_of(events[events.size - 1]),
+      at,
+    )
+  }
+}
