@@ -1,4 +1,7 @@
 // Decides whether an engine may be dispatched, and for how long.
+part proofs/verdict
+
+import ./engine { members, more_faults_put_more_out, out_with }
 import ./history { History }
 import ./hours { Count, Hours }
 import ./remaining { Amount, Remaining, all_cover, best_shared, exactly, no_limits, unlimited }
@@ -17,7 +20,7 @@ pub type Refusal = backup_out(Text) | condition_unmet(Text) | too_few_minutes(In
 pub type Standing = usable(Remaining) | refused(Refusal)
 
 // Whether a limit leaves room for `wanted` more, after `used`.
-spec fn has_room(limit: Count?, used: Int, wanted: Amount) -> Bool {
+pub spec fn has_room(limit: Count?, used: Int, wanted: Amount) -> Bool {
   if limit is some(allowed) {
     not wanted.is_unlimited and used + wanted.count <= allowed
   } else {
@@ -36,12 +39,17 @@ spec fn lasts(allowance: Allowance, entry: Entry, past: History, wanted: Remaini
     }
 }
 
-spec fn is_backed(allowance: Allowance, situation: Situation, out: Set<Text>) -> Bool {
+spec fn is_backed(allowance: Allowance, situation: Situation, out: SpecSet<Text>) -> Bool {
   (every backup in allowance.backups { not out.has(backup) })
     and every condition in allowance.conditions { situation.conditions.has(condition) }
 }
 
-spec fn is_excused(entry: Entry, situation: Situation, out: Set<Text>, wanted: Remaining) -> Bool {
+spec fn is_excused(
+  entry: Entry,
+  situation: Situation,
+  out: SpecSet<Text>,
+  wanted: Remaining,
+) -> Bool {
   any allowance in entry.allowances {
     is_backed(allowance, situation, out) and lasts(allowance, entry, situation.history, wanted)
   }
@@ -50,7 +58,7 @@ spec fn is_excused(entry: Entry, situation: Situation, out: Set<Text>, wanted: R
 spec fn all_excused(
   entries: [Entry],
   situation: Situation,
-  out: Set<Text>,
+  out: SpecSet<Text>,
   wanted: Remaining,
 ) -> Bool {
   every entry in entries {
@@ -64,27 +72,34 @@ spec fn fits_next_flight(situation: Situation, left: Remaining) -> Bool {
 }
 
 // The whole rule: whether the tables let the engine fly on for `wanted`.
-spec fn permits(
+pub spec fn permits(
   rules: Tables,
   situation: Situation,
-  faults: Set<Text>,
-  out: Set<Text>,
+  faults: SpecSet<Text>,
   wanted: Remaining,
 ) -> Bool {
+  out = out_with(rules.engine.items, faults)
   fits_next_flight(situation, wanted)
-    and (every fault in faults { is_listed(rules.entries, fault) })
+    and (every fault: Text {
+      if faults.has(fault) { is_listed(rules.entries, fault) }
+    })
     and (every item in rules.engine.items {
       item.role != :essential_function or not out.has(item.name)
     })
     and all_excused(rules.entries, situation, out, wanted)
 }
 
-spec fn granted(outcome: Verdict) -> Remaining? {
+pub spec fn granted(outcome: Verdict) -> Remaining? {
   match outcome {
     :unrestricted => no_limits
     :time_limited(left) => left
     :forbidden => none
   }
+}
+
+// Whether `outcome` grants no more than `other` does.
+pub spec fn is_no_better(outcome: Verdict, other: Verdict) -> Bool {
+  if granted(outcome) is some(left) { granted(other) is some(more) and left <= more }
 }
 
 pub fn applies(entry: Entry, out: Set<Text>) -> Bool {
@@ -151,7 +166,8 @@ fn Situation.choices(self, entry: Entry, out: Set<Text>) -> List<Remaining> {
   claim every choice in result { fits_next_flight(self, choice) }
   claim every wanted: Remaining {
     if fits_next_flight(self, wanted) {
-      (any choice in result { choice.covers(wanted) }) == is_excused(entry, self, out, wanted)
+      (any choice in result { choice.covers(wanted) })
+        == is_excused(entry, self, members(out), wanted)
     }
   }
 
@@ -169,7 +185,7 @@ fn Situation.offers(self, entries: [Entry], out: Set<Text>) -> List<List<Remaini
 
   claim every wanted: Remaining {
     if fits_next_flight(self, wanted) {
-      all_cover(result, wanted) == all_excused(entries, self, out, wanted)
+      all_cover(result, wanted) == all_excused(entries, self, members(out), wanted)
     }
   }
 
@@ -185,12 +201,10 @@ fn Situation.offers(self, entries: [Entry], out: Set<Text>) -> List<List<Remaini
 // moment ago.
 pub fn judge(rules: Tables, situation: Situation, faults: Set<Text>) -> Verdict {
   // The tables permit what is granted, and nothing better.
-  claim if granted(result) is some(left) {
-    permits(rules, situation, faults, rules.engine.out(faults), left)
-  }
+  claim if granted(result) is some(left) { permits(rules, situation, members(faults), left) }
 
   claim every wanted: Remaining {
-    if permits(rules, situation, faults, rules.engine.out(faults), wanted) {
+    if permits(rules, situation, members(faults), wanted) {
       granted(result) is some(left) and wanted <= left
     }
   }
@@ -216,12 +230,20 @@ pub fn judge(rules: Tables, situation: Situation, faults: Set<Text>) -> Verdict 
     return :forbidden
   }
 
+  proof same_out_is_excused_alike(
+    rules.entries,
+    situation,
+    members(out),
+    out_with(rules.engine.items, members(faults)),
+  )
   offers = situation.offers(rules.entries, out)
   left = best_shared(offers) else return :forbidden
   if left == no_limits { :unrestricted } else { :time_limited(left) }
 }
 
 pub fn Verdict.is_better_than(self, other: Verdict) -> Bool {
+  claim if other != :time_limited(no_limits) { result == not is_no_better(self, other) }
+
   match (self, other) {
     (:forbidden, _) | (_, :unrestricted) => false
     (:unrestricted, _) | (_, :forbidden) => true

@@ -1,0 +1,43 @@
+part of verdict
+
+// More faults never make a verdict better, which the searches in repairs.stet rely on.
+pub proof fn more_faults_are_never_better(
+  rules: Tables,
+  situation: Situation,
+  fewer: Set<Text>,
+  more: Set<Text>,
+) {
+  require every fault in fewer { more.has(fault) }
+  claim if judge(rules, situation, more) returns with_more
+      and judge(rules, situation, fewer) returns with_fewer {
+    is_no_better(with_more, with_fewer)
+  }
+
+  fewer_faults_are_permitted(rules, situation, members(fewer), members(more))
+}
+
+pub proof fn fewer_faults_are_permitted(
+  rules: Tables,
+  situation: Situation,
+  fewer: SpecSet<Text>,
+  more: SpecSet<Text>,
+) {
+  require more.has_all(fewer)
+  claim every wanted: Remaining {
+    if permits(rules, situation, more, wanted) { permits(rules, situation, fewer, wanted) }
+  }
+
+  more_faults_put_more_out(rules.engine.items, fewer, more)
+}
+
+proof fn same_out_is_excused_alike(
+  entries: [Entry],
+  situation: Situation,
+  one: SpecSet<Text>,
+  other: SpecSet<Text>,
+) {
+  require every name: Text { one.has(name) == other.has(name) }
+  claim every wanted: Remaining {
+    all_excused(entries, situation, one, wanted) == all_excused(entries, situation, other, wanted)
+  }
+}
