@@ -5,6 +5,7 @@ import json { Json }
 import ./src/engine
 import ./src/history
 import ./src/hours
+import ./src/meaning
 import ./src/remaining
 import ./src/repairs
 import ./src/tables
@@ -77,6 +78,9 @@ pub fn cases_from_json(source: [u8]) -> List<Case> fails json.Error {
 }
 
 fn Case.situation(self, rules: Tables) -> verdict.Situation {
+  claim succeeds == meaning.is_valid(rules, self)
+  claim if succeeds { meaning.describes(rules, self, result) }
+
   tables.check_conditions(rules.conditions, @conditions)
   verdict.Situation {
     history: history.History.of(rules.engine, @history, @now),
@@ -95,8 +99,30 @@ fn finding(entry: Entry, situation: verdict.Situation, out: Set<Text>) -> EntryF
 
 // Fails if the case names something that the tables don't declare, or its history is impossible.
 pub fn assess(rules: Tables, case: Case) -> Assessment fails HistoryError | TablesError {
+  claim succeeds == meaning.is_valid(rules, case)
+  claim if succeeds { meaning.is_verdict(rules, case, result.verdict) }
+
+  // Nobody flies with an unrepaired fault that has no allowance, on a failed backup, or past a
+  // limit.
+  claim if succeeds and verdict.granted(result.verdict) is some(left) {
+    every at, event in case.history {
+      if history.is_open_fault(case.history, at) {
+        meaning.may_be_carried(rules, case, event, left)
+      }
+    }
+  } by {
+    meaning.open_faults_may_be_carried(rules, case, result.verdict)
+  }
+
   situation = case.situation(rules)
   failed = situation.history.failed
+  proof meaning.a_situation_permits_what_its_case_does(
+    rules,
+    case,
+    situation,
+    engine.members(failed),
+    history.faults_after(case.history),
+  )
   faults = failed.keys().sorted()
   out = rules.engine.out(failed)
   lost = out.difference(failed).keys().sorted()

@@ -1,0 +1,119 @@
+// What the right verdict for a whole case is, in terms of the tables and the case alone. None of
+// this runs, and it calls nothing that `assess` does, so that one slip can't change both.
+part proofs/meaning
+
+import ../dispatch { Case }
+import ./engine { members, out_with, same_faults_put_same_out }
+import ./history {
+  Event, an_open_fault_is_timed_from_its_report, clock_start, faults_after, is_open_fault,
+  is_possible, out_after,
+}
+import ./remaining { Remaining, no_limits }
+import ./tables { Allowance, Entry, Tables, is_listed }
+import ./verdict { Situation, Verdict, granted, has_room }
+
+pub spec fn is_valid(rules: Tables, case: Case) -> Bool {
+  is_possible(rules.engine.items, case.history, case.now)
+    and every condition in case.conditions { rules.conditions.has(condition) }
+}
+
+// A combination has been out only for as long as each of its members has.
+spec fn lasts(
+  rules: Tables,
+  case: Case,
+  entry: Entry,
+  allowance: Allowance,
+  wanted: Remaining,
+) -> Bool {
+  (any name in entry.combination {
+    began = clock_start(rules.engine.items, case.history, case.now, name)
+    has_room(allowance.hours?.minutes, case.now.hours.minutes - began.hours.minutes, wanted.minutes)
+  })
+    and any name in entry.combination {
+      began = clock_start(rules.engine.items, case.history, case.now, name)
+      has_room(allowance.flights, case.now.flights - began.flights, wanted.flights)
+    }
+}
+
+spec fn is_excused(
+  rules: Tables,
+  case: Case,
+  out: SpecSet<Text>,
+  entry: Entry,
+  wanted: Remaining,
+) -> Bool {
+  any allowance in entry.allowances {
+    (every backup in allowance.backups { not out.has(backup) })
+      and (every condition in allowance.conditions { case.conditions.has(condition) })
+      and lasts(rules, case, entry, allowance, wanted)
+  }
+}
+
+// Whether the tables let the engine fly on for `wanted`, with these faults and the case's clocks.
+spec fn permits(rules: Tables, case: Case, faults: SpecSet<Text>, wanted: Remaining) -> Bool {
+  out = out_with(rules.engine.items, faults)
+  (wanted.minutes.is_unlimited or wanted.minutes.count >= case.next_flight.minutes)
+    and (wanted.flights.is_unlimited or wanted.flights.count >= 1)
+    and (every fault: Text {
+      if faults.has(fault) { is_listed(rules.entries, fault) }
+    })
+    and (every item in rules.engine.items {
+      item.role != :essential_function or not out.has(item.name)
+    })
+    and every entry in rules.entries {
+      if entry.combination.all(name => out.has(name)) {
+        is_excused(rules, case, out, entry, wanted)
+      }
+    }
+}
+
+// The tables permit what `outcome` grants, and nothing better.
+pub spec fn is_verdict_with(
+  rules: Tables,
+  case: Case,
+  faults: SpecSet<Text>,
+  outcome: Verdict,
+) -> Bool {
+  outcome != :time_limited(no_limits)
+    and (if granted(outcome) is some(left) { permits(rules, case, faults, left) })
+    and every wanted: Remaining {
+      if permits(rules, case, faults, wanted) { granted(outcome) is some(left) and wanted <= left }
+    }
+}
+
+pub spec fn is_verdict(rules: Tables, case: Case, outcome: Verdict) -> Bool {
+  is_verdict_with(rules, case, faults_after(case.history), outcome)
+}
+
+// Whether the fault that this event reports may be carried for `left` more. It needs an allowance
+// of its own, with no backup that is out or has an open fault, and whose limits aren't passed even
+// when they're counted from that event.
+pub spec fn may_be_carried(rules: Tables, case: Case, report: Event, left: Remaining) -> Bool {
+  any entry in rules.entries {
+    entry.combination == [report.component] and any allowance in entry.allowances {
+      (every backup in allowance.backups {
+        not out_after(rules.engine.items, case.history).has(backup)
+      })
+        and (every at, event in case.history {
+          not (is_open_fault(case.history, at)
+            and allowance.backups.any(backup => backup == event.component))
+        })
+        and has_room(
+          allowance.hours?.minutes,
+          case.now.hours.minutes - report.hours.minutes,
+          left.minutes,
+        )
+        and has_room(allowance.flights, case.now.flights - report.flights, left.flights)
+    }
+  }
+}
+
+// Whether a situation is the one that the case describes.
+pub spec fn describes(rules: Tables, case: Case, situation: Situation) -> Bool {
+  situation.history.now == case.now
+    and situation.history.follows(rules.engine.items, case.history)
+    and situation.next_flight == case.next_flight
+    and every name: Text {
+      situation.conditions.has(name) == any each in case.conditions { each == name }
+    }
+}
