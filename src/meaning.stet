@@ -2,15 +2,12 @@
 // this runs, and it calls nothing that `assess` does, so that one slip can't change both.
 part proofs/meaning
 
-import ../dispatch { Case }
-import ./engine { members, out_with, same_faults_put_same_out }
-import ./history {
-  Event, an_open_fault_is_timed_from_its_report, clock_start, faults_after, is_open_fault,
-  is_possible, out_after,
-}
+import ../dispatch { Case, assess }
+import ./engine { more_faults_put_more_out, out_with, same_faults_put_same_out }
+import ./history { Event, clock_start, faults_after, is_open_fault, is_possible, out_after }
 import ./remaining { Remaining, no_limits }
 import ./tables { Allowance, Entry, Tables, is_listed }
-import ./verdict { Situation, Verdict, granted, has_room }
+import ./verdict { Situation, Verdict, granted, has_room, is_no_better }
 
 pub spec fn is_valid(rules: Tables, case: Case) -> Bool {
   is_possible(rules.engine.items, case.history, case.now)

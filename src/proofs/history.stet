@@ -114,3 +114,31 @@ proof fn earlier_part_is_possible(items: [Item], events: [Event], now: Reading, 
     )
   }
 }
+
+// With one more fault anywhere in a history, no fault goes away and no clock starts later.
+pub proof fn one_more_fault_delays_no_clock(items: [Item], events: [Event], now: Reading, at: Int) {
+  require is_possible(items, events, now), 0 <= at < events.size, events[at].event is :fault
+  claim faults_after(events).has_all(faults_after(events.without(at)))
+  claim every name: Text {
+    clock_start(items, events, now, name)
+      .is_no_later_than(clock_start(items, events.without(at), now, name))
+  }
+
+  last = events.size - 1
+  earlier = events[..last]
+  if at < last {
+    one_more_fault_delays_no_clock(items, earlier, reading_of(events[last]), at)
+    prove events.without(at)[..last - 1] == earlier.without(at)
+    prove events.without(at)[last - 1] == events[last]
+  } else {
+    prove events.without(at) == earlier
+    prove every name: Text {
+      clock_start(items, earlier, reading_of(events[last]), name)
+        .is_no_later_than(reading_of(events[last]))
+    } by {
+      no_clock_starts_after_now(items, earlier, reading_of(events[last]), name)
+    }
+  }
+
+  more_faults_put_more_out(items, faults_after(events.without(at)), faults_after(events))
+}

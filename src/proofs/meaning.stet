@@ -32,6 +32,52 @@ pub proof fn open_faults_may_be_carried(rules: Tables, case: Case, outcome: Verd
         and began.flights <= event.flights
     }
   } by {
-    an_open_fault_is_timed_from_its_report(rules.engine.items, case.history, case.now, at)
+    history.an_open_fault_is_timed_from_its_report(rules.engine.items, case.history, case.now, at)
   }
+}
+
+spec fn differ_only_in_history(one: Case, other: Case) -> Bool {
+  one.now == other.now
+    and one.conditions == other.conditions
+    and one.next_flight == other.next_flight
+}
+
+// One more fault, at any point in the history, never makes the verdict better.
+pub proof fn one_more_fault_is_never_better(rules: Tables, case: Case, worse: Case, at: Int) {
+  require 0 <= at < worse.history.size, worse.history[at].event is :fault
+  require case.history == worse.history.without(at), differ_only_in_history(case, worse)
+  claim if assess(rules, case) returns without_it and assess(rules, worse) returns with_it {
+    is_no_better(with_it.verdict, without_it.verdict)
+  }
+
+  if is_valid(rules, worse) {
+    history.one_more_fault_delays_no_clock(rules.engine.items, worse.history, worse.now, at)
+    a_worse_case_permits_no_more(
+      rules,
+      case,
+      faults_after(case.history),
+      worse,
+      faults_after(worse.history),
+    )
+  }
+}
+
+proof fn a_worse_case_permits_no_more(
+  rules: Tables,
+  case: Case,
+  fewer: SpecSet<Text>,
+  worse: Case,
+  more: SpecSet<Text>,
+) {
+  require differ_only_in_history(case, worse), more.has_all(fewer)
+  require every name: Text {
+    clock_start(rules.engine.items, worse.history, worse.now, name)
+      .is_no_later_than(clock_start(rules.engine.items, case.history, case.now, name))
+  }
+
+  claim every wanted: Remaining {
+    if permits(rules, worse, more, wanted) { permits(rules, case, fewer, wanted) }
+  }
+
+  more_faults_put_more_out(rules.engine.items, fewer, more)
 }
