@@ -114,15 +114,20 @@ pub fn assess(rules: Tables, case: Case) -> Assessment fails HistoryError | Tabl
     meaning.open_faults_may_be_carried(rules, case, result.verdict)
   }
 
+  claim if succeeds {
+    every repair in result.repairs {
+      meaning.is_verdict_with(
+        rules,
+        case,
+        meaning.faults_left(case, SpecSet.of(repair.components)),
+        repair.verdict,
+      )
+    }
+  }
+
   situation = case.situation(rules)
   failed = situation.history.failed
-  proof meaning.a_situation_permits_what_its_case_does(
-    rules,
-    case,
-    situation,
-    engine.members(failed),
-    history.faults_after(case.history),
-  )
+  proof meaning.a_situation_is_judged_as_its_case(rules, case, situation)
   faults = failed.keys().sorted()
   out = rules.engine.out(failed)
   lost = out.difference(failed).keys().sorted()

@@ -2,10 +2,11 @@
 // this runs, and it calls nothing that `assess` does, so that one slip can't change both.
 part proofs/meaning
 
-import ../dispatch { Case, assess }
-import ./engine { more_faults_put_more_out, out_with, same_faults_put_same_out }
+import ../dispatch { Case, Repair, assess }
+import ./engine { members, more_faults_put_more_out, out_with, same_faults_put_same_out }
 import ./history { Event, clock_start, faults_after, is_open_fault, is_possible, out_after }
 import ./remaining { Remaining, no_limits }
+import ./repairs
 import ./tables { Allowance, Entry, Tables, is_listed }
 import ./verdict { Situation, Verdict, granted, has_room, is_no_better }
 
@@ -80,6 +81,10 @@ pub spec fn is_verdict_with(
 
 pub spec fn is_verdict(rules: Tables, case: Case, outcome: Verdict) -> Bool {
   is_verdict_with(rules, case, faults_after(case.history), outcome)
+}
+
+pub spec fn faults_left(case: Case, repaired: SpecSet<Text>) -> SpecSet<Text> {
+  faults_after(case.history).difference(repaired)
 }
 
 // Whether the fault that this event reports may be carried for `left` more. It needs an allowance

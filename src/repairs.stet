@@ -2,8 +2,9 @@
 //
 // There can be exponentially many such sets, so these searches don't list them all. They rely on
 // the rule that one more fault never makes a verdict better.
+import ./engine { members }
 import ./tables { Tables }
-import ./verdict { Situation, Verdict, judge }
+import ./verdict { Situation, Verdict, is_best, judge }
 
 // Components to repair together, and the verdict once that's done.
 pub data Repair { components: List<Text>, verdict: Verdict }
@@ -36,16 +37,34 @@ fn ways_to_repair(faults: [Text], is_enough: fn(Set<Text>) -> Bool) -> List<List
   if ways.is_empty() { [pared_down(faults, is_enough)] } else { ways.map(way => way.sorted()) }
 }
 
+pub spec fn left_after(situation: Situation, repaired: SpecSet<Text>) -> SpecSet<Text> {
+  members(situation.history.failed).difference(repaired)
+}
+
 fn after_repair(rules: Tables, situation: Situation, repaired: Set<Text>) -> Verdict {
-  judge(rules, situation, situation.history.failed.difference(repaired))
+  claim is_best(rules, situation, left_after(situation, members(repaired)), result)
+
+  faults = situation.history.failed.difference(repaired)
+  prove every name: Text {
+    faults.has(name) == (situation.history.failed.has(name) and not repaired.has(name))
+  }
+
+  outcome = judge(rules, situation, faults)
+  proof verdict.same_faults_have_the_same_best(
+    rules,
+    situation,
+    members(faults),
+    left_after(situation, members(repaired)),
+    outcome,
+  )
+  outcome
 }
 
 // Returns ways to get any better verdict, and ways to get to unrestricted. They include every
 // single repair that helps. The smallest come first, and among those the best.
 pub fn suggest_repairs(rules: Tables, situation: Situation) -> List<Repair> {
   claim every repair in result {
-    repair.verdict
-      == judge(rules, situation, situation.history.failed.difference(Set.of(repair.components)))
+    is_best(rules, situation, left_after(situation, SpecSet.of(repair.components)), repair.verdict)
   }
 
   present = judge(rules, situation, situation.history.failed)
@@ -59,7 +78,25 @@ pub fn suggest_repairs(rules: Tables, situation: Situation) -> List<Repair> {
 
   var repairs = List<Repair>()
   for components in Set.of(to_better + to_unrestricted) {
-    repairs.push(Repair { components, verdict: after_repair(rules, situation, Set.of(components)) })
+    invariant every repair in repairs {
+      is_best(
+        rules,
+        situation,
+        left_after(situation, SpecSet.of(repair.components)),
+        repair.verdict,
+      )
+    }
+
+    repaired = Set.of(components)
+    outcome = after_repair(rules, situation, repaired)
+    proof verdict.same_faults_have_the_same_best(
+      rules,
+      situation,
+      left_after(situation, members(repaired)),
+      left_after(situation, SpecSet.of(components)),
+      outcome,
+    )
+    repairs.push(Repair { components, verdict: outcome })
   }
 
   repairs.sort_with((a, b) => a.goes_before(b))

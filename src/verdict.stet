@@ -97,6 +97,24 @@ pub spec fn granted(outcome: Verdict) -> Remaining? {
   }
 }
 
+// Whether `outcome` is the best that the tables permit with these faults.
+pub spec fn is_best(
+  rules: Tables,
+  situation: Situation,
+  faults: SpecSet<Text>,
+  outcome: Verdict,
+) -> Bool {
+  opaque
+
+  outcome != :time_limited(no_limits)
+    and (if granted(outcome) is some(left) { permits(rules, situation, faults, left) })
+    and every wanted: Remaining {
+      if permits(rules, situation, faults, wanted) {
+        granted(outcome) is some(left) and wanted <= left
+      }
+    }
+}
+
 // Whether `outcome` grants no more than `other` does.
 pub spec fn is_no_better(outcome: Verdict, other: Verdict) -> Bool {
   if granted(outcome) is some(left) { granted(other) is some(more) and left <= more }
@@ -210,6 +228,7 @@ pub fn judge(rules: Tables, situation: Situation, faults: Set<Text>) -> Verdict 
   }
 
   claim result != :time_limited(no_limits)
+  claim is_best(rules, situation, members(faults), result)
 
   // No engine flies with a fault unless that fault has an allowance of its own with no failed
   // backup.

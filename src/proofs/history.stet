@@ -142,3 +142,27 @@ pub proof fn one_more_fault_delays_no_clock(items: [Item], events: [Event], now:
 
   more_faults_put_more_out(items, faults_after(events.without(at)), faults_after(events))
 }
+
+// The events after the first `count` are repairs at the present reading.
+pub proof fn repairs_made_now_move_no_clock(
+  items: [Item],
+  events: [Event],
+  now: Reading,
+  count: Int,
+) {
+  require 0 <= count <= events.size
+  require every event in events[count..] { event.event is :repair and reading_of(event) == now }
+  claim every name: Text {
+    clock_start(items, events, now, name) == clock_start(items, events[..count], now, name)
+  }
+
+  claim every name: Text {
+    faults_after(events).has(name)
+      == (faults_after(events[..count]).has(name)
+        and every event in events[count..] { event.component != name })
+  }
+
+  if count < events.size {
+    repairs_made_now_move_no_clock(items, events[..events.size - 1], now, count)
+  }
+}

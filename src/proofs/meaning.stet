@@ -1,7 +1,38 @@
 part of meaning
 
 // Carries what's proved of `judge` over to the case that its situation came from.
-pub proof fn a_situation_permits_what_its_case_does(
+pub proof fn a_situation_is_judged_as_its_case(rules: Tables, case: Case, situation: Situation) {
+  require describes(rules, case, situation)
+  claim every outcome: Verdict {
+    verdict.is_best(rules, situation, members(situation.history.failed), outcome)
+      == is_verdict(rules, case, outcome)
+  } by {
+    a_situation_permits_what_its_case_does(
+      rules,
+      case,
+      situation,
+      members(situation.history.failed),
+      faults_after(case.history),
+    )
+  }
+
+  claim every repaired: SpecSet<Text> {
+    every outcome: Verdict {
+      verdict.is_best(rules, situation, repairs.left_after(situation, repaired), outcome)
+        == is_verdict_with(rules, case, faults_left(case, repaired), outcome)
+    }
+  } by {
+    a_situation_permits_what_its_case_does(
+      rules,
+      case,
+      situation,
+      repairs.left_after(situation, repaired),
+      faults_left(case, repaired),
+    )
+  }
+}
+
+proof fn a_situation_permits_what_its_case_does(
   rules: Tables,
   case: Case,
   situation: Situation,
@@ -11,6 +42,11 @@ pub proof fn a_situation_permits_what_its_case_does(
   require describes(rules, case, situation), faults == same_faults
   claim every wanted: Remaining {
     verdict.permits(rules, situation, faults, wanted) == permits(rules, case, same_faults, wanted)
+  }
+
+  claim every outcome: Verdict {
+    verdict.is_best(rules, situation, faults, outcome)
+      == is_verdict_with(rules, case, same_faults, outcome)
   }
 
   same_faults_put_same_out(rules.engine.items, faults, same_faults)
@@ -80,4 +116,39 @@ proof fn a_worse_case_permits_no_more(
   }
 
   more_faults_put_more_out(rules.engine.items, fewer, more)
+}
+
+// Whether `repaired` is the case with these repairs entered at its present reading, in any order.
+spec fn has_repairs_entered(case: Case, repaired: Case, components: [Text]) -> Bool {
+  differ_only_in_history(case, repaired)
+    and case.history.is_prefix_of(repaired.history)
+    and (every event in repaired.history[case.history.size..] {
+      event.event is :repair and history.reading_of(event) == case.now
+    })
+    and every name: Text {
+      components.has(name)
+        == any event in repaired.history[case.history.size..] { event.component == name }
+    }
+}
+
+// Once a suggested repair is really entered in the history, the verdict is the one that was
+// promised.
+pub proof fn a_repair_gives_what_it_promised(
+  rules: Tables,
+  case: Case,
+  repair: Repair,
+  repaired: Case,
+) {
+  require has_repairs_entered(case, repaired, repair.components)
+  claim if assess(rules, case) returns before and assess(rules, repaired) returns after {
+    if before.repairs.has(repair) { after.verdict == repair.verdict }
+  }
+
+  history.repairs_made_now_move_no_clock(
+    rules.engine.items, repaired.history, case.now, case.history.size,
+  )
+  prove repaired.history[..case.history.size] == case.history
+  promised = faults_left(case, SpecSet.of(repair.components))
+  a_worse_case_permits_no_more(rules, case, promised, repaired, faults_after(repaired.history))
+  a_worse_case_permits_no_more(rules, repaired, faults_after(repaired.history), case, promised)
 }

@@ -41,3 +41,37 @@ proof fn same_out_is_excused_alike(
     all_excused(entries, situation, one, wanted) == all_excused(entries, situation, other, wanted)
   }
 }
+
+pub proof fn the_best_depends_on_the_faults(
+  rules: Tables,
+  situation: Situation,
+  fewer: SpecSet<Text>,
+  with_fewer: Verdict,
+  more: SpecSet<Text>,
+  with_more: Verdict,
+) {
+  require every name: Text {
+    if fewer.has(name) { more.has(name) }
+  }
+
+  require is_best(rules, situation, fewer, with_fewer), is_best(rules, situation, more, with_more)
+
+  claim is_no_better(with_more, with_fewer)
+
+  fewer_faults_are_permitted(rules, situation, fewer, more)
+}
+
+pub proof fn same_faults_have_the_same_best(
+  rules: Tables,
+  situation: Situation,
+  one: SpecSet<Text>,
+  other: SpecSet<Text>,
+  outcome: Verdict,
+) {
+  require every name: Text { one.has(name) == other.has(name) }
+
+  claim is_best(rules, situation, one, outcome) == is_best(rules, situation, other, outcome)
+
+  fewer_faults_are_permitted(rules, situation, one, other)
+  fewer_faults_are_permitted(rules, situation, other, one)
+}
