@@ -101,6 +101,7 @@ fn finding(entry: Entry, situation: verdict.Situation, out: Set<Text>) -> EntryF
 pub fn assess(rules: Tables, case: Case) -> Assessment fails HistoryError | TablesError {
   claim succeeds == meaning.is_valid(rules, case)
   claim if succeeds { meaning.is_verdict(rules, case, result.verdict) }
+  claim if succeeds { meaning.lists_what_is_out(rules, case, result) }
 
   // Nobody flies with an unrepaired fault that has no allowance, on a failed backup, or past a
   // limit.
@@ -131,6 +132,13 @@ pub fn assess(rules: Tables, case: Case) -> Assessment fails HistoryError | Tabl
   faults = failed.keys().sorted()
   out = rules.engine.out(failed)
   lost = out.difference(failed).keys().sorted()
+  proof engine.same_faults_put_same_out(
+    rules.engine.items,
+    engine.members(failed),
+    history.faults_after(case.history),
+  )
+  prove every name: Text { faults.has(name) == failed.has(name) }
+  prove every name: Text { lost.has(name) == (out.has(name) and not failed.has(name)) }
   applicable = rules.entries.filter(entry => verdict.applies(entry, out))
 
   Assessment {

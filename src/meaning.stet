@@ -2,8 +2,8 @@
 // this runs, and it calls nothing that `assess` does, so that one slip can't change both.
 part proofs/meaning
 
-import ../dispatch { Case, Repair, assess }
-import ./engine { members, more_faults_put_more_out, out_with, same_faults_put_same_out }
+import ../dispatch { Assessment, Case, Repair, assess }
+import ./engine { has_role, members, more_faults_put_more_out, out_with, same_faults_put_same_out }
 import ./history { Event, clock_start, faults_after, is_open_fault, is_possible, out_after }
 import ./remaining { Remaining, no_limits }
 import ./repairs
@@ -107,6 +107,21 @@ pub spec fn may_be_carried(rules: Tables, case: Case, report: Event, left: Remai
         )
         and has_room(allowance.flights, case.now.flights - report.flights, left.flights)
     }
+  }
+}
+
+// Whether an assessment's lists of faults and losses hold just the names that they should.
+pub spec fn lists_what_is_out(rules: Tables, case: Case, found: Assessment) -> Bool {
+  items = rules.engine.items
+  every name: Text {
+    has_failed = faults_after(case.history).has(name)
+    is_lost = out_after(items, case.history).has(name) and not has_failed
+    found.faults.has(name) == has_failed
+      and found.unlisted_faults.has(name) == (has_failed and not is_listed(rules.entries, name))
+      and found.lost_components.has(name) == (is_lost and has_role(items, name, :component))
+      and found.lost_functions.has(name) == (is_lost and not has_role(items, name, :component))
+      and found.lost_essential_functions.has(name)
+        == (is_lost and has_role(items, name, :essential_function))
   }
 }
 
