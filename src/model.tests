@@ -8,7 +8,7 @@ import ./history { Event, Reading }
 import ./hours { Hours }
 import ./remaining { Amount }
 import ./tables { Allowance, Draft, Entry, Tables }
-import ./verdict { Verdict }
+import ./verdict { Standing, Verdict }
 
 // The model's verdict is the minutes and flights that are left, and a greater one is better.
 type Left = (Int, Int)
@@ -218,6 +218,59 @@ test "the verdict, and what is lost, match the model" {
   expect categories.size == 3 and categories.all((_, count) => count >= 300)
 }
 
+// An allowance's standing, in the model's words. Its first problem is the one that's given.
+fn model_standing(draft: Draft, case: Case, run: Run, used: Left, allowance: Allowance) -> Text {
+  for name in allowance.backups {
+    if not works(draft, run.failed, name) { return "backup {name}" }
+  }
+
+  for name in allowance.conditions {
+    if not case.conditions.has(name) { return "condition {name}" }
+  }
+
+  minutes = allowance.hours.map(limit => limit.minutes - used.0) else endless
+  flights = allowance.flights.map(limit => limit - used.1) else endless
+  if minutes < case.next_flight.minutes { return "minutes {minutes}" }
+  if flights < 1 { "flights" } else { "usable {minutes} {flights}" }
+}
+
+fn as_words(standing: Standing) -> Text {
+  match standing {
+    :usable(left) => "usable {plain(left.minutes)} {plain(left.flights)}"
+    :refused(:backup_out(name)) => "backup {name}"
+    :refused(:condition_unmet(name)) => "condition {name}"
+    :refused(:too_few_minutes(minutes)) => "minutes {minutes}"
+    :refused(:no_flights_left) => "flights"
+  }
+}
+
+test "the entries that apply, and how each allowance stands, match the model" {
+  var kinds = Set<Text>()
+  in_random_worlds((draft, case) => {
+    run = fly(draft, case)
+    var expected = List<(List<Text>, List<Text>)>()
+    for i, entry in draft.entries {
+      if not all_out(draft, run.failed, entry) { continue }
+      var lines = List<Text>()
+      for allowance in entry.allowances {
+        words = model_standing(draft, case, run, run.stopwatches[i], allowance)
+        kinds.add(words.cut(' ').0)
+        lines.push("{allowance.name}: {words}")
+      }
+
+      expected.push((entry.combination, lines))
+    }
+
+    found = assess(Tables(draft), case).entries.map(entry => {
+      (entry.combination, entry.allowances.map(each => "{each.name}: {as_words(each.standing)}"))
+    })
+
+    expect found == expected
+  })
+
+  expect kinds == Set.of(["backup", "condition", "minutes", "flights", "usable"])
+}
+
 test "one more fault, at any point in the history, never makes the verdict better" {
   in_random_worlds((draft, case) => {
     rules = Tables(draft)
@@ -260,6 +313,15 @@ test "each repair gives what it promises, with no wasted work, and no single rep
       expect is_suggested == (after_repairs(draft, case, [name]) > present)
     }
 
+    // The smallest come first, and among those the best. None is given twice.
+    for i in 1..found.repairs.size {
+      (first, second) = (found.repairs[i - 1], found.repairs[i])
+      expect (first.components.size, as_left(second.verdict))
+        <= (second.components.size, as_left(first.verdict))
+    }
+
+    expect found.repairs.all(repair => repair.components.is_sorted())
+    expect Set.of(found.repairs.map(repair => repair.components)).size == found.repairs.size
     expect found.repairs.any(repair => repair.verdict is :unrestricted) == (present != free)
   })
 }
