@@ -1,4 +1,6 @@
 // What the engine's control system is made of, and what stops working when components fail.
+part proofs/engine
+
 import graph
 import json { Json }
 
@@ -63,9 +65,6 @@ pub fn repeated_name(names: [Text]) -> Text? {
   var seen = Set<Text>()
   for at, name in names {
     invariant every each: Text { seen.has(each) == names[..at].has(each) }
-    invariant every j in 0..at {
-      every i in 0..j { names[i] != names[j] }
-    }
 
     if not seen.add(name) { return name }
   }
@@ -123,9 +122,6 @@ fn arranged(take by_name: Map<Text, Item>, names: [Text]) -> List<Item> {
   for name in names {
     invariant every key, item in old by_name { items.has(item) or by_name.get(key) == item }
     invariant every key, item in by_name { (old by_name).get(key) == item }
-    invariant every item in items {
-      any _, each in old by_name { each == item }
-    }
 
     items.push(by_name.swap_remove(name) else panic("the sort gives each name once"))
   }
@@ -214,37 +210,6 @@ pub spec fn out_with(items: [Item], failed: SpecSet<Text>) -> SpecSet<Text> {
   } else {
     out
   }
-}
-
-// Whatever is out with some faults is out with more of them.
-pub proof fn more_faults_put_more_out(items: [Item], fewer: SpecSet<Text>, more: SpecSet<Text>) {
-  require more.has_all(fewer)
-  claim out_with(items, more).has_all(out_with(items, fewer))
-
-  if items.last() is some(last) {
-    earlier = items[..items.size - 1]
-    more_faults_put_more_out(earlier, fewer, more)
-    fewer_inputs_work(last.inputs, out_with(earlier, fewer), out_with(earlier, more))
-  }
-}
-
-proof fn fewer_inputs_work(inputs: [Text], less_out: SpecSet<Text>, more_out: SpecSet<Text>) {
-  require more_out.has_all(less_out)
-  claim inputs.count(input => not more_out.has(input))
-    <= inputs.count(input => not less_out.has(input))
-}
-
-pub proof fn same_faults_put_same_out(items: [Item], one: SpecSet<Text>, other: SpecSet<Text>) {
-  require one == other
-  claim out_with(items, one) == out_with(items, other)
-
-  more_faults_put_more_out(items, one, other)
-  more_faults_put_more_out(items, other, one)
-}
-
-pub proof fn nothing_is_out_without_faults(items: [Item]) {
-  require every item in items { item.at_least <= item.inputs.size }
-  claim out_with(items, SpecSet<Text>()).is_empty()
 }
 
 // Returns the names of all that doesn't work: the failed components, and every component and

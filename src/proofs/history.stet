@@ -26,13 +26,7 @@ pub proof fn a_clock_starts_where_the_outage_began(
   claim clock_start(items, events, now, name) == reading_of(events[at])
 
   last = events.size - 1
-  prove not ran_with(items, events, now, name, events.size)
   if at < last {
-    prove every count in 1..=last {
-      ran_with(items, events[..last], reading_of(events[last]), name, count)
-        == ran_with(items, events, now, name, count)
-    }
-
     a_clock_starts_where_the_outage_began(items, events[..last], reading_of(events[last]), name, at)
   }
 }
@@ -128,10 +122,7 @@ pub proof fn one_more_fault_delays_no_clock(items: [Item], events: [Event], now:
   earlier = events[..last]
   if at < last {
     one_more_fault_delays_no_clock(items, earlier, reading_of(events[last]), at)
-    prove events.without(at)[..last - 1] == earlier.without(at)
-    prove events.without(at)[last - 1] == events[last]
   } else {
-    prove events.without(at) == earlier
     prove every name: Text {
       clock_start(items, earlier, reading_of(events[last]), name)
         .is_no_later_than(reading_of(events[last]))

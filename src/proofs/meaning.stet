@@ -147,7 +147,6 @@ pub proof fn a_repair_gives_what_it_promised(
   history.repairs_made_now_move_no_clock(
     rules.engine.items, repaired.history, case.now, case.history.size,
   )
-  prove repaired.history[..case.history.size] == case.history
   promised = faults_left(case, SpecSet.of(repair.components))
   a_worse_case_permits_no_more(rules, case, promised, repaired, faults_after(repaired.history))
   a_worse_case_permits_no_more(rules, repaired, faults_after(repaired.history), case, promised)

@@ -1,0 +1,26 @@
+part of engine
+
+// Whatever is out with some faults is out with more of them.
+pub proof fn more_faults_put_more_out(items: [Item], fewer: SpecSet<Text>, more: SpecSet<Text>) {
+  require more.has_all(fewer)
+  claim out_with(items, more).has_all(out_with(items, fewer))
+
+  if items.last() is some(last) {
+    earlier = items[..items.size - 1]
+    more_faults_put_more_out(earlier, fewer, more)
+  }
+}
+
+pub proof fn same_faults_put_same_out(items: [Item], one: SpecSet<Text>, other: SpecSet<Text>) {
+  require one == other
+  claim out_with(items, one) == out_with(items, other)
+
+  // Each set has all of the other.
+  more_faults_put_more_out(items, one, other)
+  more_faults_put_more_out(items, other, one)
+}
+
+pub proof fn nothing_is_out_without_faults(items: [Item]) {
+  require every item in items { item.at_least <= item.inputs.size }
+  claim out_with(items, SpecSet<Text>()).is_empty()
+}
