@@ -44,7 +44,8 @@ too. An entry's clock starts when the last of its combination goes out.
 [examples/cases.json](examples/cases.json) is a list of cases. Each has a `name`, a `history` of
 `fault` and `repair` events with the oldest first, and a reading `now`. The `hours` and `flights` of
 an event and of `now` are the engine's running totals. A case may list the `conditions` that are met,
-and the length of the `next_flight`, which then has to fit in the time that's left.
+and the length of the `next_flight`, which then has to fit in the time that's left. Without one, a
+minute has to be left.
 
 ## The answer
 - The **deciding combination** is a set of faults that gives the verdict by itself, with none to spare.
@@ -67,25 +68,49 @@ fn forbidden_cases(tables_json: [u8], cases_json: [u8]) -> List<Text> {
 ```
 
 ## What's proved
-These hold for all loaded tables and all faults. Loading the tables, and passing a case's events and
-conditions to the proved code, are only tested.
-- A component or function is out exactly when it has failed or too few of its inputs work. This relies
-  on their being sorted by dependency, which is checked whenever tables are loaded.
-- Dispatch is only allowed if each fault has an allowance of its own, none of whose backups has failed.
-- What a verdict grants, the tables permit: no essential function is lost, and each entry that applies
-  has an allowance whose backups work, whose conditions are met, and whose limits cover the minutes
-  and flights granted. Those cover the next flight.
-- The tables permit nothing better, so the time left is exact to the minute, and dispatch is never
+These hold of `assess`, which the command and the library's users call, for all tables and all cases.
+[src/meaning.stet](src/meaning.stet) says what the right verdict is, from the tables and the case alone.
+- **The tables that are applied are the ones that were drafted.** No component, function, condition or
+  entry is dropped, added or changed on the way from a `Draft`.
+- **A case is accepted exactly when it's valid:** its names are declared, its events are about
+  components, no reading goes backward, and nothing is repaired unless it had failed.
+- **A component or function is out exactly when it has failed or too few of its inputs work.** The
+  assessment's lists of faults, unlisted faults and losses hold just those that they should.
+- **Nobody flies with a fault that has no allowance, on a failed backup, or past a limit.** Each
+  unrepaired fault has an allowance of its own. None of its backups is out, and its limits cover all
+  the minutes and flights since the fault was reported, along with those that are granted.
+- **What a verdict grants, the tables permit:** no essential function is lost, and each entry that
+  applies has an allowance whose backups work, whose conditions are met, and whose limits cover the
+  minutes and flights granted. Those cover the next flight.
+- **The tables permit nothing better,** so the time left is exact to the minute, and dispatch is never
   forbidden without cause.
-- Recording an event never changes the clock of an earlier fault, or of anything lost with it.
-- The verdict shown with a repair is the one that the remaining faults get.
+- **A clock starts at the reading where its outage began,** which is the last one up to which the
+  engine ran with that item working. No later fault restarts it.
+- **One more fault never makes the verdict better,** wherever it's put in the history. The same holds
+  for the sets of faults that the searches compare.
+- **A suggested repair gives just the verdict that it promises,** once it's entered in the history at
+  the present reading.
+
+In the report, the words UNRESTRICTED, TIME LIMITED and FORBIDDEN are proved to be chosen for just those
+verdicts, and "no limit" for just the usable allowances that have none.
+
+The proofs start from a `Draft` and a `Case`, and not from their JSON. They cover the calls that return,
+so they don't rule out a panic. They rely on the items being sorted by dependency with none left out,
+which is checked whenever tables are loaded.
 
 ## What's only tested
 On 3,000 random sets of tables and histories, against a model that flies a minute at a time:
-- that a whole case, from its events to its assessment, gets the right verdict and lost functions
-- that one more fault never makes a verdict better
-- what's said above of the deciding combination and the repairs.
+- what's said under "The answer" of the deciding combination and of which repairs are suggested
+- that each suggested repair improves the verdict, and the order in which they're given
+- which entries are reported, and the time left or the reason given for each allowance.
 
-Reading and checking the JSON, the reasons given for each allowance and the printed report are tested
-by examples. test/large.py runs 2,000 sensors with 300 faults, a history of 20,000 events and a batch
-of 4,950 cases, each in well under a second.
+The model also checks the verdicts and the losses, in case a claim says the wrong thing.
+
+By examples:
+- reading the JSON, including the defaults, the fields that can't be left out, and hours and minutes
+- which tables are accepted or refused, and the words for each mistake
+- the rest of the printed report, including its numbers and which line each verdict goes on
+- the command's exit codes, and that it prints no verdicts if any case is mistaken.
+
+test/large.py runs 2,000 sensors with 300 faults, a history of 20,000 events and a batch of 4,950
+cases, each in well under a second.

@@ -1,7 +1,7 @@
 // Finds the faults that decide a verdict, and the repairs that would improve it.
 //
 // There can be exponentially many such sets, so these searches don't list them all. They rely on
-// the rule that one more fault never makes a verdict better.
+// the rule that one more fault never makes a verdict better (`more_faults_are_never_better`).
 import ./engine { members }
 import ./tables { Tables }
 import ./verdict { Situation, Verdict, is_best, judge }
