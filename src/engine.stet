@@ -187,6 +187,12 @@ pub spec fn has_role(items: [Item], name: Text, role: Role) -> Bool {
   any item in items { item.name == name and item.role == role }
 }
 
+pub spec fn are_declared(items: [Item], names: [Text]) -> Bool {
+  every name in names {
+    any item in items { item.name == name }
+  }
+}
+
 pub fn Engine.role(self, name: Str) -> Role? {
   claim every role: Role { (result == role) == has_role(@items, name, role) }
 

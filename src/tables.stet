@@ -1,6 +1,8 @@
 // The dispatch tables: what may be carried, with which backups, and for how long.
 import json { Json }
-import ./engine { Component, Engine, EngineError, Function, Name, is_made_of, repeated_name }
+import ./engine {
+  Component, Engine, EngineError, Function, Item, Name, are_declared, is_made_of, repeated_name,
+}
 import ./hours { Count, Hours }
 
 // One way to carry an entry's combination. It can be used while all its backups work, all its
@@ -42,6 +44,15 @@ pub type Tables {
   pub readonly listed: Set<Text>,
 }
   claim every name: Text { @listed.has(name) == is_listed(@entries, name) }
+  // A misspelled backup would never be out, and a misspelled combination would never apply.
+  claim every entry in @entries { is_all_declared(entry, @engine.items, @conditions) }
+
+spec fn is_all_declared(entry: Entry, items: [Item], conditions: Set<Text>) -> Bool {
+  are_declared(items, entry.combination) and every allowance in entry.allowances {
+    are_declared(items, allowance.backups)
+      and every condition in allowance.conditions { conditions.has(condition) }
+  }
+}
 
 pub spec fn is_listed(entries: [Entry], name: Text) -> Bool {
   any entry in entries { entry.combination == [name] and entry.allowances.size > 0 }
@@ -67,6 +78,8 @@ pub TablesError is Shown {
 }
 
 fn check_items(engine: Engine, names: [Name]) {
+  claim succeeds == are_declared(engine.items, names)
+
   for name in names {
     if engine.role(name) is none { fail TablesError.unknown_item(name) }
   }
@@ -79,6 +92,8 @@ pub fn check_conditions(declared: Set<Text>, names: [Name]) {
 }
 
 fn check_entry(entry: Entry, engine: Engine, conditions: Set<Text>) {
+  claim if succeeds { is_all_declared(entry, engine.items, conditions) }
+
   check_items(engine, entry.combination)
   if repeated_name(entry.combination) is some(name) {
     fail TablesError.repeated_in_combination(name)

@@ -54,6 +54,25 @@ test "every name has to be declared" {
   ) fails TablesError.unknown_condition("wet")
 }
 
+test "an undeclared name is refused, wherever it is in the entries" {
+  var draft = json.decode_strict<Draft>(tables_json)
+  edit entry = draft.entries[each(0..draft.entries.size)]
+  if entry.allowances.is_empty() or each(true, false) {
+    entry.combination.insert(each(0..=entry.combination.size), "typo")
+    expect Tables(draft) fails TablesError.unknown_item("typo")
+    return
+  }
+
+  edit allowance = entry.allowances[each(0..entry.allowances.size)]
+  if each(true, false) {
+    allowance.backups.insert(each(0..=allowance.backups.size), "typo")
+    expect Tables(draft) fails TablesError.unknown_item("typo")
+  } else {
+    allowance.conditions.insert(each(0..=allowance.conditions.size), "typo")
+    expect Tables(draft) fails TablesError.unknown_condition("typo")
+  }
+}
+
 test "an empty or ambiguous entry is refused" {
   expect with_entries(`{"combination": [], "allowances": []}`) fails json.Error { .. }
   expect with_entries(
