@@ -23,6 +23,7 @@ pub data Item { name: Text, role: Role, inputs: List<Text>, at_least: Int }
 pub type Engine { pub readonly items: List<Item>, roles: Map<Text, Role> }
   claim is_in_order(@items)
   claim every item in @items { item.at_least <= item.inputs.size }
+  claim every item in @items { has_sound_inputs(item, @items) }
   claim every item in @items { @roles.get(item.name) == item.role }
   claim every name, _ in @roles {
     any item in @items { item.name == name }
@@ -34,6 +35,13 @@ spec fn is_in_order(items: [Item]) -> Bool {
     not items[j].inputs.has(items[j].name) and every i in 0..j {
       items[i].name != items[j].name and not items[i].inputs.has(items[j].name)
     }
+  }
+}
+
+// An undeclared input would never be out, and one that was listed twice would be its own backup.
+spec fn has_sound_inputs(item: Item, items: [Item]) -> Bool {
+  are_declared(items, item.inputs) and every j in 0..item.inputs.size {
+    every i in 0..j { item.inputs[i] != item.inputs[j] }
   }
 }
 
@@ -87,6 +95,10 @@ fn in_dependency_order(items: [Item]) -> List<Item> {
     (every item in items { result.has(item) }) and every item in result { items.has(item) }
   }
 
+  claim if succeeds {
+    every item in items { has_sound_inputs(item, items) }
+  }
+
   if repeated_name(items.map(item => item.name)) is some(name) {
     fail EngineError.declared_twice(name)
   }
@@ -94,7 +106,6 @@ fn in_dependency_order(items: [Item]) -> List<Item> {
   by_name = Map.of(items, item => (item.name, item))
   var edges = List<(Text, Text)>()
   for item in items {
-    // A source that was listed twice would count as its own backup.
     if repeated_name(item.inputs) is some(input) {
       fail EngineError.repeated_input(item.name, input)
     }

@@ -49,6 +49,24 @@ test "a mistaken description is refused" {
   expect Engine([part("a", ["f"])], [voted("f", 1, ["a"])]) fails EngineError.circular(_)
 }
 
+test "an undeclared or repeated input is refused, wherever it is in the list" {
+  var components: List<Component> = [part("a"), part("b"), part("c")], functions = List<Function>()
+  var inputs: List<Name> = ["a", "b", "c"]
+  extra = each("a", "b", "c", "typo")
+  inputs.insert(each(0..=3), extra)
+  if each(true, false) {
+    components.push(part("x", inputs))
+  } else {
+    functions.push(voted("x", 1, inputs))
+  }
+
+  if extra == "typo" {
+    expect Engine(components, functions) fails EngineError.unknown_input("x", "typo")
+  } else {
+    expect Engine(components, functions) fails EngineError.repeated_input("x", extra)
+  }
+}
+
 test "each mistake has its own words" {
   (mistake, words) = each(
     (EngineError.declared_twice("a"), "a is declared twice"),
