@@ -48,7 +48,9 @@ and the length of the `next_flight`, which then has to fit in the time that's le
 minute has to be left.
 
 ## The answer
-- The **deciding combination** is a set of faults that gives the verdict by itself, with none to spare.
+- The **deciding combination** is a set of faults that would still give the verdict if all the others
+  were repaired now, with none to spare. Its clocks may have been started by a fault outside it, such
+  as a shared supply's. If several sets would do, just one is given.
 - The **repairs** include every single repair that helps, at least one way to a better verdict, and at
   least one way to unrestricted. No set has a repair that it could do without, but a smaller set may
   exist, and not every set is listed.

@@ -1,4 +1,4 @@
-import ./src/sample { example_tables, fault, limited, with_null_field, without_field }
+import ./src/sample { example_tables, fault, hours_of, limited, with_null_field, without_field }
 
 fn case_with(faults: List<Text>, conditions: List<Name> = []) -> Case {
   now = Reading { hours: Hours { minutes: 90 }, flights: 1 }
@@ -39,6 +39,36 @@ fn entry_of(name: Text, allowances: List<(Text, Standing)>) -> EntryFinding {
 fn usable(time: Str) -> Standing {
   :time_limited(left) = limited(time) else panic("it's limited")
   :usable(left)
+}
+
+fn entry_for(name: Name, allowances: List<Allowance>) -> Entry {
+  Entry { combination: [name], allowances }
+}
+
+fn for_hours(name: Name, limit: Str) -> Allowance {
+  Allowance { name, backups: [], hours: hours_of(limit) }
+}
+
+fn case_at(now: Str, flights: Count, events: List<Event>) -> Case {
+  Case { name: "case", history: events, now: Reading { hours: hours_of(now), flights } }
+}
+
+test "a deciding fault keeps the clock that another fault started" {
+  rules = Tables(Draft {
+    components: [Component { name: "supply" }, Component { name: "probe", needs: ["supply"] }],
+    entries: [
+      entry_for("supply", [for_hours("S", "500")]),
+      entry_for("probe", [for_hours("P", "50")]),
+    ],
+  })
+
+  (supply, probe) = (fault("supply"), fault("probe", "60"))
+  found = assess(rules, case_at("61", 0, [supply, probe]))
+  expect found.verdict == :forbidden and found.deciding_faults == ["probe"]
+
+  repair = Event { ..fault("supply", "61"), event: :repair }
+  expect assess(rules, case_at("61", 0, [supply, probe, repair])).verdict == :forbidden
+  expect assess(rules, case_at("61", 0, [probe])).verdict == limited("49")
 }
 
 test "a misspelled condition is refused" {

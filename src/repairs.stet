@@ -20,7 +20,8 @@ fn pared_down(names: [Text], is_enough: fn(Set<Text>) -> Bool) -> List<Text> {
   names.filter(name => kept.has(name))
 }
 
-// Returns faults that give the engine's verdict by themselves, and wouldn't with any one repaired.
+// Returns faults that would still give the engine's verdict if the others were repaired now, and
+// wouldn't with any one more repaired.
 pub fn deciding_faults(rules: Tables, situation: Situation) -> List<Text> {
   failed = situation.history.failed
   present = judge(rules, situation, failed)
