@@ -48,6 +48,8 @@ and the length of the `next_flight`, which then has to fit in the time that's le
 minute has to be left.
 
 ## The answer
+- A **better** verdict is one with more minutes left, and flights only break a tie. So "1 flight left",
+  with no limit in hours, ranks above "482:00 hours left". The repairs and the proofs use this order.
 - The **deciding combination** is a set of faults that would still give the verdict if all the others
   were repaired now, with none to spare. Its clocks may have been started by a fault outside it, such
   as a shared supply's. If several sets would do, just one is given.

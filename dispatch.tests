@@ -71,6 +71,23 @@ test "a deciding fault keeps the clock that another fault started" {
   expect assess(rules, case_at("61", 0, [probe])).verdict == limited("49")
 }
 
+test "a limit in flights alone ranks above any limit in hours" {
+  by_flights = Allowance { name: "F", backups: ["b"], flights: 10 }
+  harmless = Allowance { name: "B", backups: [], unrestricted: true }
+  rules = Tables(Draft {
+    components: [Component { name: "a" }, Component { name: "b" }],
+    entries: [entry_for("a", [for_hours("H", "500"), by_flights]), entry_for("b", [harmless])],
+  })
+
+  one_flight =
+    Verdict.time_limited(Remaining { minutes: remaining.unlimited, flights: remaining.exactly(1) })
+  expect assess(rules, case_at("18", 9, [fault("a")])).verdict == one_flight
+
+  found = assess(rules, case_at("18", 9, [fault("a"), fault("b")]))
+  expect found.verdict == limited("482")
+  expect found.repairs.has(Repair { components: ["b"], verdict: one_flight })
+}
+
 test "a misspelled condition is refused" {
   expect assess(example_tables(), case_with([], ["no_ice"])) fails TablesError.unknown_condition(
     "no_ice"
