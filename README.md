@@ -76,6 +76,8 @@ These hold of `assess`, which the command and the library's users call, for all 
 [src/meaning.stet](src/meaning.stet) says what the right verdict is, from the tables and the case alone.
 - **The tables that are applied are the ones that were drafted.** No component, function, condition or
   entry is dropped, added or changed on the way from a `Draft`.
+- **Tables with an undeclared name are never accepted,** so a misspelled backup, supply or source can't
+  pass for one that works. Nor can a source be listed twice, and count as its own backup.
 - **A case is accepted exactly when it's valid:** its names are declared, its events are about
   components, no reading goes backward, and nothing is repaired unless it had failed.
 - **A component or function is out exactly when it has failed or too few of its inputs work.** The
@@ -112,7 +114,7 @@ The model also checks the verdicts and the losses, in case a claim says the wron
 
 By examples:
 - reading the JSON, including the defaults, the fields that can't be left out, and hours and minutes
-- which tables are accepted or refused, and the words for each mistake
+- that sound tables are accepted, the other reasons for refusing them, and the words for each mistake
 - the rest of the printed report, including its numbers and which line each verdict goes on
 - the command's exit codes, and that it prints no verdicts if any case is mistaken.
 
