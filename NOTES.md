@@ -4,14 +4,7 @@
 The spec is silent on these. Each answer is what the program does today.
 
 - **Should "1 flight left" outrank "482:00 hours left"?** It does, since minutes are compared first and the former has no limit in hours. It matters when an entry has a choice of allowances, such as 500 hours, or 10 flights with a backup. After 18 hours and 9 flights, the verdict is 1 flight. If that backup fails, it's 482 hours, and repairing the backup is suggested. No limit is passed, but the verdict can understate what's allowed. The alternative is to give every choice that no other beats in both hours and flights.
-- **Should the deciding combination name the fault that started a clock?** It needn't. If a supply put a 50-hour probe out 61 hours ago, and the probe itself failed an hour ago, the probe alone may be named. The alternative is a set that gives the verdict with the other faults left out of the history.
 - **May a verdict be UNRESTRICTED if it depends on a relief condition?** Yes. The report doesn't repeat the conditions that a verdict depends on, and the time left assumes that they stay met. The alternative is to list them with the verdict.
-- **Should a past overrun be reported?** It isn't, since only the present is judged. A fault that's carried for 900 hours on a 500-hour allowance and then repaired leaves a plain UNRESTRICTED.
-- **How long must a repair hold before the fault gets a new clock?** One minute or one flight. So an intermittent fault can have its whole allowance again each time that it's cleared.
-- **Are the hours engine hours or calendar hours?** They're taken as engine hours, read from the same meter as the history. Time on the ground doesn't count.
-- **May two faults be carried together if only each alone is listed?** Yes, as long as each one's backups still work. To restrict or forbid a pair, list it.
-- **Can an allowance for a combination excuse a fault that has none of its own?** No. A combination only ever adds a restriction.
-- **Does an entry apply to a component that is sound but has lost its supply or channel?** Yes, since it's just as unavailable, and its clock runs from when it stopped working. But such a component doesn't need an entry, as a failed one does. So a probe with no entry forbids dispatch if it fails, but not if its supply fails and the supply has an allowance.
 
 ## Rules that must always hold
 1. A failed component never serves as the backup that excuses another fault. Nor does anything that it has put out of action.
@@ -23,9 +16,15 @@ The spec is silent on these. Each answer is what the program does today.
 
 ## Other rules
 - Where an entry has several usable allowances, the verdict is the most minutes that every entry can cover, and then the most flights. Both numbers come from the same allowance of each entry.
+- Faults that are listed singly may be carried together while their backups work. To restrict or forbid a pair, list it.
+- A combination never excuses a fault that has no allowance of its own. It only ever adds a restriction.
+- Entries apply to a sound component that has lost its supply or channel, and its clock runs from when it stopped working. But it needs no entry of its own, as a failed one does.
+- The deciding combination needn't name the fault that started a clock.
+- Only the present is judged, so a past overrun isn't reported.
+- Hours are engine hours, read from the same meter as the history. Time on the ground doesn't count.
 - Dispatch needs at least one minute and one flight left. A flight that ends exactly on the limit is allowed.
 - Every allowance of an entry runs on that entry's clock. If a backup fails and a shorter allowance takes over, it may have run out already.
-- Reporting a known fault again changes nothing. A repair only stops a clock if the engine then runs with that item working, so a repair and a new fault at the same reading leave the clock running.
+- Reporting a known fault again changes nothing. A repair that holds for a minute or a flight gives a new clock, but a repair and a new fault at the same reading leave the old one running.
 - A fault counts from its own reading. To count the flight on which it appeared, give the flights completed before that one.
 - Tables are refused for an unknown field, an undeclared name, a circular dependency, two entries for one combination, a name that two items or two allowances share, or a name repeated among an item's inputs or in a combination.
 - A case is refused for an unknown field or name, a reading that goes backward, a fault in a function, or a repair of something that hadn't failed. The command then prints no verdicts at all.
