@@ -1,5 +1,9 @@
-import /dispatch { AllowanceFinding, Repair }
+import /dispatch { AllowanceFinding, Case, Repair, assess }
+import ./engine { Component, Name }
+import ./history { Reading }
 import ./remaining { exactly, unlimited }
+import ./sample { fault, hours_of }
+import ./tables { Allowance, Draft, Entry, Tables }
 
 fn left(minutes: Int?, flights: Int?) -> Remaining {
   Remaining {
@@ -54,4 +58,90 @@ test "a limit in flights alone is shown for the case, its allowance and a repair
     "  a under A\u{FFFD}: 3 flights left",
     "  repair a: TIME LIMITED, 9 flights left",
   ]
+}
+
+fn allow(name: Name, limit: Str?, flights: Int?, backups: List<Name> = []) -> Allowance {
+  hours = limit.map(text => hours_of(text))
+  Allowance { name, backups, hours, flights, unrestricted: hours is none and flights is none }
+}
+
+// A probe may be carried for 500 hours with its spare working, or for 10 flights with no backup.
+fn hours_or_flights() -> List<Allowance> {
+  [allow("H", "500", none, ["spare"]), allow("F", none, 10)]
+}
+
+fn probe_tables(probe: List<Allowance>, valve: List<Allowance> = []) -> Tables {
+  var entries: List<Entry> = [
+    Entry { combination: ["probe"], allowances: probe },
+    Entry { combination: ["spare"], allowances: [allow("S", none, none)] },
+  ]
+  if not valve.is_empty() {
+    entries.push(Entry { combination: ["valve"], allowances: valve })
+  }
+
+  Tables(Draft {
+    components: [
+      Component { name: "probe" },
+      Component { name: "spare" },
+      Component { name: "valve" },
+    ],
+    conditions: ["no_icing", "not_etops"],
+    entries,
+  })
+}
+
+// The probe failed on a new engine, and the others have failed just now.
+fn probe_case(others: [Str] = [], now: Str = "18", flights: Int = 9) -> Case {
+  Case {
+    name: "x",
+    history: [fault("probe")] + others.map(name => fault(name, now, flights)),
+    now: Reading { hours: hours_of(now), flights },
+  }
+}
+
+// The report's lines for the verdict, the deciding combination and the repairs.
+fn answer(rules: Tables, case: Case) -> List<Text> {
+  report = render(case.name, assess(rules, case))
+  lines = report.lines().map(line => "{line.trim()}")
+  lines.filter(line => ["x: ", "deciding ", "repair "].any(start => line.starts_with(start)))
+}
+
+test "a limit in flights doesn't hide a choice in hours" {
+  rules = probe_tables(hours_or_flights())
+  expect answer(rules, probe_case())[0] == "x: TIME LIMITED, 1 flight left, or 482:00 hours left"
+}
+
+test "an allowance that can't cover the next flight gives no choice" {
+  rules = probe_tables(hours_or_flights())
+  long_flight = Case { ..probe_case(), next_flight: hours_of("482:01") }
+  expect answer(rules, long_flight)[0] == "x: TIME LIMITED, 1 flight left"
+  expect answer(rules, probe_case([], "20", 10))[0] == "x: TIME LIMITED, 480:00 hours left"
+}
+
+test "a failed backup takes a choice away, and its repair gives that back" {
+  backed_flights: List<Allowance> = [allow("H", "500", none), allow("F", none, 10, ["spare"])]
+  (allowances, time_left) = each((hours_or_flights(), "1 flight"), (backed_flights, "482:00 hours"))
+  expect answer(probe_tables(allowances), probe_case(["spare"])) == [
+    "x: TIME LIMITED, {time_left} left",
+    "deciding combination: probe, spare",
+    "repair probe: UNRESTRICTED",
+    "repair spare: TIME LIMITED, 1 flight left, or 482:00 hours left",
+  ]
+}
+
+test "a choice that another beats isn't given" {
+  rules = probe_tables(hours_or_flights(), [allow("V", "100", 40)])
+  expect answer(rules, probe_case(["valve"])) == [
+    "x: TIME LIMITED, 100:00 hours and 40 flights left",
+    "deciding combination: valve",
+    "repair valve: TIME LIMITED, 1 flight left, or 482:00 hours left",
+    "repair probe + valve: UNRESTRICTED",
+  ]
+}
+
+test "the choices of two entries are combined, with the most minutes first" {
+  rules = probe_tables(hours_or_flights(), [allow("V", "600", 5), allow("W", "100", 40)])
+  expect answer(rules, probe_case(["valve"]))[0]
+    == "x: TIME LIMITED, 600:00 hours and 1 flight left, or 482:00 hours and 5 flights left, "
+      + "or 100:00 hours and 40 flights left"
 }
