@@ -5,7 +5,7 @@ part proofs/meaning
 import ../dispatch { Assessment, Case, Repair, assess }
 import ./engine { has_role, members, more_faults_put_more_out, out_with, same_faults_put_same_out }
 import ./history { Event, clock_start, faults_after, is_open_fault, is_possible, out_after }
-import ./remaining { Remaining, no_limits }
+import ./remaining { Remaining, is_within, no_limits }
 import ./repairs
 import ./tables { Allowance, Entry, Tables, is_listed }
 import ./verdict { Situation, Verdict, granted, has_room, is_no_better }
@@ -65,7 +65,7 @@ spec fn permits(rules: Tables, case: Case, faults: SpecSet<Text>, wanted: Remain
     }
 }
 
-// The tables permit what `outcome` grants, and nothing better.
+// The tables permit what `outcome` grants, and it grants all that they permit.
 pub spec fn is_verdict_with(
   rules: Tables,
   case: Case,
@@ -75,7 +75,9 @@ pub spec fn is_verdict_with(
   outcome != :time_limited(no_limits)
     and (if granted(outcome) is some(left) { permits(rules, case, faults, left) })
     and every wanted: Remaining {
-      if permits(rules, case, faults, wanted) { granted(outcome) is some(left) and wanted <= left }
+      if permits(rules, case, faults, wanted) {
+        granted(outcome) is some(left) and is_within(wanted, left)
+      }
     }
 }
 

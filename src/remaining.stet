@@ -20,6 +20,11 @@ pub fn Remaining.covers(self, wanted: Remaining) -> Bool {
   @minutes >= wanted.minutes and @flights >= wanted.flights
 }
 
+// Whether `wanted` asks for no more minutes, and no more flights, than `choice` gives.
+pub spec fn is_within(wanted: Remaining, choice: Remaining) -> Bool {
+  wanted.minutes <= choice.minutes and wanted.flights <= choice.flights
+}
+
 pub spec fn all_cover(offers: [List<Remaining>], wanted: Remaining) -> Bool {
   every choices in offers {
     any choice in choices { choice.covers(wanted) }

@@ -4,7 +4,9 @@ part proofs/verdict
 import ./engine { members, more_faults_put_more_out, out_with }
 import ./history { History }
 import ./hours { Count, Hours }
-import ./remaining { Amount, Remaining, all_cover, best_shared, exactly, no_limits, unlimited }
+import ./remaining {
+  Amount, Remaining, all_cover, best_shared, exactly, is_within, no_limits, unlimited,
+}
 import ./tables { Allowance, Entry, Tables, is_listed }
 
 pub type FlightTime = Hours where it.minutes > 0, "must be at least a minute"
@@ -110,14 +112,14 @@ pub spec fn is_best(
     and (if granted(outcome) is some(left) { permits(rules, situation, faults, left) })
     and every wanted: Remaining {
       if permits(rules, situation, faults, wanted) {
-        granted(outcome) is some(left) and wanted <= left
+        granted(outcome) is some(left) and is_within(wanted, left)
       }
     }
 }
 
 // Whether `outcome` grants no more than `other` does.
 pub spec fn is_no_better(outcome: Verdict, other: Verdict) -> Bool {
-  if granted(outcome) is some(left) { granted(other) is some(more) and left <= more }
+  if granted(outcome) is some(left) { granted(other) is some(more) and is_within(left, more) }
 }
 
 pub fn applies(entry: Entry, out: Set<Text>) -> Bool {
@@ -218,12 +220,12 @@ fn Situation.offers(self, entries: [Entry], out: Set<Text>) -> List<List<Remaini
 // Judges the engine as if it carried just these of its faults, and the others had been repaired a
 // moment ago.
 pub fn judge(rules: Tables, situation: Situation, faults: Set<Text>) -> Verdict {
-  // The tables permit what is granted, and nothing better.
+  // The tables permit what is granted, and all that they permit is granted.
   claim if granted(result) is some(left) { permits(rules, situation, members(faults), left) }
 
   claim every wanted: Remaining {
     if permits(rules, situation, members(faults), wanted) {
-      granted(result) is some(left) and wanted <= left
+      granted(result) is some(left) and is_within(wanted, left)
     }
   }
 
