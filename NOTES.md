@@ -3,19 +3,19 @@
 ## Open questions about the spec
 The spec is silent on these. Each answer is what the program does today.
 
-- **Should "1 flight left" outrank "482:00 hours left"?** It does, since minutes are compared first and the former has no limit in hours. It matters when an entry has a choice of allowances, such as 500 hours, or 10 flights with a backup. After 18 hours and 9 flights, the verdict is 1 flight. If that backup fails, it's 482 hours, and repairing the backup is suggested. No limit is passed, but the verdict can understate what's allowed. The alternative is to give every choice that no other beats in both hours and flights.
 - **May a verdict be UNRESTRICTED if it depends on a relief condition?** Yes. The report doesn't repeat the conditions that a verdict depends on, and the time left assumes that they stay met. The alternative is to list them with the verdict.
 
 ## Rules that must always hold
 1. A failed component never serves as the backup that excuses another fault. Nor does anything that it has put out of action.
 2. A fault without a listed allowance forbids dispatch.
-3. Remaining time is exact in minutes, and nobody is dispatched past an hour or flight limit.
+3. Remaining time is exact in minutes, and nobody is dispatched past an hour or flight limit, whichever choice they take.
 4. A second fault never restarts the first one's clock.
-5. One more fault never makes the verdict better.
-6. A suggested repair gives just the verdict that it promises.
+5. The tables permit every choice that's given, and all that they permit is within one of the choices.
+6. One more fault never adds a choice that wasn't already permitted.
+7. A suggested repair gives just the verdict that it promises, and never takes away anything that was permitted.
 
 ## Other rules
-- Where an entry has several usable allowances, the verdict is the most minutes that every entry can cover, and then the most flights. Both numbers come from the same allowance of each entry.
+- Among repairs of one size, two verdicts of which neither is better are ordered by the first choice in which they differ, with the most minutes first, and then the most flights.
 - Faults that are listed singly may be carried together while their backups work. To restrict or forbid a pair, list it.
 - A combination never excuses a fault that has no allowance of its own. It only ever adds a restriction.
 - Entries apply to a sound component that has lost its supply or channel, and its clock runs from when it stopped working. But it needs no entry of its own, as a failed one does.

@@ -48,18 +48,24 @@ and the length of the `next_flight`, which then has to fit in the time that's le
 minute has to be left.
 
 ## The answer
-- A **better** verdict is one with more minutes left, and flights only break a tie. So "1 flight left",
-  with no limit in hours, ranks above "482:00 hours left". The repairs and the proofs use this order.
-- The **deciding combination** is a set of faults that would still give the verdict if all the others
-  were repaired now, with none to spare. Its clocks may have been started by a fault outside it, such
-  as a shared supply's. If several sets would do, just one is given.
+- A time limited verdict gives every **choice** of time left, as in `TIME LIMITED, 1 flight left, or
+  482:00 hours left`. A choice is an amount of minutes and of flights, either of which may have no
+  limit, such that each entry that applies has one usable allowance that covers both. None equals or
+  beats another in both numbers, and the most minutes come first.
+- A **better** verdict permits all that the other does, and more, so it may be that neither of two is
+  better. Unrestricted is best, and forbidden worst.
+- The **deciding combination** is a set of faults that would still give the verdict, with just the
+  same choices, if all the others were repaired now, with none to spare. Its clocks may have been
+  started by a fault outside it, such as a shared supply's. If several sets would do, just one is given.
 - The **repairs** include every single repair that helps, at least one way to a better verdict, and at
-  least one way to unrestricted. No set has a repair that it could do without, but a smaller set may
-  exist, and not every set is listed.
+  least one way to unrestricted. One that only adds or widens a later choice helps too. No set has a
+  repair that it could do without, but a smaller set may exist, and not every set is listed. The
+  smallest come first, and among those a better verdict does.
 
 ## The library
 Add this folder with `stet add DIR controls/dispatch`. [dispatch.stet](dispatch.stet) has the whole
-interface. Tables and cases can be read from JSON, as here, or built as a `Draft` and a `Case`.
+interface. Tables and cases can be read from JSON, as here, or built as a `Draft` and a `Case`. A
+`:time_limited` verdict holds the list of its choices.
 
 ```stet
 import controls/dispatch
@@ -84,16 +90,17 @@ These hold of `assess`, which the command and the library's users call, for all 
   assessment's lists of faults, unlisted faults and losses hold just those that they should.
 - **Nobody flies with a fault that has no allowance, on a failed backup, or past a limit.** Each
   unrepaired fault has an allowance of its own. None of its backups is out, and its limits cover all
-  the minutes and flights since the fault was reported, along with those that are granted.
-- **What a verdict grants, the tables permit:** no essential function is lost, and each entry that
+  the minutes and flights since the fault was reported, along with those of any choice.
+- **The tables permit every choice that's given:** no essential function is lost, and each entry that
   applies has an allowance whose backups work, whose conditions are met, and whose limits cover the
-  minutes and flights granted. Those cover the next flight.
-- **The tables permit nothing better,** so the time left is exact to the minute, and dispatch is never
-  forbidden without cause.
+  choice's minutes and flights. Those cover the next flight.
+- **All that the tables permit is within one of the choices,** so the time left is exact to the minute,
+  and dispatch is never forbidden without cause. No choice equals or beats another, and the most
+  minutes come first.
 - **A clock starts at the reading where its outage began,** which is the last one up to which the
   engine ran with that item working. No later fault restarts it.
-- **One more fault never makes the verdict better,** wherever it's put in the history. The same holds
-  for the sets of faults that the searches compare.
+- **One more fault never adds a choice that wasn't already permitted,** wherever it's put in the
+  history. The same holds for the sets of faults that the searches compare.
 - **A suggested repair gives just the verdict that it promises,** once it's entered in the history at
   the present reading.
 
@@ -105,7 +112,7 @@ so they don't rule out a panic. They rely on the items being sorted by dependenc
 which is checked whenever tables are loaded.
 
 ## What's only tested
-On 3,000 random sets of tables and histories, against a model that flies a minute at a time:
+On 6,000 random sets of tables and histories, against a model that flies a minute at a time:
 - what's said under "The answer" of the deciding combination and of which repairs are suggested
 - that each suggested repair improves the verdict, and the order in which they're given
 - which entries are reported, and the time left or the reason given for each allowance.
@@ -118,5 +125,5 @@ By examples:
 - the rest of the printed report, including its numbers and which line each verdict goes on
 - the command's exit codes, and that it prints no verdicts if any case is mistaken.
 
-test/large.py runs 2,000 sensors with 300 faults, a history of 20,000 events and a batch of 4,950
-cases, each in well under a second.
+test/large.py runs 2,000 sensors with 300 faults, a history of 20,000 events, a batch of 4,950
+cases and a verdict with 101 choices, each in well under a second.

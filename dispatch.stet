@@ -104,11 +104,13 @@ pub fn assess(rules: Tables, case: Case) -> Assessment fails HistoryError | Tabl
   claim if succeeds { meaning.lists_what_is_out(rules, case, result) }
 
   // Nobody flies with an unrepaired fault that has no allowance, on a failed backup, or past a
-  // limit.
-  claim if succeeds and verdict.granted(result.verdict) is some(left) {
-    every at, event in case.history {
-      if history.is_open_fault(case.history, at) {
-        meaning.may_be_carried(rules, case, event, left)
+  // limit, whichever choice they take.
+  claim if succeeds {
+    every left in verdict.granted(result.verdict) {
+      every at, event in case.history {
+        if history.is_open_fault(case.history, at) {
+          meaning.may_be_carried(rules, case, event, left)
+        }
       }
     }
   } by {

@@ -36,10 +36,7 @@ fn entry_of(name: Text, allowances: List<(Text, Standing)>) -> EntryFinding {
   EntryFinding { combination: [name], allowances: findings }
 }
 
-fn usable(time: Str) -> Standing {
-  :time_limited(left) = limited(time) else panic("it's limited")
-  :usable(left)
-}
+fn usable(time: Str) -> Standing { :usable(limited(time).choices()[0]) }
 
 fn entry_for(name: Name, allowances: List<Allowance>) -> Entry {
   Entry { combination: [name], allowances }
@@ -71,7 +68,7 @@ test "a deciding fault keeps the clock that another fault started" {
   expect assess(rules, case_at("61", 0, [probe])).verdict == limited("49")
 }
 
-test "a limit in flights alone ranks above any limit in hours" {
+test "a limit in flights and one in hours are both choices, for a case and for a repair" {
   by_flights = Allowance { name: "F", backups: ["b"], flights: 10 }
   harmless = Allowance { name: "B", backups: [], unrestricted: true }
   rules = Tables(Draft {
@@ -79,13 +76,13 @@ test "a limit in flights alone ranks above any limit in hours" {
     entries: [entry_for("a", [for_hours("H", "500"), by_flights]), entry_for("b", [harmless])],
   })
 
-  one_flight =
-    Verdict.time_limited(Remaining { minutes: remaining.unlimited, flights: remaining.exactly(1) })
-  expect assess(rules, case_at("18", 9, [fault("a")])).verdict == one_flight
+  one_flight = Remaining { minutes: remaining.unlimited, flights: remaining.exactly(1) }
+  both = Verdict.time_limited([one_flight] + limited("482").choices())
+  expect assess(rules, case_at("18", 9, [fault("a")])).verdict == both
 
   found = assess(rules, case_at("18", 9, [fault("a"), fault("b")]))
   expect found.verdict == limited("482")
-  expect found.repairs.has(Repair { components: ["b"], verdict: one_flight })
+  expect found.repairs.has(Repair { components: ["b"], verdict: both })
 }
 
 test "a misspelled condition is refused" {

@@ -5,10 +5,10 @@ part proofs/meaning
 import ../dispatch { Assessment, Case, Repair, assess }
 import ./engine { has_role, members, more_faults_put_more_out, out_with, same_faults_put_same_out }
 import ./history { Event, clock_start, faults_after, is_open_fault, is_possible, out_after }
-import ./remaining { Remaining, is_within, no_limits }
+import ./remaining { Remaining, is_within_one }
 import ./repairs
 import ./tables { Allowance, Entry, Tables, is_listed }
-import ./verdict { Situation, Verdict, granted, has_room, is_no_better }
+import ./verdict { Situation, Verdict, granted, has_room, is_no_better, is_well_formed }
 
 pub spec fn is_valid(rules: Tables, case: Case) -> Bool {
   is_possible(rules.engine.items, case.history, case.now)
@@ -72,12 +72,10 @@ pub spec fn is_verdict_with(
   faults: SpecSet<Text>,
   outcome: Verdict,
 ) -> Bool {
-  outcome != :time_limited(no_limits)
-    and (if granted(outcome) is some(left) { permits(rules, case, faults, left) })
+  is_well_formed(outcome)
+    and (every left in granted(outcome) { permits(rules, case, faults, left) })
     and every wanted: Remaining {
-      if permits(rules, case, faults, wanted) {
-        granted(outcome) is some(left) and is_within(wanted, left)
-      }
+      if permits(rules, case, faults, wanted) { is_within_one(wanted, granted(outcome)) }
     }
 }
 

@@ -10,12 +10,25 @@ import ./remaining { Amount }
 import ./tables { Allowance, Draft, Entry, Tables }
 import ./verdict { Standing, Verdict }
 
-// The model's verdict is the minutes and flights that are left, and a greater one is better.
+// An amount of minutes and of flights.
 type Left = (Int, Int)
 
+// The model's verdict is its choices, with the most minutes first.
+type Choices = List<Left>
+
 const endless = 1_000_000
-const grounded: Left = (0, 0)
-const free: Left = (endless, endless)
+const grounded: Choices = []
+const free: Choices = [(endless, endless)]
+
+fn fits(wanted: Left, choice: Left) -> Bool { wanted.0 <= choice.0 and wanted.1 <= choice.1 }
+
+fn permits_all(choices: Choices, others: Choices) -> Bool {
+  others.all(other => choices.any(choice => fits(other, choice)))
+}
+
+fn is_better(one: Choices, other: Choices) -> Bool {
+  permits_all(one, other) and not permits_all(other, one)
+}
 
 fn works(draft: Draft, failed: [Text], name: Str) -> Bool {
   if draft.components.first_where(each => each.name == name) is some(component) {
@@ -57,7 +70,7 @@ fn fly(draft: Draft, case: Case) -> Run {
   run
 }
 
-fn model_verdict(draft: Draft, case: Case) -> Left {
+fn model_verdict(draft: Draft, case: Case) -> Choices {
   run = fly(draft, case)
   for fault in run.failed {
     if not draft.entries.any(entry => entry.combination == [fault]) { return grounded }
@@ -67,7 +80,7 @@ fn model_verdict(draft: Draft, case: Case) -> Left {
     if function.essential and not works(draft, run.failed, function.name) { return grounded }
   }
 
-  var plans: List<Left> = [free]
+  var plans = free
   for i, entry in draft.entries {
     if not all_out(draft, run.failed, entry) { continue }
     var extended = Set<Left>()
@@ -82,17 +95,19 @@ fn model_verdict(draft: Draft, case: Case) -> Left {
     plans = extended.keys()
   }
 
-  plans.filter(plan => plan.0 >= case.next_flight.minutes and plan.1 >= 1).max() else grounded
+  usable = plans.filter(plan => plan.0 >= case.next_flight.minutes and plan.1 >= 1)
+  unbeaten = usable.filter(plan => not usable.any(other => other != plan and fits(plan, other)))
+  unbeaten.sorted().reversed()
 }
 
 fn plain(amount: Amount) -> Int {
   if amount.is_unlimited { endless } else { amount.count }
 }
 
-fn as_left(outcome: Verdict) -> Left {
+fn as_choices(outcome: Verdict) -> Choices {
   match outcome {
     :unrestricted => free
-    :time_limited(left) => (plain(left.minutes), plain(left.flights))
+    :time_limited(choices) => choices.map(left => (plain(left.minutes), plain(left.flights)))
     :forbidden => grounded
   }
 }
@@ -148,6 +163,23 @@ fn random_draft(edit rng: Rng) -> Draft {
   draft
 }
 
+// Gives the allowances with more minutes fewer flights, so that many verdicts have several choices.
+fn with_trade_offs(edit rng: Rng, take draft: Draft) -> Draft {
+  for edit entry in draft.entries {
+    for edit allowance in entry.allowances {
+      if allowance.unrestricted { continue }
+      step = rng.below(10)
+      allowance = Allowance {
+        ..allowance,
+        hours: Hours { minutes: 20 + 5 * step },
+        flights: 14 - step,
+      }
+    }
+  }
+
+  draft
+}
+
 // Half of the readings are the same as the one before, so that events often coincide.
 fn a_little_later(edit rng: Rng, reading: Reading) -> Reading {
   if rng.below(2) == 0 { return reading }
@@ -181,7 +213,7 @@ fn random_case(edit rng: Rng) -> Case {
 }
 
 // The model's verdict once these repairs have really been entered in the history.
-fn after_repairs(draft: Draft, case: Case, components: [Text]) -> Left {
+fn after_repairs(draft: Draft, case: Case, components: [Text]) -> Choices {
   events = components.map(component => {
     Event { event: :repair, component, hours: case.now.hours, flights: case.now.flights }
   })
@@ -191,23 +223,28 @@ fn after_repairs(draft: Draft, case: Case, components: [Text]) -> Left {
 
 fn without(names: [Text], name: Str) -> List<Text> { names.filter(each => each != name) }
 
-// Runs `check` on the same 3,000 random worlds each time.
+// Runs `check` on the same 6,000 random worlds each time.
 fn in_random_worlds<E>(check: fn(Draft, Case) fails E) {
   var rng = random.new(1)
   for _ in 0..3000 { check(random_draft(edit rng), random_case(edit rng)) }
+  for _ in 0..3000 {
+    draft = random_draft(edit rng)
+    check(with_trade_offs(edit rng, draft), random_case(edit rng))
+  }
 }
 
 test "the verdict, and what is lost, match the model" {
-  var categories = Map<Text, Int>()
+  var categories = Map<Text, Int>(), with_several_choices = 0
   in_random_worlds((draft, case) => {
     found = assess(Tables(draft), case)
-    expect as_left(found.verdict) == model_verdict(draft, case)
+    expect as_choices(found.verdict) == model_verdict(draft, case)
 
     failed = fly(draft, case).failed
     expect found.faults == failed.sorted()
     expect (found.faults + found.lost_components + found.lost_functions).sorted()
       == item_names.filter(name => not works(draft, failed, name)).sorted()
 
+    if found.verdict.choices().size > 1 { with_several_choices += 1 }
     categories.increment(match found.verdict {
       :unrestricted => "unrestricted"
       :time_limited(_) => "time limited"
@@ -216,6 +253,7 @@ test "the verdict, and what is lost, match the model" {
   })
 
   expect categories.size == 3 and categories.all((_, count) => count >= 300)
+  expect with_several_choices >= 300
 }
 
 // An allowance's standing, in the model's words. Its first problem is the one that's given.
@@ -271,15 +309,15 @@ test "the entries that apply, and how each allowance stands, match the model" {
   expect kinds == Set.of(["backup", "condition", "minutes", "flights", "usable"])
 }
 
-test "one more fault, at any point in the history, never makes the verdict better" {
+test "one more fault, at any point in the history, never permits anything new" {
   in_random_worlds((draft, case) => {
     rules = Tables(draft)
-    before = as_left(assess(rules, case).verdict)
+    before = as_choices(assess(rules, case).verdict)
     for at, next in case.history {
       var worse = case
       component = component_names[(at + case.history.size) % component_names.size]
       worse.history.insert(at, Event { ..next, event: :fault, component })
-      expect as_left(assess(rules, worse).verdict) <= before
+      expect permits_all(before, as_choices(assess(rules, worse).verdict))
     }
   })
 }
@@ -291,7 +329,7 @@ test "the deciding faults give the verdict by themselves, and none can be spared
     others = found.faults.filter(name => not found.deciding_faults.has(name))
     expect after_repairs(draft, case, others) == present
     for name in found.deciding_faults {
-      expect after_repairs(draft, case, others + [name]) > present
+      expect is_better(after_repairs(draft, case, others + [name]), present)
     }
   })
 }
@@ -301,23 +339,28 @@ test "each repair gives what it promises, with no wasted work, and no single rep
     found = assess(Tables(draft), case)
     present = model_verdict(draft, case)
     for repair in found.repairs {
-      promised = as_left(repair.verdict)
-      expect promised == after_repairs(draft, case, repair.components) and promised > present
+      promised = as_choices(repair.verdict)
+      expect promised == after_repairs(draft, case, repair.components)
+        and is_better(promised, present)
       for name in repair.components {
-        expect after_repairs(draft, case, without(repair.components, name)) < promised
+        expect is_better(promised, after_repairs(draft, case, without(repair.components, name)))
       }
     }
 
     for name in found.faults {
       is_suggested = found.repairs.any(repair => repair.components == [name])
-      expect is_suggested == (after_repairs(draft, case, [name]) > present)
+      expect is_suggested == is_better(after_repairs(draft, case, [name]), present)
     }
 
-    // The smallest come first, and among those the best. None is given twice.
-    for i in 1..found.repairs.size {
-      (first, second) = (found.repairs[i - 1], found.repairs[i])
-      expect (first.components.size, as_left(second.verdict))
-        <= (second.components.size, as_left(first.verdict))
+    // The smallest come first, and among those a better verdict, or else a greater first choice.
+    // None is given twice.
+    for i, later in found.repairs {
+      for earlier in found.repairs[..i] {
+        expect earlier.components.size <= later.components.size
+        if earlier.components.size < later.components.size { continue }
+        (first, second) = (as_choices(earlier.verdict), as_choices(later.verdict))
+        expect not is_better(second, first) and first[0] >= second[0]
+      }
     }
 
     expect found.repairs.all(repair => repair.components.is_sorted())

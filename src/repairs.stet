@@ -62,7 +62,7 @@ fn after_repair(rules: Tables, situation: Situation, repaired: Set<Text>) -> Ver
 }
 
 // Returns ways to get any better verdict, and ways to get to unrestricted. They include every
-// single repair that helps. The smallest come first, and among those the best.
+// single repair that helps. The smallest come first, and among those a better verdict does.
 pub fn suggest_repairs(rules: Tables, situation: Situation) -> List<Repair> {
   claim every repair in result {
     is_best(rules, situation, left_after(situation, SpecSet.of(repair.components)), repair.verdict)
@@ -106,5 +106,8 @@ pub fn suggest_repairs(rules: Tables, situation: Situation) -> List<Repair> {
 
 fn Repair.goes_before(self, other: Repair) -> Bool {
   if @components.size != other.components.size { return @components.size < other.components.size }
-  @verdict.is_better_than(other.verdict)
+
+  // A sort can't go by `is_better_than`, which leaves some pairs unordered. This order agrees with
+  // it, since a better verdict has the greater choice where the two first differ.
+  @verdict.choices() > other.verdict.choices()
 }

@@ -22,7 +22,7 @@ fn describe_verdict(outcome: Verdict) -> Text {
 
   match outcome {
     :unrestricted => "UNRESTRICTED"
-    :time_limited(left) => "TIME LIMITED, {describe_remaining(left)}"
+    :time_limited(choices) => "TIME LIMITED, {choices.map(describe_remaining).join(", or ")}"
     :forbidden => "FORBIDDEN"
   }
 }

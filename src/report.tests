@@ -13,12 +13,12 @@ fn left(minutes: Int?, flights: Int?) -> Remaining {
 }
 
 test describe_verdict {
-  :unrestricted                 => "UNRESTRICTED"
-  :time_limited(left(61, none)) => "TIME LIMITED, 1:01 hours left"
-  :time_limited(left(none, 1))  => "TIME LIMITED, 1 flight left"
-  :time_limited(left(none, 12)) => "TIME LIMITED, 12 flights left"
-  :time_limited(left(1, 2))     => "TIME LIMITED, 0:01 hours and 2 flights left"
-  :forbidden                    => "FORBIDDEN"
+  :unrestricted                   => "UNRESTRICTED"
+  :time_limited([left(61, none)]) => "TIME LIMITED, 1:01 hours left"
+  :time_limited([left(none, 1)])  => "TIME LIMITED, 1 flight left"
+  :time_limited([left(none, 12)]) => "TIME LIMITED, 12 flights left"
+  :time_limited([left(1, 2)])     => "TIME LIMITED, 0:01 hours and 2 flights left"
+  :forbidden                      => "FORBIDDEN"
 }
 
 test describe_standing {
@@ -38,7 +38,7 @@ test describe_standing {
 test "a limit in flights alone is shown for the case, its allowance and a repair" {
   standing: Standing = :usable(left(none, 3))
   found = Assessment {
-    verdict: :time_limited(left(none, 3)),
+    verdict: :time_limited([left(none, 3)]),
     faults: ["a", "b"],
     unlisted_faults: [],
     lost_components: [],
@@ -48,7 +48,7 @@ test "a limit in flights alone is shown for the case, its allowance and a repair
       EntryFinding { combination: ["a"], allowances: [AllowanceFinding { name: "A\n", standing }] },
     ],
     deciding_faults: ["a"],
-    repairs: [Repair { components: ["a"], verdict: :time_limited(left(none, 9)) }],
+    repairs: [Repair { components: ["a"], verdict: :time_limited([left(none, 9)]) }],
   }
 
   expect render("x", found).lines() == [
@@ -144,4 +144,31 @@ test "the choices of two entries are combined, with the most minutes first" {
   expect answer(rules, probe_case(["valve"]))[0]
     == "x: TIME LIMITED, 600:00 hours and 1 flight left, or 482:00 hours and 5 flights left, "
       + "or 100:00 hours and 40 flights left"
+}
+
+test "a better repair comes first, though one that's neither better nor worse lies between" {
+  allowances: List<Allowance> = [
+    allow("F", none, 10),
+    allow("A", "100", 20, ["a"]),
+    allow("B", "50", 40, ["b"]),
+    allow("C", "100", 30, ["c"]),
+  ]
+  var draft = Draft {
+    components: [Component { name: "probe" }],
+    entries: [Entry { combination: ["probe"], allowances }],
+  }
+
+  for name in ["a", "b", "c"] {
+    draft.components.push(Component { name })
+    draft.entries.push(Entry { combination: [name], allowances: [allow(name, none, none)] })
+  }
+
+  expect answer(Tables(draft), probe_case(["a", "b", "c"], "0", 0)) == [
+    "x: TIME LIMITED, 10 flights left",
+    "deciding combination: a, b, c, probe",
+    "repair probe: UNRESTRICTED",
+    "repair c: TIME LIMITED, 10 flights left, or 100:00 hours and 30 flights left",
+    "repair a: TIME LIMITED, 10 flights left, or 100:00 hours and 20 flights left",
+    "repair b: TIME LIMITED, 10 flights left, or 50:00 hours and 40 flights left",
+  ]
 }

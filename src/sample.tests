@@ -32,7 +32,7 @@ pub fn situation_after(
 
 pub fn limited(time: Str, flights: Int? = none) -> Verdict {
   flights_left = if flights is some(count) { exactly(count) } else { unlimited }
-  :time_limited(Remaining { minutes: exactly(hours_of(time).minutes), flights: flights_left })
+  :time_limited([Remaining { minutes: exactly(hours_of(time).minutes), flights: flights_left }])
 }
 
 // Removes a field such as `"a": 1`, and its comma, so that what's left is still valid JSON.

@@ -5,7 +5,8 @@ import ./engine { members, more_faults_put_more_out, out_with }
 import ./history { History }
 import ./hours { Count, Hours }
 import ./remaining {
-  Amount, Remaining, all_cover, best_shared, exactly, is_within, no_limits, unlimited,
+  Amount, Remaining, all_cover, are_trade_offs, exactly, is_within_one, no_limits, shared_choices,
+  unlimited,
 }
 import ./tables { Allowance, Entry, Tables, is_listed }
 
@@ -14,7 +15,8 @@ pub type FlightTime = Hours where it.minutes > 0, "must be at least a minute"
 // An engine that is waiting for its next flight, and the relief conditions that are met.
 pub data Situation { history: History, conditions: Set<Text>, next_flight: FlightTime }
 
-pub type Verdict = unrestricted | time_limited(Remaining) | forbidden
+// A time limited verdict has one or more choices of time left, with the most minutes first.
+pub type Verdict = unrestricted | time_limited(List<Remaining>) | forbidden
 
 // Why an allowance can't be used. `too_few_minutes` holds the minutes that are left.
 pub type Refusal = backup_out(Text) | condition_unmet(Text) | too_few_minutes(Int) | no_flights_left
@@ -91,15 +93,21 @@ pub spec fn permits(
     and all_excused(rules.entries, situation, out, wanted)
 }
 
-pub spec fn granted(outcome: Verdict) -> Remaining? {
+pub spec fn granted(outcome: Verdict) -> [Remaining] {
   match outcome {
-    :unrestricted => no_limits
-    :time_limited(left) => left
-    :forbidden => none
+    :unrestricted => [no_limits]
+    :time_limited(choices) => choices
+    :forbidden => []
   }
 }
 
-// Whether `outcome` is the best that the tables permit with these faults.
+// A time limited verdict is neither of the others in disguise, and has no choice to spare.
+pub spec fn is_well_formed(outcome: Verdict) -> Bool {
+  are_trade_offs(granted(outcome))
+    and if outcome is :time_limited(choices) { choices.size > 0 and not choices.has(no_limits) }
+}
+
+// Whether `outcome` grants just what the tables permit with these faults.
 pub spec fn is_best(
   rules: Tables,
   situation: Situation,
@@ -108,18 +116,16 @@ pub spec fn is_best(
 ) -> Bool {
   opaque
 
-  outcome != :time_limited(no_limits)
-    and (if granted(outcome) is some(left) { permits(rules, situation, faults, left) })
+  is_well_formed(outcome)
+    and (every left in granted(outcome) { permits(rules, situation, faults, left) })
     and every wanted: Remaining {
-      if permits(rules, situation, faults, wanted) {
-        granted(outcome) is some(left) and is_within(wanted, left)
-      }
+      if permits(rules, situation, faults, wanted) { is_within_one(wanted, granted(outcome)) }
     }
 }
 
-// Whether `outcome` grants no more than `other` does.
+// Whether `other` grants all that `outcome` does.
 pub spec fn is_no_better(outcome: Verdict, other: Verdict) -> Bool {
-  if granted(outcome) is some(left) { granted(other) is some(more) and is_within(left, more) }
+  every left in granted(outcome) { is_within_one(left, granted(other)) }
 }
 
 pub fn applies(entry: Entry, out: Set<Text>) -> Bool {
@@ -221,15 +227,13 @@ fn Situation.offers(self, entries: [Entry], out: Set<Text>) -> List<List<Remaini
 // moment ago.
 pub fn judge(rules: Tables, situation: Situation, faults: Set<Text>) -> Verdict {
   // The tables permit what is granted, and all that they permit is granted.
-  claim if granted(result) is some(left) { permits(rules, situation, members(faults), left) }
+  claim every left in granted(result) { permits(rules, situation, members(faults), left) }
 
   claim every wanted: Remaining {
-    if permits(rules, situation, members(faults), wanted) {
-      granted(result) is some(left) and is_within(wanted, left)
-    }
+    if permits(rules, situation, members(faults), wanted) { is_within_one(wanted, granted(result)) }
   }
 
-  claim result != :time_limited(no_limits)
+  claim is_well_formed(result)
   claim is_best(rules, situation, members(faults), result)
 
   // No engine flies with a fault unless that fault has an allowance of its own with no failed
@@ -242,6 +246,8 @@ pub fn judge(rules: Tables, situation: Situation, faults: Set<Text>) -> Verdict 
         }
       }
     }
+  } by {
+    each_fault_has_a_sound_allowance(rules, situation, faults, granted(result)[0])
   }
 
   if not rules.listed.has_all(faults) { return :forbidden }
@@ -257,17 +263,30 @@ pub fn judge(rules: Tables, situation: Situation, faults: Set<Text>) -> Verdict 
     members(out),
     out_with(rules.engine.items, members(faults)),
   )
-  offers = situation.offers(rules.entries, out)
-  left = best_shared(offers) else return :forbidden
-  if left == no_limits { :unrestricted } else { :time_limited(left) }
+  choices = shared_choices(situation.offers(rules.entries, out))
+  if choices.is_empty() { return :forbidden }
+  if choices.has(no_limits) { :unrestricted } else { :time_limited(choices) }
 }
 
-pub fn Verdict.is_better_than(self, other: Verdict) -> Bool {
-  claim if other != :time_limited(no_limits) { result == not is_no_better(self, other) }
+// The choices of time left, whatever the category.
+pub fn Verdict.choices(self) -> List<Remaining> {
+  claim result == granted(self)
 
-  match (self, other) {
-    (:forbidden, _) | (_, :unrestricted) => false
-    (:unrestricted, _) | (_, :forbidden) => true
-    (:time_limited(mine), :time_limited(theirs)) => mine > theirs
+  match self {
+    :unrestricted => [no_limits]
+    :time_limited(choices) => choices
+    :forbidden => []
   }
+}
+
+fn covers_all(choices: [Remaining], others: [Remaining]) -> Bool {
+  others.all(other => choices.any(choice => choice.covers(other)))
+}
+
+// Whether this verdict permits all that the other does, and more. It may be that neither is better.
+pub fn Verdict.is_better_than(self, other: Verdict) -> Bool {
+  claim result == (is_no_better(other, self) and not is_no_better(self, other))
+
+  (mine, theirs) = (@choices(), other.choices())
+  covers_all(mine, theirs) and not covers_all(theirs, mine)
 }

@@ -63,3 +63,17 @@ chain = [{"name": f"c{i}", "needs": [f"c{i + 1}"]} for i in range(100000)] + [{"
 allowance = {"name": "A", "backups": ["c0"], "unrestricted": True}
 tables = {"components": chain, "entries": [{"combination": ["c100000"], "allowances": [allowance]}]}
 assert "  c100000 under A: backup c0 is out" in judge(tables, [case([event("fault", "c100000", 0)], 1)])
+
+# 100 faults with two allowances each can be carried in 2^100 ways, which leave 101 choices.
+names = [f"s{i}" for i in range(100)]
+entries = []
+for i, name in enumerate(names):
+    by_hours = {"name": f"H{i}", "backups": [], "hours": str(i + 1)}
+    by_flights = {"name": f"F{i}", "backups": [], "flights": 101 - i}
+    entries.append({"combination": [name], "allowances": [by_hours, by_flights]})
+tables = {"components": [{"name": name} for name in names], "entries": entries}
+report = judge(tables, [case([event("fault", name, 0) for name in names], 0)])
+between = [f"{hours}:00 hours and {103 - hours} flights left" for hours in range(100, 1, -1)]
+choices = ", or ".join(["2 flights left", *between, "1:00 hours left"])
+assert report[0] == f"case: TIME LIMITED, {choices}", report[0]
+assert sum(line.startswith("  repair") for line in report) == 101

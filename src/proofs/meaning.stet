@@ -54,9 +54,11 @@ proof fn a_situation_permits_what_its_case_does(
 
 pub proof fn open_faults_may_be_carried(rules: Tables, case: Case, outcome: Verdict) {
   require is_valid(rules, case)
-  claim if is_verdict(rules, case, outcome) and granted(outcome) is some(left) {
-    every at, event in case.history {
-      if is_open_fault(case.history, at) { may_be_carried(rules, case, event, left) }
+  claim if is_verdict(rules, case, outcome) {
+    every left in granted(outcome) {
+      every at, event in case.history {
+        if is_open_fault(case.history, at) { may_be_carried(rules, case, event, left) }
+      }
     }
   }
 
@@ -150,4 +152,5 @@ pub proof fn a_repair_gives_what_it_promised(
   promised = faults_left(case, SpecSet.of(repair.components))
   a_worse_case_permits_no_more(rules, case, promised, repaired, faults_after(repaired.history))
   a_worse_case_permits_no_more(rules, repaired, faults_after(repaired.history), case, promised)
+  verdict.no_other_verdict_grants_the_same(repair.verdict)
 }

@@ -75,3 +75,32 @@ pub proof fn same_faults_have_the_same_best(
   fewer_faults_are_permitted(rules, situation, one, other)
   fewer_faults_are_permitted(rules, situation, other, one)
 }
+
+pub proof fn no_other_verdict_grants_the_same(one: Verdict) {
+  claim every other: Verdict {
+    if is_well_formed(one)
+        and is_well_formed(other)
+        and is_no_better(one, other)
+        and is_no_better(other, one) {
+      one == other
+    }
+  } by {
+    remaining.the_same_cover_has_the_same_choices(granted(one), granted(other))
+  }
+}
+
+proof fn each_fault_has_a_sound_allowance(
+  rules: Tables,
+  situation: Situation,
+  faults: Set<Text>,
+  left: Remaining,
+) {
+  require permits(rules, situation, members(faults), left)
+  claim every fault in faults {
+    any entry in rules.entries {
+      entry.combination == [fault] and any allowance in entry.allowances {
+        every backup in allowance.backups { not faults.has(backup) }
+      }
+    }
+  }
+}
