@@ -102,7 +102,7 @@ These hold of `assess`, which the command and the library's users call, for all 
 - **One more fault never adds a choice that wasn't already permitted,** wherever it's put in the
   history. The same holds for the sets of faults that the searches compare.
 - **A suggested repair gives just the verdict that it promises,** once it's entered in the history at
-  the present reading.
+  the present reading. It never takes away anything that was permitted.
 
 In the report, the words UNRESTRICTED, TIME LIMITED and FORBIDDEN are proved to be chosen for just those
 verdicts, and "no limit" for just the usable allowances that have none.

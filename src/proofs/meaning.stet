@@ -154,3 +154,13 @@ pub proof fn a_repair_gives_what_it_promised(
   a_worse_case_permits_no_more(rules, repaired, faults_after(repaired.history), case, promised)
   verdict.no_other_verdict_grants_the_same(repair.verdict)
 }
+
+// Each choice that the case has now is within one that a suggested repair promises.
+pub proof fn a_repair_takes_nothing_away(rules: Tables, case: Case, repair: Repair) {
+  claim if assess(rules, case) returns found and found.repairs.has(repair) {
+    is_no_better(found.verdict, repair.verdict)
+  }
+
+  promised = faults_left(case, SpecSet.of(repair.components))
+  a_worse_case_permits_no_more(rules, case, promised, case, faults_after(case.history))
+}
