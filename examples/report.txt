@@ -2,7 +2,7 @@ Recorder only: UNRESTRICTED
   faults: recorder
   recorder under RECORDER: no limit
 
-Second probe: TIME LIMITED, 18:25 hours and 7 flights left
+Second probe: TIME LIMITED, 18:25 hours and 7 flights left (requires no_icing)
   faults: t2_a, t2_b
   deciding combination: t2_a, t2_b
   t2_a under T2-A: backup t2_b is out
