@@ -7,6 +7,7 @@ import ./engine { Component, Function, Name }
 import ./history { Event, Reading }
 import ./hours { Hours }
 import ./remaining { Amount }
+import ./report
 import ./tables { Allowance, Draft, Entry, Tables }
 import ./verdict { Standing, Verdict }
 
@@ -367,4 +368,41 @@ test "each repair gives what it promises, with no wasted work, and no single rep
     expect Set.of(found.repairs.map(repair => repair.components)).size == found.repairs.size
     expect found.repairs.any(repair => repair.verdict is :unrestricted) == (present != free)
   })
+}
+
+// The conditions that a line of the report says are required.
+fn conditions_on(line: Str) -> List<Name> {
+  (_, some(rest)) = line.cut_text(" (requires ") else return []
+  names = rest.strip_suffix(")") else panic("the conditions end the line")
+  names.split_text(", ").map(name => Name("{name}"))
+}
+
+test "each verdict that's printed holds with just the conditions that it names, and needs them all" {
+  var counts = Map<(Bool, Int), Int>()
+  in_random_worlds((draft, case) => {
+    found = assess(Tables(draft), case)
+    text = report.render(case.name, found)
+    lines =
+      text.lines().filter(line => line.starts_with("random: ") or line.starts_with("  repair "))
+    expect lines.size == 1 + found.repairs.size
+
+    for i, line in lines {
+      repaired: List<Text> = if i == 0 { [] } else { found.repairs[i - 1].components }
+      required = conditions_on(line)
+      expect required
+        == condition_names.filter(name => required.has(name) and case.conditions.has(name))
+
+      whole = after_repairs(draft, case, repaired)
+      expect after_repairs(draft, Case { ..case, conditions: required }, repaired) == whole
+      for name in required {
+        fewer = Case { ..case, conditions: required.filter(each => each != name) }
+        expect after_repairs(draft, fewer, repaired) != whole
+      }
+
+      counts.increment((i == 0, required.size))
+    }
+  })
+
+  // Cases and repairs each come with no condition, with one and with two.
+  expect counts.size == 6 and counts.all((_, count) => count >= 20)
 }
