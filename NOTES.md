@@ -1,9 +1,7 @@
 # Notes
 
 ## Open questions about the spec
-The spec is silent on these. Each answer is what the program does today.
-
-- **May a verdict be UNRESTRICTED if it depends on a relief condition?** Yes. The report doesn't repeat the conditions that a verdict depends on, and the time left assumes that they stay met. The alternative is to list them with the verdict.
+None.
 
 ## Rules that must always hold
 1. A failed component never serves as the backup that excuses another fault. Nor does anything that it has put out of action.
@@ -13,6 +11,7 @@ The spec is silent on these. Each answer is what the program does today.
 5. The tables permit every choice that's given, and all that they permit is within one of the choices.
 6. One more fault never adds a choice that wasn't already permitted.
 7. A suggested repair gives just the verdict that it promises, and never takes away anything that was permitted.
+8. With just the conditions that it says it requires, a verdict is the same.
 
 ## Other rules
 - Among repairs of one size, two verdicts of which neither is better are ordered by the first choice in which they differ, with the most minutes first, and then the most flights.

@@ -9,7 +9,7 @@ decide that, and which repairs would improve it. They're written in Stet.
 
 That prints [examples/report.txt](examples/report.txt), which includes this case:
 
-    Second probe: TIME LIMITED, 18:25 hours and 7 flights left
+    Second probe: TIME LIMITED, 18:25 hours and 7 flights left (requires no_icing)
       faults: t2_a, t2_b
       deciding combination: t2_a, t2_b
       t2_a under T2-A: backup t2_b is out
@@ -52,8 +52,12 @@ minute has to be left.
   482:00 hours left`. A choice is an amount of minutes and of flights, either of which may have no
   limit, such that each entry that applies has one usable allowance that covers both. None equals or
   beats another in both numbers, and the most minutes come first.
+- A verdict ends with the conditions that it **requires**, sorted, as in `UNRESTRICTED (requires
+  no_icing, not_etops)`, and holds only while they stay met. They're a set of the case's met conditions
+  that would still give the whole verdict if no others were met, with none to spare. If several sets
+  would do, just one is given. If none is needed, nothing is added.
 - A **better** verdict permits all that the other does, and more, so it may be that neither of two is
-  better. Unrestricted is best, and forbidden worst.
+  better. Unrestricted is best, and forbidden worst. The conditions that they require don't count.
 - The **deciding combination** is a set of faults that would still give the verdict, with just the
   same choices, if all the others were repaired now, with none to spare. Its clocks may have been
   started by a fault outside it, such as a shared supply's. If several sets would do, just one is given.
@@ -65,7 +69,8 @@ minute has to be left.
 ## The library
 Add this folder with `stet add DIR controls/dispatch`. [dispatch.stet](dispatch.stet) has the whole
 interface. Tables and cases can be read from JSON, as here, or built as a `Draft` and a `Case`. A
-`:time_limited` verdict holds the list of its choices.
+`:time_limited` verdict holds the list of its choices. The assessment and each of its repairs have a
+`verdict` and its `required_conditions`.
 
 ```stet
 import controls/dispatch
@@ -115,6 +120,7 @@ which is checked whenever tables are loaded.
 On 6,000 random sets of tables and histories, against a model that flies a minute at a time:
 - what's said under "The answer" of the deciding combination and of which repairs are suggested
 - that each suggested repair improves the verdict, and the order in which they're given
+- the conditions that are printed with each verdict
 - which entries are reported, and the time left or the reason given for each allowance.
 
 The model also checks the verdicts and the losses, in case a claim says the wrong thing.
@@ -125,5 +131,5 @@ By examples:
 - the rest of the printed report, including its numbers and which line each verdict goes on
 - the command's exit codes, and that it prints no verdicts if any case is mistaken.
 
-test/large.py runs 2,000 sensors with 300 faults, a history of 20,000 events, a batch of 4,950
+test/large.py runs 2,000 sensors with 300 faults and 1,000 conditions, a history of 20,000 events, a batch of 4,950
 cases and a verdict with 101 choices, each in well under a second.

@@ -6,6 +6,7 @@ import ./src/engine
 import ./src/history
 import ./src/hours
 import ./src/meaning
+import ./src/relief
 import ./src/remaining
 import ./src/repairs
 import ./src/tables
@@ -63,6 +64,7 @@ pub data EntryFinding { combination: List<Text>, allowances: List<AllowanceFindi
 // Entries are in the tables' order, and lists of names are sorted.
 pub data Assessment {
   verdict: Verdict,
+  required_conditions: List<Text>,  // The verdict holds only while these stay met.
   faults: List<Text>,
   unlisted_faults: List<Text>,
   lost_components: List<Text>,  // These haven't failed, but something that they need is out.
@@ -142,9 +144,11 @@ pub fn assess(rules: Tables, case: Case) -> Assessment fails HistoryError | Tabl
   prove every name: Text { faults.has(name) == failed.has(name) }
   prove every name: Text { lost.has(name) == (out.has(name) and not failed.has(name)) }
   applicable = rules.entries.filter(entry => verdict.applies(entry, out))
+  outcome = verdict.judge(rules, situation, failed)
 
   Assessment {
-    verdict: verdict.judge(rules, situation, failed),
+    verdict: outcome,
+    required_conditions: relief.required_conditions(rules, situation, failed, outcome),
     faults,
     unlisted_faults: faults.filter(name => not rules.listed.has(name)),
     lost_components: lost.filter(name => rules.engine.role(name) == :component),

@@ -8,6 +8,7 @@ fn case_with(faults: List<Text>, conditions: List<Name> = []) -> Case {
 test "an assessment says what is lost, and why each allowance can't be used" {
   expect assess(example_tables(), case_with(["sensor_supply", "p3_a", "air_data"])) == Assessment {
     verdict: :forbidden,
+    required_conditions: [],
     faults: ["air_data", "p3_a", "sensor_supply"],
     unlisted_faults: ["air_data"],
     lost_components: ["p3_b", "t2_b"],
@@ -24,9 +25,21 @@ test "an assessment says what is lost, and why each allowance can't be used" {
     ],
     deciding_faults: ["air_data"],
     repairs: [
-      Repair { components: ["air_data", "sensor_supply"], verdict: limited("248:30") },
-      Repair { components: ["air_data", "p3_a"], verdict: limited("123:30") },
-      Repair { components: ["air_data", "p3_a", "sensor_supply"], verdict: :unrestricted },
+      Repair {
+        components: ["air_data", "sensor_supply"],
+        verdict: limited("248:30"),
+        required_conditions: [],
+      },
+      Repair {
+        components: ["air_data", "p3_a"],
+        verdict: limited("123:30"),
+        required_conditions: [],
+      },
+      Repair {
+        components: ["air_data", "p3_a", "sensor_supply"],
+        verdict: :unrestricted,
+        required_conditions: [],
+      },
     ],
   }
 }
@@ -82,7 +95,7 @@ test "a limit in flights and one in hours are both choices, for a case and for a
 
   found = assess(rules, case_at("18", 9, [fault("a"), fault("b")]))
   expect found.verdict == limited("482")
-  expect found.repairs.has(Repair { components: ["b"], verdict: both })
+  expect found.repairs.has(Repair { components: ["b"], verdict: both, required_conditions: [] })
 }
 
 test "a misspelled condition is refused" {

@@ -22,6 +22,10 @@ pub fn Remaining.covers(self, wanted: Remaining) -> Bool {
   @minutes >= wanted.minutes and @flights >= wanted.flights
 }
 
+pub fn covers_all(choices: [Remaining], others: [Remaining]) -> Bool {
+  others.all(other => choices.any(choice => choice.covers(other)))
+}
+
 // Whether `wanted` asks for no more minutes, and no more flights, than `choice` gives.
 pub spec fn is_within(wanted: Remaining, choice: Remaining) -> Bool {
   wanted.minutes <= choice.minutes and wanted.flights <= choice.flights

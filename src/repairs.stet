@@ -3,11 +3,12 @@
 // There can be exponentially many such sets, so these searches don't list them all. They rely on
 // the rule that one more fault never makes a verdict better (`more_faults_are_never_better`).
 import ./engine { members }
+import ./relief { required_conditions }
 import ./tables { Tables }
 import ./verdict { Situation, Verdict, is_best, judge }
 
-// Components to repair together, and the verdict once that's done.
-pub data Repair { components: List<Text>, verdict: Verdict }
+// Components to repair together, the verdict once that's done, and the conditions that it requires.
+pub data Repair { components: List<Text>, verdict: Verdict, required_conditions: List<Text> }
 
 // Drops each name that `is_enough` can do without. None of those that remain can be spared.
 fn pared_down(names: [Text], is_enough: fn(Set<Text>) -> Bool) -> List<Text> {
@@ -97,7 +98,9 @@ pub fn suggest_repairs(rules: Tables, situation: Situation) -> List<Repair> {
       left_after(situation, SpecSet.of(components)),
       outcome,
     )
-    repairs.push(Repair { components, verdict: outcome })
+    unrepaired = situation.history.failed.difference(repaired)
+    required = required_conditions(rules, situation, unrepaired, outcome)
+    repairs.push(Repair { components, verdict: outcome, required_conditions: required })
   }
 
   repairs.sort_with((a, b) => a.goes_before(b))

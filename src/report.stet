@@ -27,6 +27,11 @@ fn describe_verdict(outcome: Verdict) -> Text {
   }
 }
 
+fn describe_with_conditions(outcome: Verdict, required: [Text]) -> Text {
+  words = describe_verdict(outcome)
+  if required.is_empty() { words } else { "{words} (requires {required.join(", ")})" }
+}
+
 fn describe_standing(standing: Standing) -> Text {
   claim (result == "no limit") == (standing == :usable(no_limits))
 
@@ -63,11 +68,14 @@ pub fn render(case_name: Str, found: Assessment) -> Text {
   details += listing("no allowance listed", found.unlisted_faults)
   details += found.entries.flat_map(entry => describe_entry(entry))
   details += found.repairs.map(repair => {
-    "repair {repair.components.join(" + ")}: {describe_verdict(repair.verdict)}"
+    promise = describe_with_conditions(repair.verdict, repair.required_conditions)
+    "repair {repair.components.join(" + ")}: {promise}"
   })
 
+  heading = "{case_name}: {describe_with_conditions(found.verdict, found.required_conditions)}"
+
   // A line break in a name could otherwise pass for another case's verdict.
-  var text = "{printf.replace_control_chars(case_name)}: {describe_verdict(found.verdict)}\n"
+  var text = "{printf.replace_control_chars(heading)}\n"
   for line in details { text.add("  {printf.replace_control_chars(line)}\n") }
   text
 }

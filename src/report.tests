@@ -39,6 +39,7 @@ test "a limit in flights alone is shown for the case, its allowance and a repair
   standing: Standing = :usable(left(none, 3))
   found = Assessment {
     verdict: :time_limited([left(none, 3)]),
+    required_conditions: [],
     faults: ["a", "b"],
     unlisted_faults: [],
     lost_components: [],
@@ -48,7 +49,13 @@ test "a limit in flights alone is shown for the case, its allowance and a repair
       EntryFinding { combination: ["a"], allowances: [AllowanceFinding { name: "A\n", standing }] },
     ],
     deciding_faults: ["a"],
-    repairs: [Repair { components: ["a"], verdict: :time_limited([left(none, 9)]) }],
+    repairs: [
+      Repair {
+        components: ["a"],
+        verdict: :time_limited([left(none, 9)]),
+        required_conditions: [],
+      },
+    ],
   }
 
   expect render("x", found).lines() == [
@@ -210,4 +217,16 @@ test "a condition that only a later choice needs is required too" {
     "deciding combination: probe",
     "repair probe: UNRESTRICTED",
   ]
+}
+
+test "a condition is named once, and its name can't add a line to the report" {
+  name: Name = "dry\ny: UNRESTRICTED"
+  rules = Tables(Draft {
+    components: [Component { name: "probe" }],
+    conditions: [name],
+    entries: [Entry { combination: ["probe"], allowances: [free_under("A", [name, name])] }],
+  })
+
+  expect answer(rules, Case { ..probe_case(), conditions: [name, name] })
+    == ["x: UNRESTRICTED (requires dry\u{FFFD}y: UNRESTRICTED)"]
 }

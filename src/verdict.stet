@@ -5,8 +5,8 @@ import ./engine { members, more_faults_put_more_out, out_with }
 import ./history { History }
 import ./hours { Count, Hours }
 import ./remaining {
-  Amount, Remaining, all_cover, are_trade_offs, exactly, is_within_one, no_limits, shared_choices,
-  unlimited,
+  Amount, Remaining, all_cover, are_trade_offs, covers_all, exactly, is_within_one, no_limits,
+  shared_choices, unlimited,
 }
 import ./tables { Allowance, Entry, Tables, is_listed }
 
@@ -188,7 +188,7 @@ pub fn Situation.standing(self, entry: Entry, allowance: Allowance, out: Set<Tex
   :usable(left)
 }
 
-fn Situation.choices(self, entry: Entry, out: Set<Text>) -> List<Remaining> {
+pub fn Situation.choices(self, entry: Entry, out: Set<Text>) -> List<Remaining> {
   claim every choice in result { fits_next_flight(self, choice) }
   claim every wanted: Remaining {
     if fits_next_flight(self, wanted) {
@@ -277,10 +277,6 @@ pub fn Verdict.choices(self) -> List<Remaining> {
     :time_limited(choices) => choices
     :forbidden => []
   }
-}
-
-fn covers_all(choices: [Remaining], others: [Remaining]) -> Bool {
-  others.all(other => choices.any(choice => choice.covers(other)))
 }
 
 // Whether this verdict permits all that the other does, and more. It may be that neither is better.

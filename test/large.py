@@ -77,3 +77,14 @@ between = [f"{hours}:00 hours and {103 - hours} flights left" for hours in range
 choices = ", or ".join(["2 flights left", *between, "1:00 hours left"])
 assert report[0] == f"case: TIME LIMITED, {choices}", report[0]
 assert sum(line.startswith("  repair") for line in report) == 101
+
+# 300 faults that each require a condition, with 1,000 conditions met.
+tables = paired_sensors(1000)
+tables["conditions"] = [f"k{i:03}" for i in range(1000)]
+for i, entry in enumerate(tables["entries"]):
+    entry["allowances"][0]["conditions"] = [tables["conditions"][i // 2]]
+history = [event("fault", f"a{i}", i) for i in range(300)]
+report = judge(tables, [{**case(history, 300), "conditions": tables["conditions"]}])
+required = tables["conditions"][:300]
+assert report[0] == f"case: TIME LIMITED, 4700:00 hours left (requires {', '.join(required)})"
+assert f"  repair a0: TIME LIMITED, 4701:00 hours left (requires {', '.join(required[1:])})" in report
