@@ -102,6 +102,9 @@ These hold of `assess`, which the command and the library's users call, for all 
 - **All that the tables permit is within one of the choices,** so the time left is exact to the minute,
   and dispatch is never forbidden without cause. No choice equals or beats another, and the most
   minutes come first.
+- **With just the conditions that it says it requires, a verdict is the same,** and with only some of
+  them it isn't. They're among the case's met conditions, sorted, and each given once. That holds for
+  the case's verdict and for each repair's.
 - **A clock starts at the reading where its outage began,** which is the last one up to which the
   engine ran with that item working. No later fault restarts it.
 - **One more fault never adds a choice that wasn't already permitted,** wherever it's put in the
@@ -120,10 +123,10 @@ which is checked whenever tables are loaded.
 On 6,000 random sets of tables and histories, against a model that flies a minute at a time:
 - what's said under "The answer" of the deciding combination and of which repairs are suggested
 - that each suggested repair improves the verdict, and the order in which they're given
-- the conditions that are printed with each verdict
+- that each verdict's line in the report names those conditions
 - which entries are reported, and the time left or the reason given for each allowance.
 
-The model also checks the verdicts and the losses, in case a claim says the wrong thing.
+The model also checks the verdicts, their conditions and the losses, in case a claim says the wrong thing.
 
 By examples:
 - reading the JSON, including the defaults, the fields that can't be left out, and hours and minutes

@@ -103,6 +103,16 @@ fn finding(entry: Entry, situation: verdict.Situation, out: Set<Text>) -> EntryF
 pub fn assess(rules: Tables, case: Case) -> Assessment fails HistoryError | TablesError {
   claim succeeds == meaning.is_valid(rules, case)
   claim if succeeds { meaning.is_verdict(rules, case, result.verdict) }
+  claim if succeeds {
+    meaning.requires_just(
+      rules,
+      case,
+      history.faults_after(case.history),
+      result.verdict,
+      result.required_conditions,
+    )
+  }
+
   claim if succeeds { meaning.lists_what_is_out(rules, case, result) }
 
   // Nobody flies with an unrepaired fault that has no allowance, on a failed backup, or past a
@@ -121,18 +131,18 @@ pub fn assess(rules: Tables, case: Case) -> Assessment fails HistoryError | Tabl
 
   claim if succeeds {
     every repair in result.repairs {
-      meaning.is_verdict_with(
-        rules,
-        case,
-        meaning.faults_left(case, SpecSet.of(repair.components)),
-        repair.verdict,
-      )
+      faults_left = meaning.faults_left(case, SpecSet.of(repair.components))
+      meaning.is_verdict_with(rules, case, faults_left, repair.verdict)
+        and meaning.requires_just(
+          rules, case, faults_left, repair.verdict, repair.required_conditions,
+        )
     }
   }
 
   situation = case.situation(rules)
   failed = situation.history.failed
   proof meaning.a_situation_is_judged_as_its_case(rules, case, situation)
+  proof meaning.a_case_requires_what_its_situation_does(rules, case, situation)
   faults = failed.keys().sorted()
   out = rules.engine.out(failed)
   lost = out.difference(failed).keys().sorted()

@@ -214,7 +214,11 @@ spec fn lacks_inputs(item: Item, out: Set<Text>) -> Bool {
   item.inputs.count(input => not out.has(input)) < item.at_least
 }
 
-pub spec fn members(names: Set<Text>) -> SpecSet<Text> { SpecSet.of(names.keys()) }
+pub spec fn members(names: Set<Text>) -> SpecSet<Text> {
+  claim every name: Text { result.has(name) == names.has(name) }
+
+  SpecSet.of(names.keys())
+}
 
 // All that is out while these components have failed.
 pub spec fn out_with(items: [Item], failed: SpecSet<Text>) -> SpecSet<Text> {

@@ -6,6 +6,7 @@ import ../dispatch { Assessment, Case, Repair, assess }
 import ./engine { has_role, members, more_faults_put_more_out, out_with, same_faults_put_same_out }
 import ./history { Event, clock_start, faults_after, is_open_fault, is_possible, out_after }
 import ./remaining { Remaining, is_within_one }
+import ./relief
 import ./repairs
 import ./tables { Allowance, Entry, Tables, is_listed }
 import ./verdict { Situation, Verdict, granted, has_room, is_no_better, is_well_formed }
@@ -81,6 +82,32 @@ pub spec fn is_verdict_with(
 
 pub spec fn is_verdict(rules: Tables, case: Case, outcome: Verdict) -> Bool {
   is_verdict_with(rules, case, faults_after(case.history), outcome)
+}
+
+spec fn differ_only_in_conditions(one: Case, other: Case) -> Bool {
+  one.history == other.history and one.now == other.now and one.next_flight == other.next_flight
+}
+
+// The required conditions are some of the case's, sorted. If no others were met, the verdict would
+// be the same with all of them, and wouldn't with just some.
+pub spec fn requires_just(
+  rules: Tables,
+  case: Case,
+  faults: SpecSet<Text>,
+  outcome: Verdict,
+  required: [Text],
+) -> Bool {
+  opaque
+
+  (every name in required { case.conditions.any(each => each == name) })
+    and (every i in 1..required.size { required[i - 1] < required[i] })
+    and every other: Case {
+      if differ_only_in_conditions(case, other)
+          and every name in other.conditions { required.has(name) } {
+        is_verdict_with(rules, other, faults, outcome)
+          == every name in required { other.conditions.any(each => each == name) }
+      }
+    }
 }
 
 pub spec fn faults_left(case: Case, repaired: SpecSet<Text>) -> SpecSet<Text> {

@@ -3,7 +3,7 @@
 // There can be exponentially many such sets, so these searches don't list them all. They rely on
 // the rule that one more fault never makes a verdict better (`more_faults_are_never_better`).
 import ./engine { members }
-import ./relief { required_conditions }
+import ./relief { are_required, required_conditions }
 import ./tables { Tables }
 import ./verdict { Situation, Verdict, is_best, judge }
 
@@ -43,31 +43,42 @@ pub spec fn left_after(situation: Situation, repaired: SpecSet<Text>) -> SpecSet
   members(situation.history.failed).difference(repaired)
 }
 
+// Whether a repair has the right verdict and conditions for the faults that it leaves.
+pub spec fn is_right(rules: Tables, situation: Situation, repair: Repair) -> Bool {
+  faults = left_after(situation, SpecSet.of(repair.components))
+  is_best(rules, situation, faults, repair.verdict)
+    and are_required(rules, situation, faults, repair.verdict, repair.required_conditions)
+}
+
 fn after_repair(rules: Tables, situation: Situation, repaired: Set<Text>) -> Verdict {
-  claim is_best(rules, situation, left_after(situation, members(repaired)), result)
+  judge(rules, situation, situation.history.failed.difference(repaired))
+}
 
-  faults = situation.history.failed.difference(repaired)
-  prove every name: Text {
-    faults.has(name) == (situation.history.failed.has(name) and not repaired.has(name))
-  }
+fn repair_of(rules: Tables, situation: Situation, components: List<Text>) -> Repair {
+  claim is_right(rules, situation, result)
 
+  faults = situation.history.failed.difference(Set.of(components))
   outcome = judge(rules, situation, faults)
-  proof verdict.same_faults_have_the_same_best(
+  required = required_conditions(rules, situation, faults, outcome)
+
+  spec left = left_after(situation, SpecSet.of(components))
+  prove every name: Text { faults.has(name) == left.has(name) }
+  proof verdict.same_faults_have_the_same_best(rules, situation, members(faults), left, outcome)
+  proof relief.same_faults_require_the_same(
     rules,
     situation,
     members(faults),
-    left_after(situation, members(repaired)),
+    left,
     outcome,
+    required,
   )
-  outcome
+  Repair { components, verdict: outcome, required_conditions: required }
 }
 
 // Returns ways to get any better verdict, and ways to get to unrestricted. They include every
 // single repair that helps. The smallest come first, and among those a better verdict does.
 pub fn suggest_repairs(rules: Tables, situation: Situation) -> List<Repair> {
-  claim every repair in result {
-    is_best(rules, situation, left_after(situation, SpecSet.of(repair.components)), repair.verdict)
-  }
+  claim every repair in result { is_right(rules, situation, repair) }
 
   present = judge(rules, situation, situation.history.failed)
   if present is :unrestricted { return [] }
@@ -78,31 +89,8 @@ pub fn suggest_repairs(rules: Tables, situation: Situation) -> List<Repair> {
   to_unrestricted =
     ways_to_repair(faults, way => after_repair(rules, situation, way) is :unrestricted)
 
-  var repairs = List<Repair>()
-  for components in Set.of(to_better + to_unrestricted) {
-    invariant every repair in repairs {
-      is_best(
-        rules,
-        situation,
-        left_after(situation, SpecSet.of(repair.components)),
-        repair.verdict,
-      )
-    }
-
-    repaired = Set.of(components)
-    outcome = after_repair(rules, situation, repaired)
-    proof verdict.same_faults_have_the_same_best(
-      rules,
-      situation,
-      left_after(situation, members(repaired)),
-      left_after(situation, SpecSet.of(components)),
-      outcome,
-    )
-    unrepaired = situation.history.failed.difference(repaired)
-    required = required_conditions(rules, situation, unrepaired, outcome)
-    repairs.push(Repair { components, verdict: outcome, required_conditions: required })
-  }
-
+  ways = Set.of(to_better + to_unrestricted).keys()
+  var repairs = ways.map(components => repair_of(rules, situation, components))
   repairs.sort_with((a, b) => a.goes_before(b))
   repairs
 }

@@ -33,7 +33,7 @@ pub spec fn has_room(limit: Count?, used: Int, wanted: Amount) -> Bool {
 }
 
 // A combination has been out only for as long as each of its members has.
-spec fn lasts(allowance: Allowance, entry: Entry, past: History, wanted: Remaining) -> Bool {
+pub spec fn lasts(allowance: Allowance, entry: Entry, past: History, wanted: Remaining) -> Bool {
   (any name in entry.combination {
     used = past.now.hours.minutes - past.last_worked(name).hours.minutes
     has_room(allowance.hours?.minutes, used, wanted.minutes)
@@ -48,7 +48,7 @@ spec fn is_backed(allowance: Allowance, situation: Situation, out: SpecSet<Text>
     and every condition in allowance.conditions { situation.conditions.has(condition) }
 }
 
-spec fn is_excused(
+pub spec fn is_excused(
   entry: Entry,
   situation: Situation,
   out: SpecSet<Text>,
@@ -70,7 +70,7 @@ spec fn all_excused(
   }
 }
 
-spec fn fits_next_flight(situation: Situation, left: Remaining) -> Bool {
+pub spec fn fits_next_flight(situation: Situation, left: Remaining) -> Bool {
   (left.minutes.is_unlimited or left.minutes.count >= situation.next_flight.minutes)
     and (left.flights.is_unlimited or left.flights.count >= 1)
 }

@@ -52,6 +52,128 @@ proof fn a_situation_permits_what_its_case_does(
   same_faults_put_same_out(rules.engine.items, faults, same_faults)
 }
 
+// Carries what's proved of `required_conditions` over to the case.
+pub proof fn a_case_requires_what_its_situation_does(
+  rules: Tables,
+  case: Case,
+  situation: Situation,
+) {
+  require describes(rules, case, situation)
+
+  spec failed = members(situation.history.failed)
+  claim every outcome: Verdict {
+    every required: List<Text> {
+      if is_verdict(rules, case, outcome)
+          and relief.are_required(rules, situation, failed, outcome, required) {
+        requires_just(rules, case, faults_after(case.history), outcome, required)
+      }
+    }
+  } by {
+    the_same_conditions_are_required(
+      rules,
+      case,
+      situation,
+      failed,
+      faults_after(case.history),
+      outcome,
+      required,
+    )
+  }
+
+  claim every repair: Repair {
+    if repairs.is_right(rules, situation, repair) {
+      requires_just(
+        rules,
+        case,
+        faults_left(case, SpecSet.of(repair.components)),
+        repair.verdict,
+        repair.required_conditions,
+      )
+    }
+  } by {
+    repaired = SpecSet.of(repair.components)
+    a_situation_is_judged_as_its_case(rules, case, situation)
+    the_same_conditions_are_required(
+      rules,
+      case,
+      situation,
+      repairs.left_after(situation, repaired),
+      faults_left(case, repaired),
+      repair.verdict,
+      repair.required_conditions,
+    )
+  }
+}
+
+proof fn the_same_conditions_are_required(
+  rules: Tables,
+  case: Case,
+  situation: Situation,
+  faults: SpecSet<Text>,
+  same_faults: SpecSet<Text>,
+  outcome: Verdict,
+  required: [Text],
+) {
+  require describes(rules, case, situation), faults == same_faults
+  require is_verdict_with(rules, case, same_faults, outcome)
+  require relief.are_required(rules, situation, faults, outcome, required)
+  claim requires_just(rules, case, same_faults, outcome, required)
+
+  relief.same_faults_require_the_same(rules, situation, faults, same_faults, outcome, required)
+  out = out_with(rules.engine.items, same_faults)
+  prove every other: Case {
+    if differ_only_in_conditions(case, other)
+        and every name in other.conditions { required.has(name) } {
+      is_verdict_with(rules, other, same_faults, outcome)
+        == every name in required { other.conditions.any(each => each == name) }
+    }
+  } by {
+    met = SpecSet<Text>.of(other.conditions)
+    a_verdict_stands_while_its_choices_do(rules, case, situation, same_faults, outcome, other, met)
+    relief.more_conditions_lose_nothing(
+      rules.entries,
+      situation.history,
+      out,
+      met,
+      granted(outcome),
+    )
+    prove SpecSet.of(required).has_all(met)
+    prove met.has_all(SpecSet.of(required))
+      == every name in required { other.conditions.any(each => each == name) }
+  }
+}
+
+// Fewer conditions permit nothing new, so they can only change a verdict by losing a choice.
+proof fn a_verdict_stands_while_its_choices_do(
+  rules: Tables,
+  case: Case,
+  situation: Situation,
+  faults: SpecSet<Text>,
+  outcome: Verdict,
+  other: Case,
+  met: SpecSet<Text>,
+) {
+  require describes(rules, case, situation), is_verdict_with(rules, case, faults, outcome)
+  require differ_only_in_conditions(case, other),
+    every name in other.conditions { case.conditions.has(name) }
+  require every name: Text { met.has(name) == other.conditions.any(each => each == name) }
+
+  spec out = out_with(rules.engine.items, faults)
+  claim is_verdict_with(rules, other, faults, outcome)
+    == relief.holds_under(rules.entries, situation.history, out, met, granted(outcome))
+
+  prove every wanted: Remaining {
+    if permits(rules, other, faults, wanted) { permits(rules, case, faults, wanted) }
+  }
+
+  prove every entry in rules.entries {
+    every left in granted(outcome) {
+      is_excused(rules, other, out, entry, left)
+        == relief.is_excused_under(entry, situation.history, out, met, left)
+    }
+  }
+}
+
 pub proof fn open_faults_may_be_carried(rules: Tables, case: Case, outcome: Verdict) {
   require is_valid(rules, case)
   claim if is_verdict(rules, case, outcome) {
@@ -163,4 +285,20 @@ pub proof fn a_repair_takes_nothing_away(rules: Tables, case: Case, repair: Repa
 
   promised = faults_left(case, SpecSet.of(repair.components))
   a_worse_case_permits_no_more(rules, case, promised, case, faults_after(case.history))
+}
+
+// With just the conditions that it says it requires, a case gets the same verdict.
+pub proof fn the_required_conditions_are_enough(rules: Tables, case: Case, other: Case) {
+  require differ_only_in_conditions(case, other)
+  claim if assess(rules, case) returns found and assess(rules, other) returns again {
+    if found.required_conditions == other.conditions { again.verdict == found.verdict }
+  }
+
+  prove every outcome: Verdict {
+    every again: Verdict {
+      if is_verdict(rules, other, outcome) and is_verdict(rules, other, again) { again == outcome }
+    }
+  } by {
+    verdict.no_other_verdict_grants_the_same(outcome)
+  }
 }
