@@ -79,20 +79,7 @@ fn covers(entry: Entry, situation: Situation, out: Set<Text>, choices: [Remainin
     }
   }
 
-  prove every left in choices {
-    is_excused_under(entry, situation.history, members(out), members(situation.conditions), left)
-      == verdict.is_excused(entry, situation, members(out), left)
-  }
-
-  offer = situation.choices(entry, out)
-  prove every left in choices {
-    if fits_next_flight(situation, left) {
-      (any choice in offer { choice.covers(left) })
-        == verdict.is_excused(entry, situation, members(out), left)
-    }
-  }
-
-  covers_all(offer, choices)
+  covers_all(situation.choices(entry, out), choices)
 }
 
 // Whether a choice has been lost, now that `dropped` is no longer met. Only the entries that

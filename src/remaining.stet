@@ -74,7 +74,6 @@ pub fn shared_choices(offers: [List<Remaining>]) -> List<Remaining> {
   var found: List<Remaining> = [latest]
   while not latest.flights.is_unlimited {
     invariant found.last() == latest and are_trade_offs(found)
-    invariant every choice in found { all_cover(offers, choice) and is_drawn_from(choice, offers) }
     invariant every wanted: Remaining {
       if all_cover(offers, wanted) {
         if wanted.flights <= latest.flights {

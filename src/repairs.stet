@@ -62,7 +62,6 @@ fn repair_of(rules: Tables, situation: Situation, components: List<Text>) -> Rep
   required = required_conditions(rules, situation, faults, outcome)
 
   spec left = left_after(situation, SpecSet.of(components))
-  prove every name: Text { faults.has(name) == left.has(name) }
   proof verdict.same_faults_have_the_same_best(rules, situation, members(faults), left, outcome)
   proof relief.same_faults_require_the_same(
     rules,

@@ -48,7 +48,7 @@ spec fn is_backed(allowance: Allowance, situation: Situation, out: SpecSet<Text>
     and every condition in allowance.conditions { situation.conditions.has(condition) }
 }
 
-pub spec fn is_excused(
+spec fn is_excused(
   entry: Entry,
   situation: Situation,
   out: SpecSet<Text>,

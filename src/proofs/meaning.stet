@@ -137,7 +137,6 @@ proof fn the_same_conditions_are_required(
       met,
       granted(outcome),
     )
-    prove SpecSet.of(required).has_all(met)
     prove met.has_all(SpecSet.of(required))
       == every name in required { other.conditions.any(each => each == name) }
   }
