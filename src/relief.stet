@@ -53,6 +53,7 @@ pub spec fn needs_just(
   }
 }
 
+// `required` lists met conditions in order, and the verdict needs just those.
 pub spec fn are_required(
   rules: Tables,
   situation: Situation,
@@ -101,6 +102,8 @@ fn is_missed(
   applicable.any(entry => mentions(entry, dropped) and not covers(entry, situation, out, choices))
 }
 
+// Drops each met condition that the choices can do without. Fewer conditions never permit more, so
+// one that's missed when it's tried is still needed at the end.
 fn conditions_needed(
   situation: Situation,
   applicable: [Entry],
@@ -144,25 +147,10 @@ fn conditions_needed(
     spec before = members(trial.conditions)
     trial.conditions.swap_remove(name)
     spec fewer = members(trial.conditions)
-    proof more_conditions_lose_nothing(
-      applicable,
-      situation.history,
-      members(out),
-      fewer.with_key(name),
-      choices,
-    )
-    proof more_conditions_lose_nothing(applicable, situation.history, members(out), fewer, choices)
     prove fewer.with_key(name).has_all(before)
     if is_missed(name, applicable, trial, out, choices) {
       trial.conditions.add(name)
       prove members(trial.conditions).has_all(before)
-      proof more_conditions_lose_nothing(
-        applicable,
-        situation.history,
-        members(out),
-        members(trial.conditions),
-        choices,
-      )
       prove every met: SpecSet<Text> {
         if members(trial.conditions).has_all(met) and not met.has(name) { fewer.has_all(met) }
       }
@@ -203,12 +191,5 @@ pub fn required_conditions(
   required = needed.keys().sorted()
   prove every name: Text { required.has(name) == needed.has(name) }
   prove SpecSet.of(required) == members(needed)
-  proof more_conditions_lose_nothing(
-    rules.entries,
-    situation.history,
-    all_out,
-    SpecSet.of(required),
-    granted(outcome),
-  )
   required
 }

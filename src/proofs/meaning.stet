@@ -130,13 +130,6 @@ proof fn the_same_conditions_are_required(
   } by {
     met = SpecSet<Text>.of(other.conditions)
     a_verdict_stands_while_its_choices_do(rules, case, situation, same_faults, outcome, other, met)
-    relief.more_conditions_lose_nothing(
-      rules.entries,
-      situation.history,
-      out,
-      met,
-      granted(outcome),
-    )
     prove met.has_all(SpecSet.of(required))
       == every name in required { other.conditions.any(each => each == name) }
   }

@@ -18,17 +18,18 @@ proof fn a_verdict_holds_under_its_conditions(
   }
 }
 
-pub proof fn more_conditions_lose_nothing(
+proof fn more_conditions_lose_nothing(
   entries: [Entry],
   past: History,
   out: SpecSet<Text>,
+  fewer: SpecSet<Text>,
   more: SpecSet<Text>,
   choices: [Remaining],
 ) {
-  claim every fewer: SpecSet<Text> {
-    if more.has_all(fewer) and holds_under(entries, past, out, fewer, choices) {
-      holds_under(entries, past, out, more, choices)
-    }
+  about holds_under(entries, past, out, fewer, choices),
+    holds_under(entries, past, out, more, choices)
+  claim if more.has_all(fewer) and holds_under(entries, past, out, fewer, choices) {
+    holds_under(entries, past, out, more, choices)
   }
 }
 
