@@ -60,7 +60,8 @@ minute has to be left.
   better. Unrestricted is best, and forbidden worst. The conditions that they require don't count.
 - The **deciding combination** is a set of faults that would still give the verdict, with just the
   same choices, if all the others were repaired now, with none to spare. Its clocks may have been
-  started by a fault outside it, such as a shared supply's. If several sets would do, just one is given.
+  started by a fault outside it, such as a shared supply's. If several sets would do, just one is
+  given.
 - The **repairs** include every single repair that helps, at least one way to a better verdict, and at
   least one way to unrestricted. One that only adds or widens a later choice helps too. No set has a
   repair that it could do without, but a smaller set may exist, and not every set is listed. The
@@ -123,10 +124,11 @@ which is checked whenever tables are loaded.
 On 6,000 random sets of tables and histories, against a model that flies a minute at a time:
 - what's said under "The answer" of the deciding combination and of which repairs are suggested
 - that each suggested repair improves the verdict, and the order in which they're given
-- that each verdict's line in the report names those conditions
+- that each verdict's line in the report names the conditions that it requires
 - which entries are reported, and the time left or the reason given for each allowance.
 
-The model also checks the verdicts, their conditions and the losses, in case a claim says the wrong thing.
+The model also checks the verdicts, their conditions and the losses, in case a claim says the wrong
+thing.
 
 By examples:
 - reading the JSON, including the defaults, the fields that can't be left out, and hours and minutes
@@ -134,5 +136,6 @@ By examples:
 - the rest of the printed report, including its numbers and which line each verdict goes on
 - the command's exit codes, and that it prints no verdicts if any case is mistaken.
 
-test/large.py runs 2,000 sensors with 300 faults and 1,000 conditions, a history of 20,000 events, a batch of 4,950
-cases and a verdict with 101 choices, each in well under a second.
+test/large.py runs 2,000 sensors with 300 faults and 1,000 conditions, a history of 20,000 events, a
+batch of 4,950 cases and a verdict with 101 choices, each in well under a second. Hundreds of choices
+take longer: 300 faults that leave 301 choices, and as many repairs, take 2 to 3 seconds.
