@@ -12,6 +12,9 @@ None.
 6. One more fault never adds a choice that wasn't already permitted.
 7. A suggested repair gives just the verdict that it promises, and never takes away anything that was permitted.
 8. With just the conditions that it says it requires, a verdict is the same.
+9. A survey hides nothing. Any surveyed set is permitted just what all the listed sets within it, itself included, are permitted, and needs no condition that their lines don't name.
+10. A survey counts each set once, and gives it the verdict that it would get as a case.
+11. With the same conditions met, no history is given more than any listed set within its unrepaired faults.
 
 ## Other rules
 - Among repairs of one size, two verdicts of which neither is better are ordered by the first choice in which they differ, with the most minutes first, and then the most flights.
@@ -28,3 +31,7 @@ None.
 - Tables are refused for an unknown field, an undeclared name, a circular dependency, two entries for one combination, a name that two items or two allowances share, or a name repeated among an item's inputs or in a combination.
 - A case is refused for an unknown field or name, a reading that goes backward, a fault in a function, or a repair of something that hadn't failed. The command then prints no verdicts at all.
 - Names are compared exactly, including their case. Two cases may share a name, and are reported in the file's order.
+- One surveyed set is within another only if the other has each of its faults. A component that's merely out doesn't count.
+- A survey sorts names by their bytes, before control characters are cleared from them.
+- An entry for a function, or for any combination, has its allowances surveyed like the rest. So one for an essential function is always unused.
+- Giving `--met` the same name twice changes nothing. A blank name is an undeclared condition.
