@@ -1,6 +1,7 @@
 pub module
 
-// The library's entry point: judges one case against the tables, and explains the answer.
+// The library's entry point: judges one case against the tables and explains the answer, or surveys
+// the tables.
 import json { Json }
 import ./src/engine
 import ./src/history
@@ -9,6 +10,7 @@ import ./src/meaning
 import ./src/relief
 import ./src/remaining
 import ./src/repairs
+import ./src/survey as surveys
 import ./src/tables
 import ./src/verdict
 
@@ -41,10 +43,15 @@ pub type Standing = verdict.Standing
 pub type Refusal = verdict.Refusal
 pub type Repair = repairs.Repair
 
+// What a survey is made of.
+pub type Survey = surveys.Survey
+pub type Tally = surveys.Tally
+
 // Mistakes in the input.
 pub type EngineError = engine.EngineError
 pub type TablesError = tables.TablesError
 pub type HistoryError = history.HistoryError
+pub type SurveyError = surveys.SurveyError
 
 // A fault history, oldest event first, to be judged at the reading `now`. `conditions` are the
 // relief conditions that are met. If no flight is planned, one minute has to be left.
@@ -168,4 +175,12 @@ pub fn assess(rules: Tables, case: Case) -> Assessment fails HistoryError | Tabl
     deciding_faults: repairs.deciding_faults(rules, situation),
     repairs: repairs.suggest_repairs(rules, situation),
   }
+}
+
+// Judges every set of 1 to `largest` components, as if its faults had just appeared, with just the
+// conditions in `met`. Fails if `largest` isn't from 1 to 4, a condition isn't declared, or there
+// are more than 5,000,000 sets.
+pub fn survey(rules: Tables, largest: Int, met: [Text] = []) -> Survey
+    fails SurveyError | TablesError {
+  Survey.of(rules, largest, met)
 }

@@ -85,7 +85,7 @@ fn check_items(engine: Engine, names: [Name]) {
   }
 }
 
-pub fn check_conditions(declared: Set<Text>, names: [Name]) {
+pub fn check_conditions(declared: Set<Text>, names: [Text]) {
   for name in names {
     if not declared.has(name) { fail TablesError.unknown_condition(name) }
   }
