@@ -107,3 +107,45 @@ test "a reader that goes away ends the tool with 141" with scenarios {
     expect process.wait_for_exit(1m) == 141
   })
 }
+
+test "a survey meets just the conditions that are named" with scenarios {
+  (options, counts) = each(
+    ("", "6 time limited, 5 forbidden"),
+    (" --met no_icing", "6 time limited, 5 forbidden"),
+    (" --met not_etops --met no_icing --met not_etops", "7 time limited, 4 forbidden"),
+  )
+  with_tool(() => {
+    ran = run_command("tables --survey 1{options}")
+    expect ran.exit_code == 0 and ran.stdout.lines()[0] == "sets of 1: 1 unrestricted, {counts}"
+  })
+}
+
+test "a survey that's refused prints nothing but the reason" with scenarios {
+  (arguments, words) = each(
+    ("cases --survey 1", "in the tables: must be an object"),
+    ("tables --survey 1 --met dry", "in the survey: dry isn't a declared condition"),
+    ("tables --survey 1 --met=", "in the survey:  isn't a declared condition"),
+    ("many --survey 3", "in the survey: there are more sets than the limit of 5,000,000"),
+  )
+  components = List.filled_by(311, i => "\{\"name\": \"c{i}\"}")
+  with_tool(() => {
+    write_file("many", "\{\"components\": [{components.join(",")}], \"entries\": []}")
+    expect run_command(arguments) == CommandResult { exit_code: 1, stderr: "dispatch: {words}\n" }
+  })
+}
+
+test "it takes either cases, or a survey of 1 to 4 with its conditions" with scenarios {
+  (arguments, words) = each(
+    ("tables --survey 0", "must be from 1 to 4"),
+    ("tables --survey 5", "must be from 1 to 4"),
+    ("tables --survey two", "has to be an integer"),
+    ("tables cases --survey 2", "either CASES or --survey"),
+    ("tables", "either CASES or --survey"),
+    ("tables --met no_icing", "either CASES or --survey"),
+    ("tables cases --met no_icing", "--met is only for --survey"),
+  )
+  with_tool(() => {
+    ran = run_command(arguments)
+    expect ran.exit_code == 2 and ran.stdout.is_empty() and ran.stderr.contains(words)
+  })
+}

@@ -1,6 +1,6 @@
-// Writes an assessment for people to read.
+// Writes an assessment or a survey for people to read.
 import printf
-import /dispatch { Assessment, EntryFinding }
+import /dispatch { Assessment, EntryFinding, Survey, Tally }
 import ./hours { Hours }
 import ./remaining { Remaining, no_limits }
 import ./verdict { Standing, Verdict }
@@ -59,6 +59,14 @@ fn listing(label: Str, names: [Text]) -> List<Text> {
   if names.is_empty() { [] } else { ["{label}: {names.join(", ")}"] }
 }
 
+// A line break in a name could otherwise pass for another verdict, so control characters are
+// cleared.
+fn paragraph(heading: Str, details: [Text] = []) -> Text {
+  var text = "{printf.replace_control_chars(heading)}\n"
+  for line in details { text.add("  {printf.replace_control_chars(line)}\n") }
+  text
+}
+
 pub fn render(case_name: Str, found: Assessment) -> Text {
   var details = listing("faults", found.faults)
   details += listing("deciding combination", found.deciding_faults)
@@ -73,9 +81,16 @@ pub fn render(case_name: Str, found: Assessment) -> Text {
   })
 
   heading = "{case_name}: {describe_with_conditions(found.verdict, found.required_conditions)}"
+  paragraph(heading, details)
+}
 
-  // A line break in a name could otherwise pass for another case's verdict.
-  var text = "{printf.replace_control_chars(heading)}\n"
-  for line in details { text.add("  {printf.replace_control_chars(line)}\n") }
+fn describe_tally(tally: Tally) -> Text {
+  "sets of {tally.size}: {tally.unrestricted} unrestricted, {tally.time_limited} time limited, "
+    + "{tally.forbidden} forbidden"
+}
+
+pub fn render_survey(found: Survey) -> Text {
+  var text = ""
+  for tally in found.counts { text.add(paragraph(describe_tally(tally))) }
   text
 }
