@@ -46,6 +46,7 @@ pub type Repair = repairs.Repair
 // What a survey is made of.
 pub type Survey = surveys.Survey
 pub type Tally = surveys.Tally
+pub type ListedSet = surveys.ListedSet
 
 // Mistakes in the input.
 pub type EngineError = engine.EngineError

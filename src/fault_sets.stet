@@ -11,6 +11,13 @@ pub fn sets_of(names: [Text], size: Size) -> List<List<Text>> {
   sets_of(names, size - 1).flat_map(set => extensions(names, set))
 }
 
+// Returns each set within this one, including the empty set and itself.
+pub fn subsets(set: [Text]) -> List<List<Text>> {
+  var found: List<List<Text>> = [[]]
+  for name in set { found += found.map(smaller => smaller + [name]) }
+  found
+}
+
 // Whether that many names have more than `limit` sets of 1 to `largest`. It stops counting at the
 // limit, since the whole number may not fit in an Int.
 pub fn has_more_sets(name_count: Size, largest: Size, limit: Size) -> Bool {

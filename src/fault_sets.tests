@@ -7,6 +7,11 @@ test "sets are sorted name by name" {
   expect sets_of(names[..3], 4).is_empty()
 }
 
+test "each subset is given once, with its names in order" {
+  expect subsets(["a", "b", "c"]).sorted()
+    == [[], ["a"], ["a", "b"], ["a", "b", "c"], ["a", "c"], ["b"], ["b", "c"], ["c"]]
+}
+
 test "the sets are counted exactly, without being made" {
   (name_count, largest) = (each(1..=9), each(1..=4))
   names = List.filled_by(name_count, i => "{i}")

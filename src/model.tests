@@ -2,7 +2,7 @@
 // input types with it: it flies the history a minute at a time, with a stopwatch for each entry,
 // and then tries every way of choosing the allowances.
 import random { Rng }
-import /dispatch { Case, assess }
+import /dispatch { Case, ListedSet, Tally, assess, survey }
 import ./engine { Component, Function, Name }
 import ./history { Event, Reading }
 import ./hours { Hours }
@@ -405,4 +405,129 @@ test "each verdict that's printed holds with just the conditions that it names, 
 
   // Cases and repairs each come with no condition, with one and with two.
   expect counts.size == 6 and counts.all((_, count) => count >= 20)
+}
+
+// Every set of 1 to `largest` components, in a survey's order.
+fn surveyed_sets(largest: Int) -> List<List<Text>> {
+  sets = List.filled_by(1 << component_names.size, mask => {
+    var set = List<Text>()
+    for i, name in component_names {
+      if (mask >> i) % 2 == 1 { set.push(name) }
+    }
+
+    set
+  })
+
+  sets.filter(set => 1 <= set.size <= largest).sorted().sorted_by(set => set.size)
+}
+
+// The case in which these faults all appear at the reading `now`.
+fn all_at_once(faults: [Text], conditions: List<Name>, now: Reading) -> Case {
+  history = faults.map(component => {
+    Event { event: :fault, component, hours: now.hours, flights: now.flights }
+  })
+
+  Case { name: "set", history, now, conditions }
+}
+
+// Gives the allowances of each entry the same limits, so that only their conditions and backups
+// tell them apart.
+fn with_equal_limits(edit rng: Rng, take draft: Draft) -> Draft {
+  for edit entry in draft.entries {
+    first = copy entry.allowances.first() else continue
+    for edit allowance in entry.allowances {
+      allowance = Allowance {
+        ..first,
+        name: allowance.name,
+        backups: allowance.backups,
+        conditions: some_of(edit rng, condition_names, 2),
+      }
+    }
+  }
+
+  draft
+}
+
+// Runs `check` on the same 1,500 random surveys each time. Its case gives the conditions that are
+// met, and a reading for the faults to appear at.
+fn in_random_surveys<E>(check: fn(Draft, Case, Int) fails E) {
+  var rng = random.new(2)
+  for i in 0..1500 {
+    var draft = random_draft(edit rng), case = random_case(edit rng)
+    if i % 3 == 1 { draft = with_trade_offs(edit rng, draft) }
+    if i % 3 == 2 {
+      draft = with_equal_limits(edit rng, draft)
+      case.conditions = condition_names
+    }
+
+    check(draft, case, 1 + rng.below(4))
+  }
+}
+
+// Whether `whole` permits just what all of `parts` do. Only the amounts at which one of them has a
+// limit can make a difference.
+fn permits_what_all_do(whole: Choices, parts: [Choices]) -> Bool {
+  limits = whole + parts.flat_map(choices => choices)
+  limits.all(one => limits.all(other => {
+    wanted: Choices = [(one.0, other.1)]
+    permits_all(whole, wanted) == parts.all(choices => permits_all(choices, wanted))
+  }))
+}
+
+test "a survey's counts, and the sets that it lists, match the model" {
+  var kinds = Map<Text, Int>()
+  in_random_surveys((draft, case, largest) => {
+    rules = Tables(draft)
+    var counts = List.filled_by(largest, i => Tally { size: i + 1 }), listed = List<ListedSet>()
+    for faults in surveyed_sets(largest) {
+      set_case = all_at_once(faults, case.conditions, case.now)
+      whole = model_verdict(draft, set_case)
+      edit tally = counts[faults.size - 1]
+      if whole == free {
+        tally.unrestricted += 1
+      } else if whole == grounded {
+        tally.forbidden += 1
+      } else {
+        tally.time_limited += 1
+      }
+
+      inside = listed.filter(set => set.faults.all(name => faults.has(name)))
+      named = condition_names.filter(name => inside.any(set => set.required_conditions.has(name)))
+      kind = if faults.size == 1 {
+        "single"
+      } else if not permits_what_all_do(whole, inside.map(set => as_choices(set.verdict))) {
+        "listed for its amounts"
+      } else if model_verdict(draft, Case { ..set_case, conditions: named }) != whole {
+        "listed for its conditions"
+      } else {
+        "told"
+      }
+
+      kinds.increment(kind)
+      if kind == "told" { continue }
+      found = assess(rules, set_case)
+      expect as_choices(found.verdict) == whole
+      listed.push(ListedSet {
+        faults,
+        verdict: found.verdict,
+        required_conditions: found.required_conditions,
+      })
+    }
+
+    surveyed = survey(rules, largest, case.conditions)
+    expect surveyed.counts == counts and surveyed.listed == listed
+  })
+
+  expect kinds.size == 4 and kinds.all((_, count) => count >= 20)
+}
+
+test "no history is given more than a listed set within its faults" {
+  in_random_surveys((draft, case, largest) => {
+    (failed, given) = (fly(draft, case).failed, model_verdict(draft, case))
+    for set in survey(Tables(draft), largest, case.conditions).listed {
+      if set.faults.all(name => failed.has(name)) {
+        expect permits_all(as_choices(set.verdict), given)
+      }
+    }
+  })
 }

@@ -1,6 +1,6 @@
 // Writes an assessment or a survey for people to read.
 import printf
-import /dispatch { Assessment, EntryFinding, Survey, Tally }
+import /dispatch { Assessment, EntryFinding, ListedSet, Survey, Tally }
 import ./hours { Hours }
 import ./remaining { Remaining, no_limits }
 import ./verdict { Standing, Verdict }
@@ -89,8 +89,14 @@ fn describe_tally(tally: Tally) -> Text {
     + "{tally.forbidden} forbidden"
 }
 
+fn render_set(set: ListedSet) -> Text {
+  words = describe_with_conditions(set.verdict, set.required_conditions)
+  paragraph("{set.faults.join(" + ")}: {words}")
+}
+
 pub fn render_survey(found: Survey) -> Text {
   var text = ""
   for tally in found.counts { text.add(paragraph(describe_tally(tally))) }
+  for set in found.listed { text.add(render_set(set)) }
   text
 }

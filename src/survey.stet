@@ -1,7 +1,9 @@
 // Tries every small set of faults against the tables, and keeps what's worth reading.
-import ./fault_sets { extensions, has_more_sets, sets_of }
+import ./fault_sets { extensions, has_more_sets, sets_of, subsets }
 import ./history { History }
 import ./hours { Count, Hours }
+import ./relief { required_conditions }
+import ./remaining { Remaining, shared_choices }
 import ./tables { Tables, TablesError, check_conditions }
 import ./verdict { Situation, Verdict, judge }
 
@@ -31,7 +33,51 @@ fn Tally.add(edit self, outcome: Verdict) {
   }
 }
 
-pub data Survey { counts: List<Tally> }
+// A set of faults whose verdict the smaller listed sets within it don't tell.
+pub data ListedSet { faults: List<Text>, verdict: Verdict, required_conditions: List<Text> }
+
+// Smaller sets come first, and those of one size are sorted name by name.
+pub data Survey { counts: List<Tally>, listed: List<ListedSet> }
+
+// The sets that have been listed so far, and where each one is among them.
+type Listing { sets: List<ListedSet> = [], positions: Map<List<Text>, Size> = Map() }
+
+// Whether the listed sets within `faults` already tell its verdict, which is `outcome`.
+fn Listing.tells(
+  self,
+  rules: Tables,
+  situation: Situation,
+  faults: [Text],
+  outcome: Verdict,
+) -> Bool {
+  var offers = List<List<Remaining>>(), named = Set<Text>()
+  for smaller in subsets(faults) {
+    at = @positions.get(smaller) else continue
+    offers.push(@sets[at].verdict.choices())
+    named.extend(@sets[at].required_conditions)
+  }
+
+  if shared_choices(offers) != outcome.choices() { return false }
+
+  // The set's own line might name other conditions that would do as well, so it's judged again.
+  named == situation.conditions
+    or judge(rules, Situation { ..situation, conditions: named }, Set.of(faults)) == outcome
+}
+
+// Lists the set unless its verdict is already told. The smaller sets have to be considered first.
+fn Listing.consider(
+  edit self,
+  rules: Tables,
+  situation: Situation,
+  faults: List<Text>,
+  outcome: Verdict,
+) {
+  if faults.size > 1 and @tells(rules, situation, faults, outcome) { return }
+
+  required = required_conditions(rules, situation, Set.of(faults), outcome)
+  @positions[faults] = @sets.size
+  @sets.push(ListedSet { faults, verdict: outcome, required_conditions: required })
+}
 
 pub fn Survey.of(rules: Tables, largest: Int, met: [Text]) -> Survey
     fails SurveyError | TablesError {
@@ -48,19 +94,21 @@ pub fn Survey.of(rules: Tables, largest: Int, met: [Text]) -> Survey
     next_flight: Hours { minutes: 1 },
   }
 
-  var counts = List<Tally>()
+  var counts = List<Tally>(), listing = Listing {}
   for size in 1..=largest {
     var tally = Tally { size }
 
     // There may be millions of sets of this size, so they aren't all made at once.
     for smaller in sets_of(names, size - 1) {
       for faults in extensions(names, smaller) {
-        tally.add(judge(rules, situation, Set.of(faults)))
+        outcome = judge(rules, situation, Set.of(faults))
+        tally.add(outcome)
+        listing.consider(rules, situation, faults, outcome)
       }
     }
 
     counts.push(tally)
   }
 
-  Survey { counts }
+  Survey { counts, listed: listing.sets }
 }

@@ -1,6 +1,8 @@
-import ./engine { Component }
-import ./sample { example_tables }
-import ./tables { Draft }
+import /dispatch { Case, assess }
+import ./engine { Component, Function, Name }
+import ./report
+import ./sample { example_tables, fault, hours_of }
+import ./tables { Allowance, Draft, Entry }
 
 test "every set is counted, by its size and its verdict" {
   expect Survey.of(example_tables(), 3, ["no_icing", "not_etops"]).counts == [
@@ -36,4 +38,99 @@ test "one more component than fits in 5,000,000 sets is refused" {
   (most, largest) = each((3161, 2), (310, 3), (105, 4))
   expect not has_more_sets(most, largest, max_sets)
   expect Survey.of(with_components(most + 1), largest, []) fails SurveyError.too_many_sets
+}
+
+fn allow(
+  name: Name,
+  limit: Str? = none,
+  flights: Count? = none,
+  backups: List<Name> = [],
+  conditions: List<Name> = [],
+) -> Allowance {
+  hours = limit.map(text => hours_of(text))
+  unrestricted = hours is none and flights is none
+  Allowance { name, backups, conditions, hours, flights, unrestricted }
+}
+
+fn entry(combination: List<Name>, allowances: List<Allowance>) -> Entry {
+  Entry { combination, allowances }
+}
+
+fn draft_of(components: List<Name>, entries: List<Entry>) -> Draft {
+  Draft {
+    components: components.map(name => Component { name }),
+    conditions: ["no_icing", "not_etops"],
+    entries,
+  }
+}
+
+fn printed(draft: Draft, largest: Int, met: [Text] = []) -> List<Text> {
+  text = report.render_survey(Survey.of(Tables(draft), largest, met))
+  text.lines().map(line => "{line}")
+}
+
+fn backup_or_condition() -> Draft {
+  draft_of(
+    ["a", "b"],
+    [
+      entry(
+        ["a"],
+        [allow("A1", "100", backups: ["b"]), allow("A2", "100", conditions: ["no_icing"])],
+      ),
+      entry(["b"], [allow("B")]),
+    ],
+  )
+}
+
+test "a pair is listed for its condition alone" {
+  expect printed(backup_or_condition(), 2, ["no_icing"]) == [
+    "sets of 1: 1 unrestricted, 1 time limited, 0 forbidden",
+    "sets of 2: 0 unrestricted, 1 time limited, 0 forbidden",
+    "a: TIME LIMITED, 100:00 hours left",
+    "b: UNRESTRICTED",
+    "a + b: TIME LIMITED, 100:00 hours left (requires no_icing)",
+  ]
+}
+
+test "a pair isn't listed if the conditions already named would do, though it would name another" {
+  // `a` needs not_etops for its 500 hours, but `b` cuts those to 100, for which no_icing would do.
+  draft = draft_of(
+    ["a", "b"],
+    [
+      entry(
+        ["a"],
+        [
+          allow("A1", "500", conditions: ["not_etops"]),
+          allow("A2", "100", conditions: ["no_icing"]),
+        ],
+      ),
+      entry(["b"], [allow("B", "100")]),
+    ],
+  )
+  met: List<Name> = ["no_icing", "not_etops"]
+  pair = Case { name: "x", history: [fault("a"), fault("b")], now: History().now, conditions: met }
+  expect assess(Tables(draft), pair).required_conditions == ["no_icing"]
+  expect printed(draft, 2, met)[2..] == [
+    "a: TIME LIMITED, 500:00 hours left (requires not_etops)",
+    "b: TIME LIMITED, 100:00 hours left",
+  ]
+}
+
+test "a pair is listed only if it loses a choice that its faults share" {
+  (backups, added): (List<Name>, List<Text>) =
+    each(([], []), (["b"], ["a + b: TIME LIMITED, 100:00 hours and 10 flights left"]))
+  draft = draft_of(
+    ["a", "b"],
+    [
+      entry(["a"], [allow("H", "500", backups: backups), allow("F", flights: 10)]),
+      entry(["b"], [allow("B", "100", 40)]),
+    ],
+  )
+  expect printed(draft, 2)
+    == [
+      "sets of 1: 0 unrestricted, 2 time limited, 0 forbidden",
+      "sets of 2: 0 unrestricted, 1 time limited, 0 forbidden",
+      "a: TIME LIMITED, 10 flights left, or 500:00 hours left",
+      "b: TIME LIMITED, 100:00 hours and 40 flights left",
+    ] + added
 }
