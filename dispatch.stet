@@ -39,6 +39,8 @@ pub type FlightTime = verdict.FlightTime
 pub type Verdict = verdict.Verdict
 pub type Remaining = remaining.Remaining
 pub type Amount = remaining.Amount
+pub type EntryFinding = verdict.EntryFinding
+pub type AllowanceFinding = verdict.AllowanceFinding
 pub type Standing = verdict.Standing
 pub type Refusal = verdict.Refusal
 pub type Repair = repairs.Repair
@@ -47,6 +49,7 @@ pub type Repair = repairs.Repair
 pub type Survey = surveys.Survey
 pub type Tally = surveys.Tally
 pub type ListedSet = surveys.ListedSet
+pub type Reasons = surveys.Reasons
 
 // Mistakes in the input.
 pub type EngineError = engine.EngineError
@@ -63,11 +66,6 @@ pub data Case is Json {
   conditions: List<Name> = [],
   next_flight: FlightTime = Hours { minutes: 1 },
 }
-
-pub data AllowanceFinding { name: Text, standing: Standing }
-
-// An entry that applies, and how each of its allowances stands.
-pub data EntryFinding { combination: List<Text>, allowances: List<AllowanceFinding> }
 
 // Entries are in the tables' order, and lists of names are sorted.
 pub data Assessment {
@@ -97,14 +95,6 @@ fn Case.situation(self, rules: Tables) -> verdict.Situation {
     conditions: Set.of(@conditions),
     next_flight: @next_flight,
   }
-}
-
-fn finding(entry: Entry, situation: verdict.Situation, out: Set<Text>) -> EntryFinding {
-  allowances = entry.allowances.map(allowance => {
-    AllowanceFinding { name: allowance.name, standing: situation.standing(entry, allowance, out) }
-  })
-
-  EntryFinding { combination: entry.combination, allowances }
 }
 
 // Fails if the case names something that the tables don't declare, or its history is impossible.
@@ -172,7 +162,7 @@ pub fn assess(rules: Tables, case: Case) -> Assessment fails HistoryError | Tabl
     lost_components: lost.filter(name => rules.engine.role(name) == :component),
     lost_functions: lost.filter(name => rules.engine.role(name) != :component),
     lost_essential_functions: lost.filter(name => rules.engine.role(name) == :essential_function),
-    entries: applicable.map(entry => finding(entry, situation, out)),
+    entries: applicable.map(entry => situation.finding(entry, out)),
     deciding_faults: repairs.deciding_faults(rules, situation),
     repairs: repairs.suggest_repairs(rules, situation),
   }

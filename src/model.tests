@@ -2,7 +2,7 @@
 // input types with it: it flies the history a minute at a time, with a stopwatch for each entry,
 // and then tries every way of choosing the allowances.
 import random { Rng }
-import /dispatch { Case, ListedSet, Tally, assess, survey }
+import /dispatch { Case, ListedSet, Reasons, Tally, assess, survey }
 import ./engine { Component, Function, Name }
 import ./history { Event, Reading }
 import ./hours { Hours }
@@ -511,11 +511,22 @@ test "a survey's counts, and the sets that it lists, match the model" {
         faults,
         verdict: found.verdict,
         required_conditions: found.required_conditions,
+        reasons: Reasons {
+          lost_essential_functions: found.lost_essential_functions,
+          unlisted_faults: found.unlisted_faults,
+          entries: found.entries.filter(
+            entry => entry.allowances.all(each => each.standing is :refused(_))
+          ),
+        },
       })
     }
 
     surveyed = survey(rules, largest, case.conditions)
     expect surveyed.counts == counts and surveyed.listed == listed
+
+    // A set has reasons just when it's forbidden.
+    nothing = Reasons { lost_essential_functions: [], unlisted_faults: [], entries: [] }
+    expect listed.all(set => (set.reasons != nothing) == (set.verdict is :forbidden))
   })
 
   expect kinds.size == 4 and kinds.all((_, count) => count >= 20)

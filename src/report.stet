@@ -59,6 +59,12 @@ fn listing(label: Str, names: [Text]) -> List<Text> {
   if names.is_empty() { [] } else { ["{label}: {names.join(", ")}"] }
 }
 
+fn describe_reasons(essential: [Text], unlisted: [Text], entries: [EntryFinding]) -> List<Text> {
+  listing("essential functions lost", essential)
+    + listing("no allowance listed", unlisted)
+    + entries.flat_map(entry => describe_entry(entry))
+}
+
 // A line break in a name could otherwise pass for another verdict, so control characters are
 // cleared.
 fn paragraph(heading: Str, details: [Text] = []) -> Text {
@@ -72,9 +78,7 @@ pub fn render(case_name: Str, found: Assessment) -> Text {
   details += listing("deciding combination", found.deciding_faults)
   details += listing("components lost with them", found.lost_components)
   details += listing("functions lost", found.lost_functions)
-  details += listing("essential functions lost", found.lost_essential_functions)
-  details += listing("no allowance listed", found.unlisted_faults)
-  details += found.entries.flat_map(entry => describe_entry(entry))
+  details += describe_reasons(found.lost_essential_functions, found.unlisted_faults, found.entries)
   details += found.repairs.map(repair => {
     promise = describe_with_conditions(repair.verdict, repair.required_conditions)
     "repair {repair.components.join(" + ")}: {promise}"
@@ -91,7 +95,9 @@ fn describe_tally(tally: Tally) -> Text {
 
 fn render_set(set: ListedSet) -> Text {
   words = describe_with_conditions(set.verdict, set.required_conditions)
-  paragraph("{set.faults.join(" + ")}: {words}")
+  why = set.reasons
+  details = describe_reasons(why.lost_essential_functions, why.unlisted_faults, why.entries)
+  paragraph("{set.faults.join(" + ")}: {words}", details)
 }
 
 pub fn render_survey(found: Survey) -> Text {

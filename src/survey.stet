@@ -5,7 +5,7 @@ import ./hours { Count, Hours }
 import ./relief { required_conditions }
 import ./remaining { Remaining, shared_choices }
 import ./tables { Tables, TablesError, check_conditions }
-import ./verdict { Situation, Verdict, judge }
+import ./verdict { EntryFinding, Situation, Verdict, applies, judge }
 
 pub type SetSize = Int where 1 <= it <= 4, "must be from 1 to 4"
 
@@ -33,8 +33,33 @@ fn Tally.add(edit self, outcome: Verdict) {
   }
 }
 
+// What forbids a set of faults, as an assessment gives it. It's all empty if nothing does.
+pub data Reasons {
+  lost_essential_functions: List<Text>,
+  unlisted_faults: List<Text>,
+  entries: List<EntryFinding>,  // These apply, and have no usable allowance.
+}
+
+fn reasons_against(rules: Tables, situation: Situation, faults: [Text]) -> Reasons {
+  out = rules.engine.out(Set.of(faults))
+  essential = out.keys().filter(name => rules.engine.role(name) == :essential_function)
+  unexcused =
+    rules.entries.filter(entry => applies(entry, out) and situation.choices(entry, out).is_empty())
+
+  Reasons {
+    lost_essential_functions: essential.sorted(),
+    unlisted_faults: faults.filter(name => not rules.listed.has(name)),
+    entries: unexcused.map(entry => situation.finding(entry, out)),
+  }
+}
+
 // A set of faults whose verdict the smaller listed sets within it don't tell.
-pub data ListedSet { faults: List<Text>, verdict: Verdict, required_conditions: List<Text> }
+pub data ListedSet {
+  faults: List<Text>,
+  verdict: Verdict,
+  required_conditions: List<Text>,
+  reasons: Reasons,
+}
 
 // Smaller sets come first, and those of one size are sorted name by name.
 pub data Survey { counts: List<Tally>, listed: List<ListedSet> }
@@ -75,8 +100,9 @@ fn Listing.consider(
   if faults.size > 1 and @tells(rules, situation, faults, outcome) { return }
 
   required = required_conditions(rules, situation, Set.of(faults), outcome)
+  reasons = reasons_against(rules, situation, faults)
   @positions[faults] = @sets.size
-  @sets.push(ListedSet { faults, verdict: outcome, required_conditions: required })
+  @sets.push(ListedSet { faults, verdict: outcome, required_conditions: required, reasons })
 }
 
 pub fn Survey.of(rules: Tables, largest: Int, met: [Text]) -> Survey

@@ -134,3 +134,61 @@ test "a pair is listed only if it loses a choice that its faults share" {
       "b: TIME LIMITED, 100:00 hours and 40 flights left",
     ] + added
 }
+
+fn probe_and_spare() -> Draft {
+  Draft {
+    components: [
+      Component { name: "probe" },
+      Component { name: "supply" },
+      Component { name: "spare", needs: ["supply"] },
+    ],
+    functions: [Function { name: "sensing", sources: ["probe", "spare"], essential: true }],
+    entries: [
+      entry(["probe"], [allow("P", "500", backups: ["spare"])]),
+      entry(["spare"], [allow("S", "500", backups: ["probe"])]),
+      entry(["supply"], [allow("V", "125")]),
+    ],
+  }
+}
+
+test "a forbidden set has its reasons, and no larger set that holds it is listed" {
+  expect printed(probe_and_spare(), 3) == [
+    "sets of 1: 0 unrestricted, 3 time limited, 0 forbidden",
+    "sets of 2: 0 unrestricted, 1 time limited, 2 forbidden",
+    "sets of 3: 0 unrestricted, 0 time limited, 1 forbidden",
+    "probe: TIME LIMITED, 500:00 hours left",
+    "spare: TIME LIMITED, 500:00 hours left",
+    "supply: TIME LIMITED, 125:00 hours left",
+    "probe + spare: FORBIDDEN",
+    "  essential functions lost: sensing",
+    "  probe under P: backup spare is out",
+    "  spare under S: backup probe is out",
+    "probe + supply: FORBIDDEN",
+    "  essential functions lost: sensing",
+    "  probe under P: backup spare is out",
+    "  spare under S: backup probe is out",
+  ]
+}
+
+test "every kind of reason is given, in a report's order" {
+  var draft = draft_of(
+    ["a"],
+    [
+      entry(["z", "a"], []),
+      entry(["z"], [allow("Z1", "0"), allow("Z2")]),
+      entry(["y"], [allow("Y1", "0"), allow("Y2", flights: 0)]),
+    ],
+  )
+  for name in ["z", "y"] {
+    draft.functions.push(Function { name, sources: ["a"], essential: true })
+  }
+
+  expect printed(draft, 1)[1..7] == [
+    "a: FORBIDDEN",
+    "  essential functions lost: y, z",
+    "  no allowance listed: a",
+    "  z + a: forbidden by the tables",
+    "  y under Y1: no time left",
+    "  y under Y2: no flights left",
+  ]
+}

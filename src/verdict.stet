@@ -23,6 +23,11 @@ pub type Refusal = backup_out(Text) | condition_unmet(Text) | too_few_minutes(In
 
 pub type Standing = usable(Remaining) | refused(Refusal)
 
+pub data AllowanceFinding { name: Text, standing: Standing }
+
+// An entry that applies, and how each of its allowances stands.
+pub data EntryFinding { combination: List<Text>, allowances: List<AllowanceFinding> }
+
 // Whether a limit leaves room for `wanted` more, after `used`.
 pub spec fn has_room(limit: Count?, used: Int, wanted: Amount) -> Bool {
   if limit is some(allowed) {
@@ -186,6 +191,14 @@ pub fn Situation.standing(self, entry: Entry, allowance: Allowance, out: Set<Tex
 
   if left.flights < exactly(1) { return :refused(:no_flights_left) }
   :usable(left)
+}
+
+pub fn Situation.finding(self, entry: Entry, out: Set<Text>) -> EntryFinding {
+  allowances = entry.allowances.map(allowance => {
+    AllowanceFinding { name: allowance.name, standing: @standing(entry, allowance, out) }
+  })
+
+  EntryFinding { combination: entry.combination, allowances }
 }
 
 pub fn Situation.choices(self, entry: Entry, out: Set<Text>) -> List<Remaining> {
