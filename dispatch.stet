@@ -50,6 +50,7 @@ pub type Survey = surveys.Survey
 pub type Tally = surveys.Tally
 pub type ListedSet = surveys.ListedSet
 pub type Reasons = surveys.Reasons
+pub type OutWithNoEntry = surveys.OutWithNoEntry
 
 // Mistakes in the input.
 pub type EngineError = engine.EngineError

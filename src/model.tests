@@ -2,7 +2,7 @@
 // input types with it: it flies the history a minute at a time, with a stopwatch for each entry,
 // and then tries every way of choosing the allowances.
 import random { Rng }
-import /dispatch { Case, ListedSet, Reasons, Tally, assess, survey }
+import /dispatch { Case, ListedSet, OutWithNoEntry, Reasons, Tally, assess, survey }
 import ./engine { Component, Function, Name }
 import ./history { Event, Reading }
 import ./hours { Hours }
@@ -530,6 +530,42 @@ test "a survey's counts, and the sets that it lists, match the model" {
   })
 
   expect kinds.size == 4 and kinds.all((_, count) => count >= 20)
+}
+
+test "what can be out with no entry, and the unused allowances, match the model" {
+  var with_none = 0, unused = 0
+  in_random_surveys((draft, case, largest) => {
+    dispatched = surveyed_sets(largest).filter(faults => {
+      model_verdict(draft, all_at_once(faults, case.conditions, case.now)) != grounded
+    })
+
+    var out_with_no_entry = List<OutWithNoEntry>(), unused_allowances = List<Text>()
+    for name in item_names.sorted() {
+      if draft.entries.any(entry => entry.combination == [name]) { continue }
+      faults = dispatched.first_where(set => not works(draft, set, name)) else continue
+      out_with_no_entry.push(OutWithNoEntry { name, faults })
+    }
+
+    for entry in draft.entries {
+      for allowance in entry.allowances {
+        is_used = dispatched.any(faults => {
+          set_case = all_at_once(faults, case.conditions, case.now)
+          words = model_standing(draft, set_case, fly(draft, set_case), (0, 0), allowance)
+          all_out(draft, faults, entry) and words.starts_with("usable")
+        })
+
+        if not is_used { unused_allowances.push(allowance.name) }
+      }
+    }
+
+    surveyed = survey(Tables(draft), largest, case.conditions)
+    expect surveyed.out_with_no_entry == out_with_no_entry
+    expect surveyed.unused_allowances == unused_allowances
+    with_none += out_with_no_entry.size
+    unused += unused_allowances.size
+  })
+
+  expect with_none >= 100 and unused >= 100
 }
 
 test "no history is given more than a listed set within its faults" {

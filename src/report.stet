@@ -104,5 +104,10 @@ pub fn render_survey(found: Survey) -> Text {
   var text = ""
   for tally in found.counts { text.add(paragraph(describe_tally(tally))) }
   for set in found.listed { text.add(render_set(set)) }
+  for each in found.out_with_no_entry {
+    text.add(paragraph("out with no entry: {each.name}, as with {each.faults.join(" + ")}"))
+  }
+
+  for name in found.unused_allowances { text.add(paragraph("unused allowance: {name}")) }
   text
 }

@@ -61,8 +61,16 @@ pub data ListedSet {
   reasons: Reasons,
 }
 
-// Smaller sets come first, and those of one size are sorted name by name.
-pub data Survey { counts: List<Tally>, listed: List<ListedSet> }
+// A component or function that has no entry to itself, and the first set of faults that may be
+// dispatched with it out.
+pub data OutWithNoEntry { name: Text, faults: List<Text> }
+
+pub data Survey {
+  counts: List<Tally>,
+  listed: List<ListedSet>,  // Smaller sets come first, and then they're sorted name by name.
+  out_with_no_entry: List<OutWithNoEntry>,  // These are sorted by name.
+  unused_allowances: List<Text>,  // These are in the tables' order.
+}
 
 // The sets that have been listed so far, and where each one is among them.
 type Listing { sets: List<ListedSet> = [], positions: Map<List<Text>, Size> = Map() }
@@ -105,6 +113,38 @@ fn Listing.consider(
   @sets.push(ListedSet { faults, verdict: outcome, required_conditions: required, reasons })
 }
 
+// What has been seen so far in the sets that may be dispatched, whether or not they're listed.
+type Usage { first_out_with: Map<Text, List<Text>> = Map(), usable: Set<Text> = Set() }
+
+fn Usage.add(edit self, rules: Tables, situation: Situation, faults: [Text]) {
+  out = rules.engine.out(Set.of(faults))
+
+  // `rules.listed` also leaves out an entry with no allowances, but that would have forbidden.
+  for name in out {
+    if not rules.listed.has(name) and not @first_out_with.has(name) {
+      @first_out_with[name] = faults
+    }
+  }
+
+  for entry in rules.entries {
+    if not applies(entry, out) { continue }
+    for allowance in entry.allowances {
+      if situation.standing(entry, allowance, out) is :usable(_) { @usable.add(allowance.name) }
+    }
+  }
+}
+
+fn Usage.out_with_no_entry(self) -> List<OutWithNoEntry> {
+  @first_out_with
+    .map((name, faults) => OutWithNoEntry { name, faults })
+    .sorted_by(each => each.name[..])
+}
+
+fn Usage.unused_allowances(self, rules: Tables) -> List<Text> {
+  names = rules.entries.flat_map(entry => entry.allowances.map(allowance => Text(allowance.name)))
+  names.filter(name => not @usable.has(name))
+}
+
 pub fn Survey.of(rules: Tables, largest: Int, met: [Text]) -> Survey
     fails SurveyError | TablesError {
   if SetSize.of(largest) is none { fail SurveyError.size_out_of_range(largest) }
@@ -120,7 +160,7 @@ pub fn Survey.of(rules: Tables, largest: Int, met: [Text]) -> Survey
     next_flight: Hours { minutes: 1 },
   }
 
-  var counts = List<Tally>(), listing = Listing {}
+  var counts = List<Tally>(), listing = Listing {}, usage = Usage {}
   for size in 1..=largest {
     var tally = Tally { size }
 
@@ -129,6 +169,7 @@ pub fn Survey.of(rules: Tables, largest: Int, met: [Text]) -> Survey
       for faults in extensions(names, smaller) {
         outcome = judge(rules, situation, Set.of(faults))
         tally.add(outcome)
+        if outcome is not :forbidden { usage.add(rules, situation, faults) }
         listing.consider(rules, situation, faults, outcome)
       }
     }
@@ -136,5 +177,10 @@ pub fn Survey.of(rules: Tables, largest: Int, met: [Text]) -> Survey
     counts.push(tally)
   }
 
-  Survey { counts, listed: listing.sets }
+  Survey {
+    counts,
+    listed: listing.sets,
+    out_with_no_entry: usage.out_with_no_entry(),
+    unused_allowances: usage.unused_allowances(rules),
+  }
 }

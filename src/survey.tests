@@ -183,12 +183,87 @@ test "every kind of reason is given, in a report's order" {
     draft.functions.push(Function { name, sources: ["a"], essential: true })
   }
 
-  expect printed(draft, 1)[1..7] == [
+  expect printed(draft, 1)[1..] == [
     "a: FORBIDDEN",
     "  essential functions lost: y, z",
     "  no allowance listed: a",
     "  z + a: forbidden by the tables",
     "  y under Y1: no time left",
     "  y under Y2: no flights left",
+    "unused allowance: Z1",
+    "unused allowance: Z2",
+    "unused allowance: Y1",
+    "unused allowance: Y2",
+  ]
+}
+
+test "a component with no entry forbids dispatch, yet may be carried dead with its supply" {
+  var draft = probe_and_spare()
+  draft.entries.retain(each => each.combination != ["spare"])
+  expect printed(draft, 1) == [
+    "sets of 1: 0 unrestricted, 2 time limited, 1 forbidden",
+    "probe: TIME LIMITED, 500:00 hours left",
+    "spare: FORBIDDEN",
+    "  no allowance listed: spare",
+    "supply: TIME LIMITED, 125:00 hours left",
+    "out with no entry: spare, as with supply",
+  ]
+}
+
+test "an allowance whose condition isn't met is unused" {
+  expect printed(backup_or_condition(), 2) == [
+    "sets of 1: 1 unrestricted, 1 time limited, 0 forbidden",
+    "sets of 2: 0 unrestricted, 0 time limited, 1 forbidden",
+    "a: TIME LIMITED, 100:00 hours left",
+    "b: UNRESTRICTED",
+    "a + b: FORBIDDEN",
+    "  a under A1: backup b is out",
+    "  a under A2: condition no_icing isn't met",
+    "unused allowance: A2",
+  ]
+}
+
+test "sets that aren't listed still show what can be out, and larger ones use more allowances" {
+  var draft = draft_of(
+    ["a", "b", "c"],
+    [
+      entry(["a"], [allow("A"), allow("SELF", backups: ["a"])]),
+      entry(["b"], [allow("B")]),
+      entry(["c"], [allow("C")]),
+      entry(["a", "b", "c"], [allow("T", "20")]),
+    ],
+  )
+  draft.functions = [
+    Function { name: "vote", sources: ["a", "b", "c"], at_least: 2, essential: false },
+  ]
+  lines = printed(draft, 4)
+  expect lines == [
+    "sets of 1: 3 unrestricted, 0 time limited, 0 forbidden",
+    "sets of 2: 3 unrestricted, 0 time limited, 0 forbidden",
+    "sets of 3: 0 unrestricted, 1 time limited, 0 forbidden",
+    "sets of 4: 0 unrestricted, 0 time limited, 0 forbidden",
+    "a: UNRESTRICTED",
+    "b: UNRESTRICTED",
+    "c: UNRESTRICTED",
+    "a + b + c: TIME LIMITED, 20:00 hours left",
+    "out with no entry: vote, as with a + b",
+    "unused allowance: SELF",
+  ]
+  expect printed(draft, 2) == lines[..2] + lines[4..7] + lines[8..] + ["unused allowance: T"]
+}
+
+test "no name can add a line to a survey" {
+  draft = Draft {
+    components: [Component { name: "a\n" }, Component { name: "b\r", needs: ["a\n"] }],
+    conditions: ["c\n"],
+    entries: [entry(["a\n"], [allow("A", conditions: ["c\n"]), allow("B\n", "0")])],
+  }
+
+  expect printed(draft, 1, ["c\n"])[1..] == [
+    "a\u{FFFD}: UNRESTRICTED (requires c\u{FFFD})",
+    "b\u{FFFD}: FORBIDDEN",
+    "  no allowance listed: b\u{FFFD}",
+    "out with no entry: b\u{FFFD}, as with a\u{FFFD}",
+    "unused allowance: B\u{FFFD}",
   ]
 }
