@@ -2,7 +2,8 @@
 
 A library, and a small command, that judge engine control faults against dispatch tables. For each
 fault history they say whether operation is unrestricted, time limited or forbidden, which faults
-decide that, and which repairs would improve it. They're written in Stet.
+decide that, and which repairs would improve it. They can also [survey](#the-survey) a draft of the
+tables, by trying every small set of faults. They're written in Stet.
 
     stet build
     tmp/main examples/tables.json examples/cases.json
@@ -20,8 +21,9 @@ That prints [examples/report.txt](examples/report.txt), which includes this case
       repair t2_b: TIME LIMITED, 468:25 hours left
       repair t2_a + t2_b: UNRESTRICTED
 
-The command exits with 0 once every case is judged, **whatever the verdicts**. It exits with 1 for a
-mistake in either file, 2 if one can't be read, and 3 if the report can't be written.
+The command exits with 0 once every case or set is judged, **whatever the verdicts**. It exits with 1
+for a mistake in either file or a survey that's refused, 2 for a usage error or a file that can't be
+read, and 3 if the report can't be written.
 
 ## The tables
 [examples/tables.json](examples/tables.json) is a made-up engine that uses every field.
@@ -67,11 +69,49 @@ minute has to be left.
   repair that it could do without, but a smaller set may exist, and not every set is listed. The
   smallest come first, and among those a better verdict does.
 
+## The survey
+    tmp/main examples/tables.json --survey 3 --met no_icing --met not_etops
+
+`--survey N` takes the place of the cases, and judges every set of 1 to N components, where N is from
+1 to 4. A set is judged as a case in which all its faults appear now, with no next flight given, and
+with just the conditions named by `--met`. That command prints
+[examples/survey.txt](examples/survey.txt), which includes these lines:
+
+    sets of 1: 1 unrestricted, 7 time limited, 4 forbidden
+    sets of 2: 0 unrestricted, 22 time limited, 44 forbidden
+    sets of 3: 0 unrestricted, 28 time limited, 192 forbidden
+    air_data: FORBIDDEN
+      no allowance listed: air_data
+    sensor_supply: TIME LIMITED, 125:00 hours left
+    t2_a: TIME LIMITED, 500:00 hours left
+    t2_b: TIME LIMITED, 500:00 hours left
+    sensor_supply + t2_a: FORBIDDEN
+      sensor_supply under SUPPLY: backup t2_a is out
+    t2_a + t2_b: TIME LIMITED, 50:00 hours and 20 flights left (requires no_icing)
+    out with no entry: cross_check, as with channel_a
+
+It has four parts:
+1. **The counts** of each size, which include the sets that aren't listed.
+2. **The listed sets,** with the smallest first, and then sorted name by name. Every single fault is
+   listed. A larger set is left out if the smaller listed sets within it already tell its verdict: it's
+   permitted just the minutes and flights that all of them are, and the conditions that their lines
+   require are enough for it. Under a forbidden set come the essential functions lost, the faults with
+   no allowance listed, and each entry that applies and has no usable allowance.
+3. **What can be out with no entry:** each component or function that has no entry to itself, but is
+   out in some set that may be dispatched. They're sorted, and each has the first such set.
+4. **The unused allowances,** in the tables' order, as in `unused allowance: T2-A-AIR`. An allowance is
+   used if its entry applies and it's usable in some set that may be dispatched, even if another gives
+   more time.
+
+A survey is refused for an undeclared condition, or if it would have more than 5,000,000 sets. That
+leaves room for 3,161 components with an N of 2, 310 with 3, and 105 with 4.
+
 ## The library
 Add this folder with `stet add DIR controls/dispatch`. [dispatch.stet](dispatch.stet) has the whole
 interface. Tables and cases can be read from JSON, as here, or built as a `Draft` and a `Case`. A
 `:time_limited` verdict holds the list of its choices. The assessment and each of its repairs have a
-`verdict` and its `required_conditions`.
+`verdict` and its `required_conditions`. `survey(tables, n, met)` gives a survey's four parts as data,
+and fails for the surveys that the command refuses.
 
 ```stet
 import controls/dispatch

@@ -4,6 +4,7 @@ import ./sample { tables_json }
 
 const cases_json: [u8] = embed "../examples/cases.json"
 const example_report: [u8] = embed "../examples/report.txt"
+const example_survey: [u8] = embed "../examples/survey.txt"
 
 fn with_tool(scene: fn()) {
   scenarios.run(main, autostart: false, () => {
@@ -105,6 +106,26 @@ test "a reader that goes away ends the tool with 141" with scenarios {
     process = start_command("tables cases")
     process.close_output()
     expect process.wait_for_exit(1m) == 141
+  })
+}
+
+test "the example survey" with scenarios {
+  with_tool(() => {
+    ran = run_command("tables --survey 3 --met no_icing --met not_etops")
+    expect ran == CommandResult { stdout: example_survey.utf8_lossy() }
+
+    lines = ran.stdout.lines()
+    sets = lines.filter(line => not line.starts_with(" ") and line.contains(" + "))
+    expect lines.size == 45 and sets.size == 9 and sets.all(line => line.count(" + ") == 1)
+    expect sets.filter(line => not line.ends_with("FORBIDDEN")) == [
+      "channel_a + t2_b: TIME LIMITED, 50:00 hours and 20 flights left (requires no_icing)",
+      "p3_b + t2_a: TIME LIMITED, 150:00 hours left",
+      "t2_a + t2_b: TIME LIMITED, 50:00 hours and 20 flights left (requires no_icing)",
+    ]
+    expect ran.stdout.contains(
+      "sensor_supply + t2_a: FORBIDDEN\n  sensor_supply under SUPPLY: backup t2_a is out\nt2_a + "
+    )
+    expect lines[44] == "out with no entry: cross_check, as with channel_a"
   })
 }
 

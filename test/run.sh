@@ -23,6 +23,12 @@ examples=$(dirname "$0")/../examples
 expect_exit 0 "$PROGRAM" "$examples/tables.json" "$examples/cases.json"
 diff "$examples/report.txt" out
 
+expect_exit 0 "$PROGRAM" "$examples/tables.json" --survey 3 --met no_icing --met not_etops
+diff "$examples/survey.txt" out
+
+expect_exit 2 "$PROGRAM" "$examples/tables.json" "$examples/cases.json" --survey 2
+expect_text err 'either CASES or --survey'
+
 expect_exit 1 "$PROGRAM" "$examples/cases.json" "$examples/cases.json"
 expect_text err 'in the tables'
 
@@ -30,6 +36,9 @@ expect_exit 2 "$PROGRAM" missing "$examples/cases.json"
 expect_text err 'no such file or folder'
 
 expect_exit 3 sh -c '"$@" > /dev/full' sh "$PROGRAM" "$examples/tables.json" "$examples/cases.json"
+expect_text err 'the report is incomplete'
+
+expect_exit 3 sh -c '"$@" > /dev/full' sh "$PROGRAM" "$examples/tables.json" --survey 1
 expect_text err 'the report is incomplete'
 
 expect_exit 0 "$PROGRAM" --help
