@@ -1,18 +1,72 @@
 // The sets of faults that a survey tries. Each is a sorted list of names.
+part proofs/fault_sets
+
+pub spec fn has_no_repeats<T: Exact + Equal>(items: [T]) -> Bool {
+  every j in 0..items.size {
+    every i in 0..j { items[i] != items[j] }
+  }
+}
+
+// Whether `set` has `size` of the names, sorted.
+pub spec fn is_set_of(names: [Text], size: Int, set: [Text]) -> Bool {
+  set.size == size and (every name in set { names.has(name) }) and every j in 0..set.size {
+    every i in 0..j { set[i] < set[j] }
+  }
+}
+
+// Whether `sets` has each set of `size` names just once, and nothing else.
+pub spec fn has_each_once(names: [Text], size: Int, sets: [List<Text>]) -> Bool {
+  opaque
+
+  has_no_repeats(sets)
+    and (every set in sets { is_set_of(names, size, set) })
+    and every set: List<Text> {
+      if is_set_of(names, size, set) { sets.has(set) }
+    }
+}
+
+pub spec fn with_one_more(names: [Text], set: [Text]) -> [List<Text>] {
+  last = names.last() else return []
+  before = with_one_more(names[..names.size - 1], set)
+  if every each in set { each < last } { before + [set + [last]] } else { before }
+}
+
+pub spec fn each_with_one_more(names: [Text], sets: [List<Text>]) -> [List<Text>] {
+  last = sets.last() else return []
+  each_with_one_more(names, sets[..sets.size - 1]) + with_one_more(names, last)
+}
 
 // Returns each set that has one more of the names, after all of its own.
 pub fn extensions(names: [Text], set: List<Text>) -> List<List<Text>> {
+  claim result == with_one_more(names, set)
+
   names.filter(name => set.all(each => each < name)).map(name => set + [name])
 }
 
 // Returns each set of `size` names. If the names are sorted, so are the sets.
 pub fn sets_of(names: [Text], size: Size) -> List<List<Text>> {
+  claim if has_no_repeats(names) { has_each_once(names, size, result) }
+  claim terminates
+
   if size == 0 { return [[]] }
-  sets_of(names, size - 1).flat_map(set => extensions(names, set))
+  smaller = sets_of(names, size - 1)
+  proof one_more_gives_each_once(names, size - 1, smaller)
+  var sets = List<List<Text>>()
+  for at, set in smaller {
+    invariant sets == each_with_one_more(names, smaller[..at])
+
+    sets += extensions(names, set)
+  }
+
+  sets
 }
 
 // Returns each set within this one, including the empty set and itself.
 pub fn subsets(set: [Text]) -> List<List<Text>> {
+  claim every smaller in result {
+    every name in smaller { set.has(name) }
+  }
+
   var found: List<List<Text>> = [[]]
   for name in set { found += found.map(smaller => smaller + [name]) }
   found

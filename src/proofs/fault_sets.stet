@@ -1,0 +1,60 @@
+part of fault_sets
+
+// Whether `larger` is `set` with one of the names added after all of its own.
+spec fn extends(names: [Text], set: [Text], larger: [Text]) -> Bool {
+  larger.size == set.size + 1
+    and larger[..set.size] == set
+    and names.has(larger[set.size])
+    and every each in set { each < larger[set.size] }
+}
+
+proof fn each_name_extends_once(names: [Text], set: [Text]) {
+  require has_no_repeats(names)
+  claim every larger in with_one_more(names, set) { extends(names, set, larger) }
+  claim every name in names {
+    if every each in set { each < name } { with_one_more(names, set).has(set + [name]) }
+  }
+
+  claim has_no_repeats(with_one_more(names, set))
+
+  if names.size > 0 { each_name_extends_once(names[..names.size - 1], set) }
+}
+
+proof fn each_set_is_extended_once(names: [Text], sets: [List<Text>]) {
+  require has_no_repeats(names), has_no_repeats(sets)
+  claim every larger in each_with_one_more(names, sets) {
+    any set in sets { extends(names, set, larger) }
+  }
+
+  claim every set in sets {
+    every name in names {
+      if every each in set { each < name } { each_with_one_more(names, sets).has(set + [name]) }
+    }
+  }
+
+  claim has_no_repeats(each_with_one_more(names, sets))
+
+  if sets.last() is some(last) {
+    each_set_is_extended_once(names, sets[..sets.size - 1])
+    each_name_extends_once(names, last)
+  }
+}
+
+// Each set comes from just one smaller set, which is itself without its last name.
+pub proof fn one_more_gives_each_once(names: [Text], size: Int, sets: [List<Text>]) {
+  require size >= 0
+  claim if has_no_repeats(names) and has_each_once(names, size, sets) {
+    has_each_once(names, size + 1, each_with_one_more(names, sets))
+  }
+
+  if has_no_repeats(names) and has_each_once(names, size, sets) {
+    each_set_is_extended_once(names, sets)
+    prove every larger: List<Text> {
+      if is_set_of(names, size + 1, larger) { each_with_one_more(names, sets).has(larger) }
+    } by {
+      prove is_set_of(names, size, larger[..size])
+      prove sets.has(larger[..size])
+      prove larger == larger[..size] + [larger[size]]
+    }
+  }
+}
