@@ -14,6 +14,8 @@ import ./src/survey as surveys
 import ./src/tables
 import ./src/verdict
 
+pub type SetSize = surveys.SetSize
+
 // What the tables are made of.
 pub type Tables = tables.Tables
 pub type Draft = tables.Draft

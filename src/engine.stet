@@ -210,6 +210,16 @@ pub fn Engine.role(self, name: Str) -> Role? {
   @roles.get(name)
 }
 
+// Returns the components' names, sorted.
+pub fn Engine.components(self) -> List<Text> {
+  claim every name: Text { result.has(name) == has_role(@items, name, :component) }
+  claim every j in 0..result.size {
+    every i in 0..j { result[i] != result[j] }
+  }
+
+  @items.filter(item => item.role is :component).map(item => item.name).sorted()
+}
+
 spec fn lacks_inputs(item: Item, out: Set<Text>) -> Bool {
   item.inputs.count(input => not out.has(input)) < item.at_least
 }

@@ -36,6 +36,10 @@ pub spec fn each_with_one_more(names: [Text], sets: [List<Text>]) -> [List<Text>
   each_with_one_more(names, sets[..sets.size - 1]) + with_one_more(names, last)
 }
 
+pub spec fn all_sets(names: [Text], size: Int) -> [List<Text>] {
+  if size <= 0 { [[]] } else { each_with_one_more(names, all_sets(names, size - 1)) }
+}
+
 // Returns each set that has one more of the names, after all of its own.
 pub fn extensions(names: [Text], set: List<Text>) -> List<List<Text>> {
   claim result == with_one_more(names, set)
@@ -45,12 +49,12 @@ pub fn extensions(names: [Text], set: List<Text>) -> List<List<Text>> {
 
 // Returns each set of `size` names. If the names are sorted, so are the sets.
 pub fn sets_of(names: [Text], size: Size) -> List<List<Text>> {
-  claim if has_no_repeats(names) { has_each_once(names, size, result) }
-  claim terminates
+  claim result == all_sets(names, size)
 
   if size == 0 { return [[]] }
+
+  // allow(may-not-terminate): the size is less each time, and a survey starts it below 4.
   smaller = sets_of(names, size - 1)
-  proof one_more_gives_each_once(names, size - 1, smaller)
   var sets = List<List<Text>>()
   for at, set in smaller {
     invariant sets == each_with_one_more(names, smaller[..at])

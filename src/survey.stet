@@ -1,11 +1,18 @@
 // Tries every small set of faults against the tables, and keeps what's worth reading.
-import ./fault_sets { extensions, has_more_sets, sets_of, subsets }
+import ./engine { members }
+import ./fault_sets {
+  each_with_one_more, extensions, has_more_sets, has_no_repeats, is_set_of, sets_of, subsets,
+}
 import ./history { History }
 import ./hours { Count, Hours }
+import ./meaning {
+  counts_each_once, hides_nothing, is_at_once, is_inside, is_right_line, is_tally_of,
+  is_verdict_at_once, lines_allow,
+}
 import ./relief { required_conditions }
-import ./remaining { Remaining, shared_choices }
+import ./remaining { Remaining, all_cover, shared_choices }
 import ./tables { Tables, TablesError, check_conditions }
-import ./verdict { EntryFinding, Situation, Verdict, applies, judge }
+import ./verdict { EntryFinding, Situation, Verdict, applies, is_best, judge }
 
 pub type SetSize = Int where 1 <= it <= 4, "must be from 1 to 4"
 
@@ -23,7 +30,12 @@ pub SurveyError is Shown {
 }
 
 // How many of the sets of one size get each verdict.
-pub data Tally { size: Int, unrestricted: Count = 0, time_limited: Count = 0, forbidden: Count = 0 }
+pub data Tally {
+  size: SetSize,
+  unrestricted: Count = 0,
+  time_limited: Count = 0,
+  forbidden: Count = 0,
+}
 
 fn Tally.add(edit self, outcome: Verdict) {
   match outcome {
@@ -72,8 +84,19 @@ pub data Survey {
   unused_allowances: List<Text>,  // These are in the tables' order.
 }
 
+fn verdict_of(rules: Tables, situation: Situation, faults: [Text]) -> Verdict {
+  spec met = members(situation.conditions)
+  proved require is_at_once(situation, met)
+  claim is_verdict_at_once(rules, met, faults, result)
+
+  failed = Set.of(faults)
+  proof meaning.a_new_engine_is_judged_at_once(rules, situation, met, members(failed), faults)
+  judge(rules, situation, failed)
+}
+
 // The sets that have been listed so far, and where each one is among them.
 type Listing { sets: List<ListedSet> = [], positions: Map<List<Text>, Size> = Map() }
+  claim every faults, at in @positions { at < @sets.size and @sets[at].faults == faults }
 
 // Whether the listed sets within `faults` already tell its verdict, which is `outcome`.
 fn Listing.tells(
@@ -83,18 +106,34 @@ fn Listing.tells(
   faults: [Text],
   outcome: Verdict,
 ) -> Bool {
+  spec met = members(situation.conditions)
+  proved require is_at_once(situation, met), is_verdict_at_once(rules, met, faults, outcome)
+  claim if result { hides_nothing(rules, @sets, faults) }
+
   var offers = List<List<Remaining>>(), named = Set<Text>()
   for smaller in subsets(faults) {
+    invariant every others: SpecSet<Text> {
+      every wanted: Remaining {
+        if lines_allow(@sets, faults, others, wanted) {
+          all_cover(offers, wanted) and others.has_all(members(named))
+        }
+      }
+    }
+
     at = @positions.get(smaller) else continue
+    prove is_inside(@sets[at].faults, faults)
     offers.push(@sets[at].verdict.choices())
     named.extend(@sets[at].required_conditions)
   }
 
   if shared_choices(offers) != outcome.choices() { return false }
 
+  proof meaning.less_is_permitted_at_once(rules, met, faults, outcome)
+  proof meaning.less_is_permitted_at_once(rules, members(named), faults, outcome)
+
   // The set's own line might name other conditions that would do as well, so it's judged again.
   named == situation.conditions
-    or judge(rules, Situation { ..situation, conditions: named }, Set.of(faults)) == outcome
+    or verdict_of(rules, Situation { ..situation, conditions: named }, faults) == outcome
 }
 
 // Lists the set unless its verdict is already told. The smaller sets have to be considered first.
@@ -105,12 +144,32 @@ fn Listing.consider(
   faults: List<Text>,
   outcome: Verdict,
 ) {
+  spec met = members(situation.conditions)
+  proved require is_at_once(situation, met), is_verdict_at_once(rules, met, faults, outcome)
+  claim (old @sets).is_prefix_of(@sets) and hides_nothing(rules, @sets, faults)
+  claim if every set in old @sets { is_right_line(rules, met, set) } {
+    every set in @sets { is_right_line(rules, met, set) }
+  }
+
   if faults.size > 1 and @tells(rules, situation, faults, outcome) { return }
 
-  required = required_conditions(rules, situation, Set.of(faults), outcome)
+  failed = Set.of(faults)
+  proof meaning.a_new_engine_is_judged_at_once(rules, situation, met, members(failed), faults)
+  required = required_conditions(rules, situation, failed, outcome)
+  proof meaning.the_required_are_enough_at_once(
+    rules,
+    situation,
+    met,
+    members(failed),
+    faults,
+    outcome,
+    required,
+  )
+  proof meaning.less_is_permitted_at_once(rules, SpecSet.of(required), faults, outcome)
   reasons = reasons_against(rules, situation, faults)
   @positions[faults] = @sets.size
   @sets.push(ListedSet { faults, verdict: outcome, required_conditions: required, reasons })
+  prove is_inside(@sets[@sets.size - 1].faults, faults)
 }
 
 // What has been seen so far in the sets that may be dispatched, whether or not they're listed.
@@ -145,12 +204,77 @@ fn Usage.unused_allowances(self, rules: Tables) -> List<Text> {
   names.filter(name => not @usable.has(name))
 }
 
+// Judges each set of `size` of the names, in order.
+fn survey_size(
+  rules: Tables,
+  situation: Situation,
+  names: [Text],
+  size: SetSize,
+  edit listing: Listing,
+  edit usage: Usage,
+) -> Tally {
+  spec met = members(situation.conditions)
+  proved require is_at_once(situation, met), has_no_repeats(names)
+  proved require every set in listing.sets { is_right_line(rules, met, set) }
+  claim result.size == size and counts_each_once(rules, met, names, result)
+  claim (old listing.sets).is_prefix_of(listing.sets)
+  claim every set in listing.sets { is_right_line(rules, met, set) }
+  claim every faults: List<Text> {
+    if is_set_of(names, size, faults) { hides_nothing(rules, listing.sets, faults) }
+  }
+
+  // There may be millions of sets of this size, so they aren't all made at once.
+  smaller_sets = sets_of(names, size - 1)
+  var tally = Tally { size }
+  spec var done = each_with_one_more(names, [])
+  for i, smaller in smaller_sets {
+    invariant done == each_with_one_more(names, smaller_sets[..i])
+    invariant tally.size == size and is_tally_of(rules, met, done, tally)
+    invariant (old listing.sets).is_prefix_of(listing.sets)
+    invariant every set in listing.sets { is_right_line(rules, met, set) }
+    invariant every each: List<Text> {
+      if done.has(each) { hides_nothing(rules, listing.sets, each) }
+    }
+
+    sets = extensions(names, smaller)
+    for j, faults in sets {
+      invariant done == each_with_one_more(names, smaller_sets[..i]) + sets[..j]
+      invariant tally.size == size and is_tally_of(rules, met, done, tally)
+      invariant (old listing.sets).is_prefix_of(listing.sets)
+      invariant every set in listing.sets { is_right_line(rules, met, set) }
+      invariant every each: List<Text> {
+        if done.has(each) { hides_nothing(rules, listing.sets, each) }
+      }
+
+      outcome = verdict_of(rules, situation, faults)
+      proof meaning.a_set_has_one_category(rules, met, faults, outcome)
+      tally.add(outcome)
+      if outcome is not :forbidden { usage.add(rules, situation, faults) }
+      spec before = listing.sets
+      listing.consider(rules, situation, faults, outcome)
+      proof meaning.more_lines_hide_nothing(rules, before, listing.sets)
+      spec done = done + [faults]
+    }
+  }
+
+  proof fault_sets.each_set_is_made_once(names, size)
+  prove done == fault_sets.all_sets(names, size)
+  prove every faults: List<Text> {
+    if is_set_of(names, size, faults) { done.has(faults) }
+  }
+
+  tally
+}
+
 pub fn Survey.of(rules: Tables, largest: Int, met: [Text]) -> Survey
     fails SurveyError | TablesError {
+  claim if succeeds {
+    meaning.is_survey(rules, largest, members(Set.of(met)), rules.engine.components(), result)
+  }
+
   if SetSize.of(largest) is none { fail SurveyError.size_out_of_range(largest) }
   check_conditions(rules.conditions, met)
-  components = rules.engine.items.filter(item => item.role is :component)
-  names = components.map(item => item.name).sorted()
+  names = rules.engine.components()
   if has_more_sets(names.size, largest, max_sets) { fail SurveyError.too_many_sets }
 
   // On a new engine no clock has run, just as if the faults had all appeared a moment ago.
@@ -161,20 +285,22 @@ pub fn Survey.of(rules: Tables, largest: Int, met: [Text]) -> Survey
   }
 
   var counts = List<Tally>(), listing = Listing {}, usage = Usage {}
-  for size in 1..=largest {
-    var tally = Tally { size }
+  for size in 1..largest + 1 {
+    invariant counts.size == size - 1
+    invariant every at, tally in counts {
+      tally.size == at + 1 and counts_each_once(rules, members(situation.conditions), names, tally)
+    }
 
-    // There may be millions of sets of this size, so they aren't all made at once.
-    for smaller in sets_of(names, size - 1) {
-      for faults in extensions(names, smaller) {
-        outcome = judge(rules, situation, Set.of(faults))
-        tally.add(outcome)
-        if outcome is not :forbidden { usage.add(rules, situation, faults) }
-        listing.consider(rules, situation, faults, outcome)
+    invariant every set in listing.sets { is_right_line(rules, members(situation.conditions), set) }
+    invariant every faults: List<Text> {
+      if 1 <= faults.size < size and is_set_of(names, faults.size, faults) {
+        hides_nothing(rules, listing.sets, faults)
       }
     }
 
-    counts.push(tally)
+    spec before = listing.sets
+    counts.push(survey_size(rules, situation, names, size, edit listing, edit usage))
+    proof meaning.more_lines_hide_nothing(rules, before, listing.sets)
   }
 
   Survey {

@@ -41,20 +41,20 @@ proof fn each_set_is_extended_once(names: [Text], sets: [List<Text>]) {
 }
 
 // Each set comes from just one smaller set, which is itself without its last name.
-pub proof fn one_more_gives_each_once(names: [Text], size: Int, sets: [List<Text>]) {
-  require size >= 0
-  claim if has_no_repeats(names) and has_each_once(names, size, sets) {
-    has_each_once(names, size + 1, each_with_one_more(names, sets))
-  }
+pub proof fn each_set_is_made_once(names: [Text], size: Int) {
+  require has_no_repeats(names), size >= 0
+  claim has_each_once(names, size, all_sets(names, size))
 
-  if has_no_repeats(names) and has_each_once(names, size, sets) {
-    each_set_is_extended_once(names, sets)
-    prove every larger: List<Text> {
-      if is_set_of(names, size + 1, larger) { each_with_one_more(names, sets).has(larger) }
+  if size > 0 {
+    each_set_is_made_once(names, size - 1)
+    smaller = all_sets(names, size - 1)
+    each_set_is_extended_once(names, smaller)
+    prove every set: List<Text> {
+      if is_set_of(names, size, set) { each_with_one_more(names, smaller).has(set) }
     } by {
-      prove is_set_of(names, size, larger[..size])
-      prove sets.has(larger[..size])
-      prove larger == larger[..size] + [larger[size]]
+      prove is_set_of(names, size - 1, set[..size - 1])
+      prove smaller.has(set[..size - 1])
+      prove set == set[..size - 1] + [set[size - 1]]
     }
   }
 }
