@@ -176,5 +176,9 @@ pub fn assess(rules: Tables, case: Case) -> Assessment fails HistoryError | Tabl
 // are more than 5,000,000 sets.
 pub fn survey(rules: Tables, largest: Int, met: [Text] = []) -> Survey
     fails SurveyError | TablesError {
+  claim if succeeds {
+    meaning.is_survey(rules, largest, SpecSet.of(met), rules.engine.components(), result)
+  }
+
   Survey.of(rules, largest, met)
 }

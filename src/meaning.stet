@@ -1,8 +1,8 @@
 // What the right verdict for a whole case is, in terms of the tables and the case alone. None of
 // this runs, and it calls nothing that `assess` does, so that one slip can't change both.
-part proofs/meaning, proofs/at_once
+part proofs/meaning, proofs/at_once, proofs/survey_rules
 
-import ../dispatch { Assessment, Case, ListedSet, Repair, Survey, Tally, assess }
+import ../dispatch { Assessment, Case, ListedSet, Repair, Survey, Tally, assess, survey }
 import ./engine { has_role, members, more_faults_put_more_out, out_with, same_faults_put_same_out }
 import ./fault_sets { has_each_once, is_set_of, sets_of }
 import ./history { Event, clock_start, faults_after, is_open_fault, is_possible, out_after }

@@ -269,7 +269,7 @@ fn survey_size(
 pub fn Survey.of(rules: Tables, largest: Int, met: [Text]) -> Survey
     fails SurveyError | TablesError {
   claim if succeeds {
-    meaning.is_survey(rules, largest, members(Set.of(met)), rules.engine.components(), result)
+    meaning.is_survey(rules, largest, SpecSet.of(met), rules.engine.components(), result)
   }
 
   if SetSize.of(largest) is none { fail SurveyError.size_out_of_range(largest) }
@@ -303,6 +303,12 @@ pub fn Survey.of(rules: Tables, largest: Int, met: [Text]) -> Survey
     proof meaning.more_lines_hide_nothing(rules, before, listing.sets)
   }
 
+  proof meaning.same_conditions_survey_alike(
+    rules,
+    members(situation.conditions),
+    SpecSet.of(met),
+    names,
+  )
   Survey {
     counts,
     listed: listing.sets,

@@ -88,3 +88,38 @@ pub proof fn a_set_has_one_category(
 
   verdict.no_other_verdict_grants_the_same(outcome)
 }
+
+pub proof fn same_conditions_survey_alike(
+  rules: Tables,
+  one: SpecSet<Text>,
+  other: SpecSet<Text>,
+  names: [Text],
+) {
+  require every name: Text { one.has(name) == other.has(name) }
+  claim every set: ListedSet {
+    is_right_line(rules, one, set) == is_right_line(rules, other, set)
+  }
+
+  claim every tally: Tally {
+    counts_each_once(rules, one, names, tally) == counts_each_once(rules, other, names, tally)
+  }
+
+  prove every faults: List<Text> {
+    every wanted: Remaining {
+      permits_at_once(rules, one, faults, wanted) == permits_at_once(rules, other, faults, wanted)
+    }
+  }
+
+  prove every faults: List<Text> {
+    every outcome: Verdict {
+      is_verdict_at_once(rules, one, faults, outcome)
+        == is_verdict_at_once(rules, other, faults, outcome)
+    }
+  }
+
+  prove every sets: List<List<Text>> {
+    every tally: Tally {
+      is_tally_of(rules, one, sets, tally) == is_tally_of(rules, other, sets, tally)
+    }
+  }
+}

@@ -88,7 +88,7 @@ pub proof fn an_open_fault_is_timed_from_its_report(
   }
 }
 
-proof fn no_clock_starts_after_now(items: [Item], events: [Event], now: Reading, name: Text) {
+pub proof fn no_clock_starts_after_now(items: [Item], events: [Event], now: Reading, name: Text) {
   require is_possible(items, events, now)
   claim clock_start(items, events, now, name).is_no_later_than(now)
 }
