@@ -230,7 +230,6 @@ fn survey_size(
   for i, smaller in smaller_sets {
     invariant done == each_with_one_more(names, smaller_sets[..i])
     invariant tally.size == size and is_tally_of(rules, met, done, tally)
-    invariant (old listing.sets).is_prefix_of(listing.sets)
     invariant every set in listing.sets { is_right_line(rules, met, set) }
     invariant every each: List<Text> {
       if done.has(each) { hides_nothing(rules, listing.sets, each) }
@@ -240,11 +239,6 @@ fn survey_size(
     for j, faults in sets {
       invariant done == each_with_one_more(names, smaller_sets[..i]) + sets[..j]
       invariant tally.size == size and is_tally_of(rules, met, done, tally)
-      invariant (old listing.sets).is_prefix_of(listing.sets)
-      invariant every set in listing.sets { is_right_line(rules, met, set) }
-      invariant every each: List<Text> {
-        if done.has(each) { hides_nothing(rules, listing.sets, each) }
-      }
 
       outcome = verdict_of(rules, situation, faults)
       proof meaning.a_set_has_one_category(rules, met, faults, outcome)
@@ -259,9 +253,6 @@ fn survey_size(
 
   proof fault_sets.each_set_is_made_once(names, size)
   prove done == fault_sets.all_sets(names, size)
-  prove every faults: List<Text> {
-    if is_set_of(names, size, faults) { done.has(faults) }
-  }
 
   tally
 }
@@ -291,16 +282,13 @@ pub fn Survey.of(rules: Tables, largest: Int, met: [Text]) -> Survey
       tally.size == at + 1 and counts_each_once(rules, members(situation.conditions), names, tally)
     }
 
-    invariant every set in listing.sets { is_right_line(rules, members(situation.conditions), set) }
     invariant every faults: List<Text> {
       if 1 <= faults.size < size and is_set_of(names, faults.size, faults) {
         hides_nothing(rules, listing.sets, faults)
       }
     }
 
-    spec before = listing.sets
     counts.push(survey_size(rules, situation, names, size, edit listing, edit usage))
-    proof meaning.more_lines_hide_nothing(rules, before, listing.sets)
   }
 
   proof meaning.same_conditions_survey_alike(

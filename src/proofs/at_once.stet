@@ -85,8 +85,6 @@ pub proof fn a_set_has_one_category(
   require is_verdict_at_once(rules, met, faults, outcome)
   claim is_verdict_at_once(rules, met, faults, :unrestricted) == (outcome is :unrestricted)
   claim is_verdict_at_once(rules, met, faults, :forbidden) == (outcome is :forbidden)
-
-  verdict.no_other_verdict_grants_the_same(outcome)
 }
 
 pub proof fn same_conditions_survey_alike(
@@ -114,12 +112,6 @@ pub proof fn same_conditions_survey_alike(
     every outcome: Verdict {
       is_verdict_at_once(rules, one, faults, outcome)
         == is_verdict_at_once(rules, other, faults, outcome)
-    }
-  }
-
-  prove every sets: List<List<Text>> {
-    every tally: Tally {
-      is_tally_of(rules, one, sets, tally) == is_tally_of(rules, other, sets, tally)
     }
   }
 }

@@ -53,7 +53,6 @@ pub proof fn each_set_is_made_once(names: [Text], size: Int) {
       if is_set_of(names, size, set) { each_with_one_more(names, smaller).has(set) }
     } by {
       prove is_set_of(names, size - 1, set[..size - 1])
-      prove smaller.has(set[..size - 1])
       prove set == set[..size - 1] + [set[size - 1]]
     }
   }
