@@ -33,5 +33,5 @@ None.
 - Names are compared exactly, including their case. Two cases may share a name, and are reported in the file's order.
 - One surveyed set is within another only if the other has each of its faults. A component that's merely out doesn't count.
 - A survey sorts names by their bytes, before control characters are cleared from them.
-- An entry for a function, or for any combination, has its allowances surveyed like the rest. So one for an essential function is always unused.
+- A survey names an allowance as unused even if no larger N or other condition could use it, as with one for an essential function.
 - Giving `--met` the same name twice changes nothing. A blank name is an undeclared condition.

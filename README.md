@@ -153,6 +153,16 @@ These hold of `assess`, which the command and the library's users call, for all 
 - **A suggested repair gives just the verdict that it promises,** once it's entered in the history at
   the present reading. It never takes away anything that was permitted.
 
+These hold of `survey`, for every survey that isn't refused.
+[src/proofs/survey_rules.stet](src/proofs/survey_rules.stet) states them against `assess`.
+- **Nothing is hidden.** Any surveyed set is permitted just the minutes and flights that all the listed
+  sets within it are, itself included. It keeps its verdict if only the conditions that they require
+  are met.
+- **Each set is counted once,** under the verdict that it would get as a case, and each listed set has
+  that verdict, with every choice.
+- **With the same conditions met, no history is given more than any listed set** within its unrepaired
+  faults.
+
 In the report, the words UNRESTRICTED, TIME LIMITED and FORBIDDEN are proved to be chosen for just those
 verdicts, and "no limit" for just the usable allowances that have none.
 
@@ -170,12 +180,25 @@ On 6,000 random sets of tables and histories, against a model that flies a minut
 The model also checks the verdicts, their conditions and the losses, in case a claim says the wrong
 thing.
 
+On 1,500 random surveys, against the same model:
+- that a survey lists every single fault, and no larger set whose verdict is already told, and their
+  order
+- that a listed set names the same conditions as its case would, and the reasons under a forbidden one
+- what can be out with no entry, and the unused allowances.
+
 By examples:
 - reading the JSON, including the defaults, the fields that can't be left out, and hours and minutes
 - that sound tables are accepted, the other reasons for refusing them, and the words for each mistake
 - the rest of the printed report, including its numbers and which line each verdict goes on
+- the printed survey, and which surveys are refused
 - the command's exit codes, and that it prints no verdicts if any case is mistaken.
 
 test/large.py runs 2,000 sensors with 300 faults and 1,000 conditions, a history of 20,000 events, a
 batch of 4,950 cases and a verdict with 101 choices, each in well under a second. Hundreds of choices
 take longer: 300 faults that leave 301 choices, and as many repairs, take 2 to 3 seconds.
+
+test/survey.py surveys 150 sensors in sets of up to 3, which is 562,625 sets and takes about 5 seconds.
+The time grows with the number of sets times the size of the tables. At the limit, 310 sensors in sets
+of up to 3, or 105 in sets of up to 4, take about a minute. 1,000 in sets of up to 2 take 15 seconds, so
+expect 7 to 10 minutes for 3,160. Those need little memory, but the listed sets are all kept until the
+end, and tables contrived to list 4.8 million take 2.8 GB.

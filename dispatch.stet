@@ -14,8 +14,6 @@ import ./src/survey as surveys
 import ./src/tables
 import ./src/verdict
 
-pub type SetSize = surveys.SetSize
-
 // What the tables are made of.
 pub type Tables = tables.Tables
 pub type Draft = tables.Draft
@@ -50,6 +48,7 @@ pub type Repair = repairs.Repair
 // What a survey is made of.
 pub type Survey = surveys.Survey
 pub type Tally = surveys.Tally
+pub type SetSize = surveys.SetSize
 pub type ListedSet = surveys.ListedSet
 pub type Reasons = surveys.Reasons
 pub type OutWithNoEntry = surveys.OutWithNoEntry

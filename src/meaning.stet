@@ -163,6 +163,8 @@ pub spec fn describes(rules: Tables, case: Case, situation: Situation) -> Bool {
     }
 }
 
+// The rest says what the right survey is. proofs/survey_rules.stet ties it to what `assess` gives.
+
 // The least that a case asks for when it gives no next flight.
 pub spec fn is_some_flight(wanted: Remaining) -> Bool {
   (wanted.minutes.is_unlimited or wanted.minutes.count >= 1)
@@ -240,7 +242,8 @@ pub spec fn is_tally_of(
     and tally.unrestricted + tally.time_limited + tally.forbidden == sets.size
 }
 
-// Whether `tally` counts each set of its size just once.
+// Whether `tally` counts each set of its size just once. `sets_of` only supplies a list of them,
+// which `has_each_once` checks.
 pub spec fn counts_each_once(
   rules: Tables,
   met: SpecSet<Text>,
@@ -279,7 +282,7 @@ pub spec fn lines_allow(
   }
 }
 
-// Whoever keeps to the lines of the listed sets within `faults` does just what the tables permit,
+// Whoever keeps to the lines of the listed sets within `faults` does only what the tables permit,
 // whichever other conditions are met.
 pub spec fn hides_nothing(rules: Tables, listed: [ListedSet], faults: [Text]) -> Bool {
   opaque

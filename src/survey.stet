@@ -12,7 +12,7 @@ import ./meaning {
 import ./relief { required_conditions }
 import ./remaining { Remaining, all_cover, shared_choices }
 import ./tables { Tables, TablesError, check_conditions }
-import ./verdict { EntryFinding, Situation, Verdict, applies, is_best, judge }
+import ./verdict { EntryFinding, Situation, Verdict, applies, judge }
 
 pub type SetSize = Int where 1 <= it <= 4, "must be from 1 to 4"
 
