@@ -1,7 +1,10 @@
 # Notes
 
 ## Open questions about the spec
-None.
+The ticket on swaps doesn't say what becomes of the clocks. Rules 3 and 6 don't let a swap restart a fault's clock, so that goes with the fault (rule 14). Where they leave a choice, the earlier start is taken, which may give less time than the owner would:
+- Should a moved fault's clock count the time before it failed, in which its part was out for want of a supply or a channel? It does, as it did before the swap.
+- Should a combination that a swap brings about be timed from the swap? It's timed from the latest of its members' clocks, like any other, so `t2_a + p3_b` may count hours in which the fault was still in `p3_a`.
+- Should swapping back undo a swap? A position that stays out keeps the earliest clock that it has had, so two failed parts that have been swapped both stay on the older fault's clock.
 
 ## Rules that must always hold
 1. A failed component never serves as the backup that excuses another fault. Nor does anything that it has put out of action.
@@ -15,6 +18,9 @@ None.
 9. A survey hides nothing. Any surveyed set is permitted just what all the listed sets within it, itself included, are permitted, and needs no condition that their lines don't name.
 10. A survey counts each set once, and gives it the verdict that it would get as a case.
 11. With the same conditions met, no history is given more than any listed set within its unrepaired faults.
+12. A swap never changes how many faults an engine has.
+13. Swapping two components of which neither has failed changes no answer.
+14. A swap never restarts a clock. A moved fault keeps the one that it had, unless its new position was already out on an earlier one.
 
 ## Other rules
 - Among repairs of one size, two verdicts of which neither is better are ordered by the first choice in which they differ, with the most minutes first, and then the most flights.
@@ -27,9 +33,10 @@ None.
 - Dispatch needs at least one minute and one flight left. A flight that ends exactly on the limit is allowed.
 - Every allowance of an entry runs on that entry's clock. If a backup fails and a shorter allowance takes over, it may have run out already.
 - Reporting a known fault again changes nothing. A repair that holds for a minute or a flight gives a new clock, but a repair and a new fault at the same reading leave the old one running.
+- A swap moves only a fault's own clock. Whatever needs its new position is timed from when that stopped working, and the position that it left gets a new clock only once the engine has run with it working.
 - A fault counts from its own reading. To count the flight on which it appeared, give the flights completed before that one.
 - Tables are refused for an unknown field, an undeclared name, a circular dependency, two entries for one combination, a name that two items or two allowances share, or a name repeated among an item's inputs or in a combination.
-- A case is refused for an unknown field or name, a reading that goes backward, a fault in a function, or a repair of something that hadn't failed. The command then prints no verdicts at all.
+- A case is refused for an unknown field or name, a reading that goes backward, an event that names a function, a repair of something that hadn't failed, a swap with no `with` or of a component with itself, or a `with` on a fault or a repair, even a null one. The command then prints no verdicts at all.
 - Names are compared exactly, including their case. Two cases may share a name, and are reported in the file's order.
 - One surveyed set is within another only if the other has each of its faults. A component that's merely out doesn't count.
 - A survey sorts names by their bytes, before control characters are cleared from them.
