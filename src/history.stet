@@ -1,4 +1,4 @@
-// One engine's faults and repairs, and the clock that each outage has started.
+// One engine's faults, repairs and swaps, and the clock that each outage has started.
 part proofs/history
 
 import json { Json }
@@ -15,11 +15,26 @@ pub fn Reading.is_no_later_than(self, other: Reading) -> Bool {
   @hours.minutes <= other.hours.minutes and @flights <= other.flights
 }
 
-pub type Change = fault | repair
+fn earlier_of(one: Reading, other: Reading) -> Reading {
+  minutes = min(one.hours.minutes, other.hours.minutes)
+  Reading { hours: Hours { minutes }, flights: min(one.flights, other.flights) }
+}
 
-pub data Event is Json { event: Change, component: Text, hours: Hours, flights: Count }
+pub type Change = fault | repair | swap
 
-pub type HistoryError = goes_backward(Reading) | not_a_component(Text) | nothing_to_repair(Text)
+// In a swap, the parts in the positions `component` and `with` change places. No other event has a
+// `with`.
+pub data Event { event: Change, component: Text, with: Text? = none, hours: Hours, flights: Count }
+
+pub Event is Json { null_is_none = false }
+
+pub type HistoryError =
+  | goes_backward(Reading)
+  | not_a_component(Text)
+  | nothing_to_repair(Text)
+  | missing_with(Text)
+  | needless_with(Text)
+  | swapped_with_itself(Text)
 
 pub HistoryError is Shown {
   fn text(self) -> Text {
@@ -29,6 +44,9 @@ pub HistoryError is Shown {
       }
       :not_a_component(name) => "{name} isn't a declared component"
       :nothing_to_repair(name) => "{name} is repaired, but it hadn't failed"
+      :missing_with(name) => "{name} is swapped, but there's no \"with\""
+      :needless_with(name) => "a fault or a repair of {name} can't have a \"with\""
+      :swapped_with_itself(name) => "{name} is swapped with itself"
     }
   }
 }
@@ -94,8 +112,8 @@ pub fn History.last_worked(self, name: Str) -> Reading {
   @clocks.get(name) else @now
 }
 
-// Runs the engine, with the faults that it has, up to a later reading. Nothing else touches the
-// clocks, so a repair only stops one if the engine then runs with that item working.
+// Runs the engine, with the faults that it has, up to a later reading. Nothing else stops a
+// clock, so a repair or a swap only does if the engine then runs with that item working.
 pub fn History.run_to(edit self, engine: Engine, reading: Reading) {
   claim succeeds == (old @now).is_no_later_than(reading)
   claim identical(@failed, old @failed)
@@ -117,6 +135,29 @@ pub fn History.run_to(edit self, engine: Engine, reading: Reading) {
 
   @clocks = clocks
   @now = reading
+}
+
+// Puts a part in a position. A failed one brings the clock that `began`, since a new clock would
+// let it be carried past its limits.
+fn History.fit(edit self, position: Str, has_failed: Bool, began: Reading) {
+  proved require began.is_no_later_than(@now)
+
+  if has_failed {
+    @clocks[position] = earlier_of(@last_worked(position), began)
+    @failed.add(position)
+  } else {
+    @failed.swap_remove(position)
+  }
+}
+
+fn History.swap_parts(edit self, one: Str, other: Str) {
+  (one_failed, one_began) = (@failed.has(one), @last_worked(one))
+  @fit(one, @failed.has(other), @last_worked(other))
+  @fit(other, one_failed, one_began)
+}
+
+fn check_component(engine: Engine, name: Str) {
+  if engine.role(name) != :component { fail HistoryError.not_a_component(name) }
 }
 
 // A fault that is already known may be reported again, and that changes nothing.
@@ -154,7 +195,14 @@ pub fn History.record(edit self, engine: Engine, event: Event) {
   }
 
   name = event.component
-  if engine.role(name) != :component { fail HistoryError.not_a_component(name) }
+  check_component(engine, name)
+  if event.with is some(other) {
+    if event.event is not :swap { fail HistoryError.needless_with(name) }
+    check_component(engine, other)
+    if other == name { fail HistoryError.swapped_with_itself(name) }
+  } else if event.event is :swap {
+    fail HistoryError.missing_with(name)
+  }
 
   // Such a repair suggests that the history has left out a fault, or names the wrong component.
   if event.event is :repair and not @failed.has(name) { fail HistoryError.nothing_to_repair(name) }
@@ -163,6 +211,7 @@ pub fn History.record(edit self, engine: Engine, event: Event) {
   match event.event {
     :fault => @failed.add(name)
     :repair => @failed.swap_remove(name)
+    :swap => @swap_parts(name, event.with else panic("a swap has been checked for its `with`"))
   }
 }
 
