@@ -150,3 +150,25 @@ test "no other field of a case may be left out, or be null" {
   expect cases_from_json(without_field(source, field)) fails json.Error { .. }
   expect cases_from_json(with_null_field(source, field)) fails json.Error { .. }
 }
+
+test "a swap may be read or built, and no event's `with` may be null" {
+  source = `[{"name": "case", "now": {"hours": "30", "flights": 2}, "history": [`
+    + `{"event": "fault", "component": "t2_a", "hours": "0", "flights": 0}, `
+    + `{"event": "swap", "component": "t2_a", "with": "t2_b", "hours": "10", "flights": 1}]}]`
+  swapped = Event {
+    event: :swap,
+    component: "t2_a",
+    with: "t2_b",
+    hours: hours_of("10"),
+    flights: 1,
+  }
+
+  built = case_at("30", 2, [fault("t2_a"), swapped])
+  expect cases_from_json(source) == [built]
+
+  found = assess(example_tables(), built)
+  expect found.faults == ["t2_b"] and found.verdict == limited("470")
+
+  expect cases_from_json(with_null_field(source, `"with": "t2_b"`)) fails json.Error { .. }
+  expect cases_from_json(source.replace(`"fault"`, `"fault", "with": null`)) fails json.Error { .. }
+}

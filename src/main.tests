@@ -1,4 +1,5 @@
 // These tests run the real main on a simulated machine.
+import json
 import server/scenarios { CommandResult, run_command, start_command, write_file }
 import ./sample { tables_json }
 
@@ -83,6 +84,150 @@ test "a mistake in the last case withholds the verdicts of those before it" with
     write_file("cases", cases_json.replace(sound, mistaken))
     expect run_command("tables cases")
       == CommandResult { exit_code: 1, stderr: "dispatch: in case Wrong repair: {words}\n" }
+  })
+}
+
+fn event_json(kind: Str, component: Str, other: Str?, hours: Str, flights: Int) -> Text {
+  var fields = json.object().put("event", kind).put("component", component)
+  if other is some(name) { fields = fields.put("with", name) }
+  fields.put("hours", hours).put("flights", flights).finish()
+}
+
+fn fault(component: Str, hours: Str, flights: Int) -> Text {
+  event_json("fault", component, none, hours, flights)
+}
+
+// Tries the swap with each of its names first.
+fn swap_of(one: Str, other: Str, hours: Str, flights: Int) -> Text {
+  (first, second) = each((one, other), (other, one))
+  event_json("swap", first, second, hours, flights)
+}
+
+fn run_history(events: [Text], hours: Str, flights: Int, met: [Text] = []) -> CommandResult {
+  now = json.object().put("hours", hours).put("flights", flights).finish()
+  write_file(
+    "case",
+    "[\{\"name\": \"Swapped\", \"history\": [{events.join(",")}], \"now\": {now}, "
+      + "\"conditions\": {json.encode(met)}}]",
+  )
+  run_command("tables case")
+}
+
+fn probe_swapped() -> List<Text> {
+  [fault("t2_a", "1000:10", 400), swap_of("t2_a", "t2_b", "1000:10", 400)]
+}
+
+test "a moved fault is reported by its new position" with scenarios {
+  events = probe_swapped()
+  with_tool(() => {
+    expect run_history(events, "1030:00", 412) == CommandResult {
+      stdout: """
+        Swapped: TIME LIMITED, 470:10 hours left
+          faults: t2_b
+          deciding combination: t2_b
+          t2_b under T2-B: 470:10 hours left
+          t2_b under T2-B-AIR: condition no_icing isn't met
+          repair t2_b: UNRESTRICTED
+
+        """,
+    }
+  })
+}
+
+test "a moved fault is repaired in its new position" with scenarios {
+  events = probe_swapped()
+  with_tool(() => {
+    expect run_history(
+      events + [event_json("repair", "t2_b", none, "1030:00", 412)],
+      "1030:00",
+      412,
+    ) == CommandResult { stdout: "Swapped: UNRESTRICTED\n" }
+    expect run_history(
+      events + [event_json("repair", "t2_a", none, "1030:00", 412)],
+      "1030:00",
+      412,
+    )
+      == CommandResult {
+        exit_code: 1,
+        stderr: "dispatch: in case Swapped: t2_a is repaired, but it hadn't failed\n",
+      }
+  })
+}
+
+test "a moved fault needs an entry for its new position, and puts out what needs it"
+    with scenarios {
+  events = [fault("channel_a", "200:00", 80), swap_of("channel_a", "channel_b", "200:00", 80)]
+  with_tool(() => {
+    lines = run_history(events, "210:00", 84).stdout.lines()
+    expect lines[0] == "Swapped: FORBIDDEN" and lines.has("  faults: channel_b")
+    expect lines.has("  components lost with them: p3_b, t2_b")
+    expect lines.has("  no allowance listed: channel_b")
+  })
+}
+
+test "a moved fault joins the combinations of its new position" with scenarios {
+  faults = [fault("t2_a", "500:00", 200), fault("p3_a", "500:00", 200)]
+  swapped = swap_of("p3_a", "p3_b", "500:00", 200)
+  with_tool(() => {
+    lines = run_history(faults + [swapped], "520:00", 208).stdout.lines()
+    expect lines[0] == "Swapped: TIME LIMITED, 130:00 hours left"
+    expect lines.has("  faults: p3_b, t2_a")
+    expect lines.has("  t2_a + p3_b under CROSSED: 130:00 hours left")
+    expect run_history(faults, "520:00", 208).stdout.lines()[0]
+      == "Swapped: TIME LIMITED, 230:00 hours left"
+  })
+}
+
+test "swapping sound parts changes nothing, even if one of them is out" with scenarios {
+  supply = fault("sensor_supply", "2000:00", 800)
+  swapped = swap_of("t2_a", "t2_b", "2040:30", 817)
+  with_tool(() => {
+    ran = run_history([supply, swapped], "2041:00", 818)
+    expect ran == run_history([supply], "2041:00", 818)
+
+    lines = ran.stdout.lines()
+    expect lines[0] == "Swapped: TIME LIMITED, 84:00 hours left"
+    expect lines.has("  faults: sensor_supply")
+      and lines.has("  t2_b under T2-B: 459:00 hours left")
+  })
+}
+
+test "swapping two failed parts leaves both failed" with scenarios {
+  faults = [fault("t2_a", "1000:00", 400), fault("t2_b", "1000:00", 400)]
+  swapped = swap_of("t2_a", "t2_b", "1010:00", 404)
+  with_tool(() => {
+    expect run_history(faults + [swapped], "1012:00", 405, ["no_icing"]).stdout.lines()[..2] == [
+      "Swapped: TIME LIMITED, 38:00 hours and 15 flights left (requires no_icing)",
+      "  faults: t2_a, t2_b",
+    ]
+  })
+}
+
+test "a swap just before a limit wins no time" with scenarios {
+  events = [fault("t2_a", "1000:00", 400), swap_of("t2_a", "t2_b", "1499:00", 600)]
+  (now, words) = each(("1499:59", "TIME LIMITED, 0:01 hours left"), ("1500:00", "FORBIDDEN"))
+  with_tool(() => {
+    expect run_history(events, now, 601).stdout.lines()[0] == "Swapped: {words}"
+  })
+}
+
+test "a mistaken swap gives no verdicts" with scenarios {
+  needless = `a fault or a repair of t2_a can't have a "with"`
+  (event, words) = each(
+    (event_json("swap", "t2_a", none, "100:00", 40), `t2_a is swapped, but there's no "with"`),
+    (event_json("fault", "t2_a", "t2_b", "100:00", 40), needless),
+    (event_json("repair", "t2_a", "t2_b", "100:00", 40), needless),
+    (event_json("swap", "t2_a", "t2_c", "100:00", 40), "t2_c isn't a declared component"),
+    (event_json("swap", "t2_a", "power", "100:00", 40), "power isn't a declared component"),
+    (event_json("swap", "t2_a", "t2_a", "100:00", 40), "t2_a is swapped with itself"),
+    (
+      event_json("swap", "t2_a", "t2_b", "99:59", 40),
+      "hours 99:59, flights 40 is less than an earlier reading",
+    ),
+  )
+  with_tool(() => {
+    expect run_history([fault("t2_a", "100:00", 40), event], "101:00", 41)
+      == CommandResult { exit_code: 1, stderr: "dispatch: in case Swapped: {words}\n" }
   })
 }
 
