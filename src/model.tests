@@ -45,7 +45,13 @@ fn all_out(draft: Draft, failed: [Text], entry: Entry) -> Bool {
   entry.combination.all(name => not works(draft, failed, name))
 }
 
-type Run { failed: List<Text> = [], minutes: Int = 0, flights: Int = 0, stopwatches: List<Left> }
+type Run {
+  failed: List<Text> = [],
+  minutes: Int = 0,
+  flights: Int = 0,
+  stopwatches: List<Left>,
+  time_out: Map<Text, Left>,  // For each component and function. Only a swap looks at these.
+}
 
 fn Run.fly_to(edit self, draft: Draft, minutes: Int, flights: Int) {
   while (@minutes, @flights) != (minutes, flights) {
@@ -56,13 +62,41 @@ fn Run.fly_to(edit self, draft: Draft, minutes: Int, flights: Int) {
       running = (@stopwatches[i].0 + step.0, @stopwatches[i].1 + step.1)
       @stopwatches[i] = if all_out(draft, @failed, entry) { running } else { (0, 0) }
     }
+
+    for name, edit time in @time_out {
+      time = if works(draft, @failed, name) { (0, 0) } else { (time.0 + step.0, time.1 + step.1) }
+    }
+  }
+}
+
+// Each fault takes the time that it has used to its new position, and to the entries that name it.
+fn Run.swap_parts(edit self, draft: Draft, one: Text, other: Text) {
+  before = copy @time_out
+  for edit name in @failed {
+    destination = if name == one { other } else if name == other { one } else { continue }
+    @time_out[destination] = [before[name], before[destination]].max() else panic("there are two")
+    name = destination
+  }
+
+  for i, entry in draft.entries {
+    if not entry.combination.any(name => @time_out[name] != before[name]) { continue }
+    @stopwatches[i] = entry.combination.map(name => @time_out[name]).min() else panic("not empty")
   }
 }
 
 fn fly(draft: Draft, case: Case) -> Run {
-  var run = Run { stopwatches: draft.entries.map(_ => (0, 0)) }
+  var run = Run {
+    stopwatches: draft.entries.map(_ => (0, 0)),
+    time_out: Map.of(item_names, name => ("{name}", (0, 0))),
+  }
+
   for event in case.history {
     run.fly_to(draft, event.hours.minutes, event.flights)
+    if event.with is some(other) {
+      run.swap_parts(draft, event.component, other)
+      continue
+    }
+
     run.failed.retain(name => name != event.component)
     if event.event is :fault { run.failed.push(event.component) }
   }
@@ -188,12 +222,25 @@ fn a_little_later(edit rng: Rng, reading: Reading) -> Reading {
   Reading { hours: Hours { minutes }, flights: reading.flights + rng.below(2) }
 }
 
-fn random_case(edit rng: Rng) -> Case {
+fn swap_at(reading: Reading, component: Str, other: Str) -> Event {
+  Event { event: :swap, component, with: other, hours: reading.hours, flights: reading.flights }
+}
+
+fn random_case(edit rng: Rng, with_swaps: Bool = false) -> Case {
   var now = Reading { hours: Hours { minutes: 0 }, flights: 0 }
   var events = List<Event>(), failed = Set<Text>()
-  for _ in 0..rng.below(9) {
+  for _ in 0..rng.below(if with_swaps { 13 } else { 9 }) {
     now = a_little_later(edit rng, now)
     component = component_names[rng.below(component_names.size)]
+    if with_swaps and rng.below(2) == 0 {
+      other = without(component_names, component)[rng.below(component_names.size - 1)]
+      (had_failed, other_had_failed) = (failed.swap_remove(component), failed.swap_remove(other))
+      if had_failed { failed.add(other) }
+      if other_had_failed { failed.add(component) }
+      events.push(swap_at(now, component, other))
+      continue
+    }
+
     is_repair = rng.below(3) > 0 and failed.swap_remove(component)
     if not is_repair { failed.add(component) }
     events.push(Event {
@@ -224,7 +271,17 @@ fn after_repairs(draft: Draft, case: Case, components: [Text]) -> Choices {
 
 fn without(names: [Text], name: Str) -> List<Text> { names.filter(each => each != name) }
 
-// Runs `check` on the same 6,000 random worlds each time.
+// Runs `check` on the same 3,000 random worlds each time, in which half of the events are swaps.
+fn in_worlds_with_swaps<E>(check: fn(Draft, Case) fails E) {
+  var rng = random.new(3)
+  for i in 0..3000 {
+    var draft = random_draft(edit rng)
+    if i % 2 == 1 { draft = with_trade_offs(edit rng, draft) }
+    check(draft, random_case(edit rng, with_swaps: true))
+  }
+}
+
+// Runs `check` on the same 6,000 random worlds each time, and then on those with swaps.
 fn in_random_worlds<E>(check: fn(Draft, Case) fails E) {
   var rng = random.new(1)
   for _ in 0..3000 { check(random_draft(edit rng), random_case(edit rng)) }
@@ -232,6 +289,8 @@ fn in_random_worlds<E>(check: fn(Draft, Case) fails E) {
     draft = random_draft(edit rng)
     check(with_trade_offs(edit rng, draft), random_case(edit rng))
   }
+
+  in_worlds_with_swaps(check)
 }
 
 test "the verdict, and what is lost, match the model" {
@@ -317,10 +376,75 @@ test "one more fault, at any point in the history, never permits anything new" {
     for at, next in case.history {
       var worse = case
       component = component_names[(at + case.history.size) % component_names.size]
-      worse.history.insert(at, Event { ..next, event: :fault, component })
+      worse.history.insert(at, Event { ..next, event: :fault, component, with: none })
       expect permits_all(before, as_choices(assess(rules, worse).verdict))
     }
   })
+}
+
+// The case as it stood just after its first `count` events.
+fn after_first(case: Case, count: Int) -> Case {
+  events = copy case.history[..count]
+  last = events.last() else return Case { ..case, history: [] }
+  Case { ..case, history: events, now: Reading { hours: last.hours, flights: last.flights } }
+}
+
+test "a swap keeps the number of faults, and of two sound parts it changes nothing" {
+  var by_failed_parts = [0, 0, 0]
+  in_worlds_with_swaps((draft, case) => {
+    rules = Tables(draft)
+    for at, event in case.history {
+      other = event.with else continue
+      before = assess(rules, after_first(case, at)).faults
+      expect assess(rules, after_first(case, at + 1)).faults.size == before.size
+
+      failed_parts = before.count(name => name == event.component or name == other)
+      by_failed_parts[failed_parts] += 1
+      var changed = case
+      if failed_parts == 0 {
+        _ = changed.history.remove(at)
+      } else {
+        changed.history[at] = Event { ..event, component: other, with: event.component }
+      }
+
+      // It doesn't matter which is named first, either.
+      expect assess(rules, changed) == assess(rules, case)
+    }
+  })
+
+  expect by_failed_parts.all(count => count >= 300)
+}
+
+// This follows the parts, and knows nothing of the rule for clocks.
+test "however its parts are swapped, no fault is flown past a limit counted from its report" {
+  var moved = 0
+  in_worlds_with_swaps((draft, case) => {
+    var reports = Map<Text, Event>()
+    for event in case.history {
+      here = reports.swap_remove(event.component)
+      if event.with is some(other) {
+        if reports.swap_remove(other) is some(there) { reports[event.component] = there }
+        if here is some(first) { reports[other] = first }
+      } else if event.event is :fault {
+        reports[event.component] = here else event
+      }
+    }
+
+    for left in as_choices(assess(Tables(draft), case).verdict) {
+      for position, first in reports {
+        if position != first.component { moved += 1 }
+        minutes = case.now.hours.minutes - first.hours.minutes + left.0
+        flights = case.now.flights - first.flights + left.1
+        entry = draft.entries.first_where(each => each.combination == [position])
+        expect entry is some(own) and own.allowances.any(allowance => {
+          (allowance.hours.map(limit => minutes <= limit.minutes) else true)
+            and (allowance.flights.map(limit => flights <= limit) else true)
+        })
+      }
+    }
+  })
+
+  expect moved >= 300
 }
 
 test "the deciding faults give the verdict by themselves, and none can be spared" {
