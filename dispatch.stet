@@ -116,12 +116,12 @@ pub fn assess(rules: Tables, case: Case) -> Assessment fails HistoryError | Tabl
   claim if succeeds { meaning.lists_what_is_out(rules, case, result) }
 
   // Nobody flies with an unrepaired fault that has no allowance, on a failed backup, or past a
-  // limit, whichever choice they take.
+  // limit, whichever choice they take and wherever the fault has been moved.
   claim if succeeds {
     every left in verdict.granted(result.verdict) {
       every at, event in case.history {
-        if history.is_open_fault(case.history, at) {
-          meaning.may_be_carried(rules, case, event, left)
+        if history.open_fault(case.history, at) is some(position) {
+          meaning.may_be_carried(rules, case, event, position, left)
         }
       }
     }

@@ -55,14 +55,36 @@ pub spec fn reading_of(event: Event) -> Reading {
   Reading { hours: event.hours, flights: event.flights }
 }
 
-// The components whose latest event is a fault.
+// Where the part in this position is after the event, which is also where its replacement was.
+pub spec fn moved_by(event: Event, position: Text) -> Text {
+  other = event.with else return position
+  if event.event is not :swap { return position }
+  if position == event.component {
+    other
+  } else if position == other {
+    event.component
+  } else {
+    position
+  }
+}
+
+spec fn with_fault_if(faults: SpecSet<Text>, position: Text, has_failed: Bool) -> SpecSet<Text> {
+  if has_failed { faults.with_key(position) } else { faults.without(position) }
+}
+
+// The positions that hold a failed part.
 pub spec fn faults_after(events: [Event]) -> SpecSet<Text> {
   last = events.last() else return SpecSet<Text>()
   before = faults_after(events[..events.size - 1])
-  if last.event is :fault {
-    before.with_key(last.component)
+  if last.event is :swap {
+    other = moved_by(last, last.component)
+    with_fault_if(
+      with_fault_if(before, last.component, before.has(other)),
+      other,
+      before.has(last.component),
+    )
   } else {
-    before.without(last.component)
+    with_fault_if(before, last.component, last.event is :fault)
   }
 }
 
@@ -70,30 +92,53 @@ pub spec fn out_after(items: [Item], events: [Event]) -> SpecSet<Text> {
   out_with(items, faults_after(events))
 }
 
-// No reading goes backward, each event names a component, and each repair is of one that had
-// failed.
+// A swap names two different components, and any other event names just one.
+spec fn has_right_names(items: [Item], event: Event) -> Bool {
+  has_role(items, event.component, :component)
+    and if event.with is some(other) {
+      event.event is :swap and has_role(items, other, :component) and other != event.component
+    } else {
+      event.event is not :swap
+    }
+}
+
+// No reading goes backward, each event has the right names, and each repair is of a component that
+// had failed.
 pub spec fn is_possible(items: [Item], events: [Event], now: Reading) -> Bool {
   last = events.last() else return true
   earlier = events[..events.size - 1]
   is_possible(items, earlier, reading_of(last))
     and last.hours.minutes <= now.hours.minutes
     and last.flights <= now.flights
-    and has_role(items, last.component, :component)
-    and (last.event is :fault or faults_after(earlier).has(last.component))
+    and has_right_names(items, last)
+    and (last.event is not :repair or faults_after(earlier).has(last.component))
+}
+
+spec fn first_of(one: Reading, other: Reading) -> Reading {
+  Reading {
+    hours: if one.hours.minutes <= other.hours.minutes { one.hours } else { other.hours },
+    flights: if one.flights <= other.flights { one.flights } else { other.flights },
+  }
 }
 
 // Where an item's clock starts. Looking back from `now`, that's the end of the first stretch
-// between two readings in which the engine ran with the item working.
+// between two readings in which the engine ran with the item working. If a fault was swapped in
+// since then, and its clock had started earlier, it's that one.
 pub spec fn clock_start(items: [Item], events: [Event], now: Reading, name: Text) -> Reading {
   last = events.last() else return now
   if now != reading_of(last) and not out_after(items, events).has(name) { return now }
-  clock_start(items, events[..events.size - 1], reading_of(last), name)
+  earlier = events[..events.size - 1]
+  own = clock_start(items, earlier, reading_of(last), name)
+  source = moved_by(last, name)
+  if source == name or not faults_after(earlier).has(source) { return own }
+  first_of(own, clock_start(items, earlier, reading_of(last), source))
 }
 
 pub type History {
   pub readonly now: Reading,
   pub readonly failed: Set<Text>,
-  // When each outage began, for whatever was out on the way to the present reading.
+  // When each clock started, for whatever was out on the way to the present reading, and for each
+  // position that a fault has been moved to since.
   clocks: Map<Text, Reading>,
 }
   claim every _, began in @clocks { began.is_no_later_than(@now) }
@@ -104,8 +149,8 @@ pub fn History.new() -> History {
   History { now, failed: Set(), clocks: Map() }
 }
 
-// The last reading up to which this component or function worked. Its limits are counted from
-// there.
+// The last reading up to which this component or function worked, and so did any failed part that
+// has been moved there during its outage. Its limits are counted from there.
 pub fn History.last_worked(self, name: Str) -> Reading {
   claim result.is_no_later_than(@now)
 
@@ -163,34 +208,53 @@ fn check_component(engine: Engine, name: Str) {
 // A fault that is already known may be reported again, and that changes nothing.
 pub fn History.record(edit self, engine: Engine, event: Event) {
   claim succeeds
-    == (has_role(engine.items, event.component, :component)
-      and (event.event is :fault or (old @failed).has(event.component))
+    == (has_right_names(engine.items, event)
+      and (event.event is not :repair or (old @failed).has(event.component))
       and (old @now).is_no_later_than(reading_of(event)))
   claim if fails { identical(self, old self) }
   claim if succeeds { @now == reading_of(event) }
   claim if succeeds {
-    @failed.has(event.component) == (event.event is :fault) and every other: Text {
-      other == event.component or @failed.has(other) == (old @failed).has(other)
+    every position: Text {
+      @failed.has(position)
+        == if position == event.component and event.event is not :swap {
+          event.event is :fault
+        } else {
+          (old @failed).has(moved_by(event, position))
+        }
     }
   }
 
-  // No event restarts the clock of an earlier fault, or of anything that was lost with it.
+  // No event restarts the clock of an earlier fault, or of anything that was lost with it. Only a
+  // swap can bring it an earlier one.
   claim every earlier: Text {
     if (old @failed).has(earlier) or engine.out(old @failed).has(earlier) {
-      @last_worked(earlier) == (old self).last_worked(earlier)
+      began = (old self).last_worked(earlier)
+      @last_worked(earlier) == began
+        or (moved_by(event, earlier) != earlier and @last_worked(earlier).is_no_later_than(began))
     }
   }
 
   // A component that was working until its fault is timed from that fault.
-  claim if succeeds and @now != old @now and not engine.out(old @failed).has(event.component) {
+  claim if succeeds
+      and event.event is not :swap
+      and @now != old @now
+      and not engine.out(old @failed).has(event.component) {
     @last_worked(event.component) == Reading { hours: event.hours, flights: event.flights }
   }
 
-  // So is everything else that was working, unless the engine hasn't run since the last event.
+  // So is everything else that was working, unless the engine hasn't run since the last event, or a
+  // swap brings it a fault.
   claim if succeeds {
     every other: Text {
       keeps_clock = out_with(engine.items, members(old @failed)).has(other) or @now == old @now
-      @last_worked(other) == if keeps_clock { (old self).last_worked(other) } else { @now }
+      own = if keeps_clock { (old self).last_worked(other) } else { @now }
+      source = moved_by(event, other)
+      @last_worked(other)
+        == if source != other and (old @failed).has(source) {
+          first_of(own, (old self).last_worked(source))
+        } else {
+          own
+        }
     }
   }
 

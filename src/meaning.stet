@@ -5,7 +5,7 @@ part proofs/meaning, proofs/at_once, proofs/survey_rules
 import ../dispatch { Assessment, Case, ListedSet, Repair, Survey, Tally, assess, survey }
 import ./engine { has_role, members, more_faults_put_more_out, out_with, same_faults_put_same_out }
 import ./fault_sets { has_each_once, is_set_of, sets_of }
-import ./history { Event, clock_start, faults_after, is_open_fault, is_possible, out_after }
+import ./history { Event, clock_start, faults_after, is_possible, open_fault, out_after }
 import ./remaining { Remaining, is_within_one }
 import ./relief
 import ./repairs
@@ -115,18 +115,23 @@ pub spec fn faults_left(case: Case, repaired: SpecSet<Text>) -> SpecSet<Text> {
   faults_after(case.history).difference(repaired)
 }
 
-// Whether the fault that this event reports may be carried for `left` more. It needs an allowance
-// of its own, with no backup that is out or has an open fault, and whose limits aren't passed even
-// when they're counted from that event.
-pub spec fn may_be_carried(rules: Tables, case: Case, report: Event, left: Remaining) -> Bool {
+// Whether the fault that this event reports may be carried for `left` more, in the position that
+// it's in now. It needs an allowance of that position's own, with no backup that is out or has an
+// open fault, and whose limits aren't passed even when they're counted from that event.
+pub spec fn may_be_carried(
+  rules: Tables,
+  case: Case,
+  report: Event,
+  position: Text,
+  left: Remaining,
+) -> Bool {
   any entry in rules.entries {
-    entry.combination == [report.component] and any allowance in entry.allowances {
+    entry.combination == [position] and any allowance in entry.allowances {
       (every backup in allowance.backups {
         not out_after(rules.engine.items, case.history).has(backup)
       })
-        and (every at, event in case.history {
-          not (is_open_fault(case.history, at)
-            and allowance.backups.any(backup => backup == event.component))
+        and (every at in 0..case.history.size {
+          every backup in allowance.backups { open_fault(case.history, at) != backup }
         })
         and has_room(
           allowance.hours?.minutes,

@@ -11,8 +11,16 @@ spec fn ran_with(items: [Item], events: [Event], now: Reading, name: Text, count
   next != reading_of(events[count - 1]) and not out_after(items, events[..count]).has(name)
 }
 
+// Whether this event is a swap that brings a failed part to the position.
+spec fn brings_fault(events: [Event], at: Int, position: Text) -> Bool {
+  require 0 <= at < events.size
+
+  source = moved_by(events[at], position)
+  source != position and faults_after(events[..at]).has(source)
+}
+
 // If an item worked up to some event, and the engine hasn't run with it working since, then its
-// clock starts at that event's reading.
+// clock starts at that event's reading. It can only be earlier, and only if a fault was swapped in.
 pub proof fn a_clock_starts_where_the_outage_began(
   items: [Item],
   events: [Event],
@@ -23,7 +31,10 @@ pub proof fn a_clock_starts_where_the_outage_began(
   require 0 <= at < events.size
   require at == 0 or ran_with(items, events, now, name, at)
   require every count in at + 1..=events.size { not ran_with(items, events, now, name, count) }
-  claim clock_start(items, events, now, name) == reading_of(events[at])
+  claim clock_start(items, events, now, name).is_no_later_than(reading_of(events[at]))
+  claim if every later in at..events.size { not brings_fault(events, later, name) } {
+    clock_start(items, events, now, name) == reading_of(events[at])
+  }
 
   last = events.size - 1
   if at < last {
@@ -60,25 +71,32 @@ pub proof fn later_faults_never_restart_a_clock(
   }
 }
 
-// Whether this event is a fault that no later event repairs.
-pub spec fn is_open_fault(events: [Event], at: Int) -> Bool {
-  0 <= at < events.size and events[at].event is :fault and every later in at + 1..events.size {
-    events[later].event is :fault or events[later].component != events[at].component
+// Follows the part that this event reports as failed, and returns the position that it's in now.
+// That's none if it has been repaired, or the event isn't a fault.
+pub spec fn open_fault(events: [Event], at: Int) -> Text? {
+  if not 0 <= at < events.size { return none }
+  last = events[events.size - 1]
+  if at == events.size - 1 {
+    return if last.event is :fault { last.component } else { none }
   }
+
+  position = try open_fault(events[..events.size - 1], at)
+  if last.event is :repair and last.component == position { none } else { moved_by(last, position) }
 }
 
-// A fault that hasn't been repaired is never forgotten, and all the time since its report counts.
+// A fault that hasn't been repaired is never forgotten, and all the time since its report counts,
+// wherever it has been moved.
 pub proof fn an_open_fault_is_timed_from_its_report(
   items: [Item],
   events: [Event],
   now: Reading,
   at: Int,
 ) {
-  require is_possible(items, events, now), is_open_fault(events, at)
-  claim faults_after(events).has(events[at].component)
-  claim clock_start(items, events, now, events[at].component).hours.minutes
-    <= events[at].hours.minutes
-  claim clock_start(items, events, now, events[at].component).flights <= events[at].flights
+  require is_possible(items, events, now), 0 <= at < events.size
+  claim if open_fault(events, at) is some(position) {
+    faults_after(events).has(position)
+      and clock_start(items, events, now, position).is_no_later_than(reading_of(events[at]))
+  }
 
   last = events.size - 1
   if at < last {

@@ -171,15 +171,17 @@ pub proof fn open_faults_may_be_carried(rules: Tables, case: Case, outcome: Verd
   claim if is_verdict(rules, case, outcome) {
     every left in granted(outcome) {
       every at, event in case.history {
-        if is_open_fault(case.history, at) { may_be_carried(rules, case, event, left) }
+        if open_fault(case.history, at) is some(position) {
+          may_be_carried(rules, case, event, position, left)
+        }
       }
     }
   }
 
   prove every at, event in case.history {
-    if is_open_fault(case.history, at) {
-      began = clock_start(rules.engine.items, case.history, case.now, event.component)
-      faults_after(case.history).has(event.component)
+    if open_fault(case.history, at) is some(position) {
+      began = clock_start(rules.engine.items, case.history, case.now, position)
+      faults_after(case.history).has(position)
         and began.hours.minutes <= event.hours.minutes
         and began.flights <= event.flights
     }
