@@ -114,6 +114,9 @@ pub fn assess(rules: Tables, case: Case) -> Assessment fails HistoryError | Tabl
   }
 
   claim if succeeds { meaning.lists_what_is_out(rules, case, result) }
+  claim if succeeds {
+    result.faults.size == history.faults_after(case.history).size()
+  }
 
   // Nobody flies with an unrepaired fault that has no allowance, on a failed backup, or past a
   // limit, whichever choice they take and wherever the fault has been moved.
@@ -151,6 +154,7 @@ pub fn assess(rules: Tables, case: Case) -> Assessment fails HistoryError | Tabl
     engine.members(failed),
     history.faults_after(case.history),
   )
+  proof engine.same_faults_are_as_many(failed, history.faults_after(case.history))
   prove every name: Text { faults.has(name) == failed.has(name) }
   prove every name: Text { lost.has(name) == (out.has(name) and not failed.has(name)) }
   applicable = rules.entries.filter(entry => verdict.applies(entry, out))

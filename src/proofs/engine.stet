@@ -24,3 +24,11 @@ pub proof fn nothing_is_out_without_faults(items: [Item]) {
   require every item in items { item.at_least <= item.inputs.size }
   claim out_with(items, SpecSet<Text>()).is_empty()
 }
+
+pub proof fn same_faults_are_as_many(failed: Set<Text>, faults: SpecSet<Text>) {
+  require members(failed) == faults
+  claim failed.size == faults.size()
+
+  pigeonhole(failed.keys(), name => name, faults.keys())
+  pigeonhole(faults.keys(), name => name, failed.keys())
+}

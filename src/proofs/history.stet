@@ -175,3 +175,54 @@ pub proof fn repairs_made_now_move_no_clock(
     repairs_made_now_move_no_clock(items, events[..events.size - 1], now, count)
   }
 }
+
+// A swap takes each fault to the other position, on a clock that started no later than it had.
+pub proof fn a_swap_never_restarts_a_clock(
+  items: [Item],
+  events: [Event],
+  now: Reading,
+  position: Text,
+) {
+  require is_possible(items, events, now), events.size > 0, events[events.size - 1].event is :swap
+
+  spec event = events[events.size - 1]
+  spec earlier = events[..events.size - 1]
+  claim faults_after(events).has(moved_by(event, position)) == faults_after(earlier).has(position)
+  claim if faults_after(earlier).has(position) {
+    clock_start(items, events, now, moved_by(event, position))
+      .is_no_later_than(clock_start(items, earlier, reading_of(event), position))
+  }
+}
+
+// Whether this event swaps two components of which neither has failed.
+pub spec fn swaps_sound_parts(events: [Event], at: Int) -> Bool {
+  0 <= at < events.size
+    and events[at].event is :swap
+    and events[at].with is some(other)
+    and not faults_after(events[..at]).has(events[at].component)
+    and not faults_after(events[..at]).has(other)
+}
+
+// Such a swap, anywhere in a history, can be left out without changing a fault or a clock.
+pub proof fn swapping_sound_parts_moves_nothing(
+  items: [Item],
+  events: [Event],
+  now: Reading,
+  at: Int,
+) {
+  require every item in items { item.at_least <= item.inputs.size }
+  require is_possible(items, events, now), swaps_sound_parts(events, at)
+  claim is_possible(items, events.without(at), now)
+  claim faults_after(events) == faults_after(events.without(at))
+  claim every name: Text {
+    clock_start(items, events, now, name) == clock_start(items, events.without(at), now, name)
+  }
+
+  last = events.size - 1
+  if at < last {
+    swapping_sound_parts_moves_nothing(items, events[..last], reading_of(events[last]), at)
+  }
+
+  nothing_is_out_without_faults(items)
+  same_faults_put_same_out(items, faults_after(events), faults_after(events.without(at)))
+}

@@ -236,6 +236,39 @@ proof fn a_worse_case_permits_no_more(
   more_faults_put_more_out(rules.engine.items, fewer, more)
 }
 
+// A case has as many faults with a swap added to the end of its history as it had without.
+pub proof fn a_swap_keeps_the_number_of_faults(rules: Tables, case: Case, swapped: Case) {
+  require swapped.history.last() is some(event) and event.event is :swap
+  require case.history == swapped.history[..swapped.history.size - 1]
+  claim if assess(rules, case) returns before and assess(rules, swapped) returns after {
+    after.faults.size == before.faults.size
+  }
+}
+
+// Swapping two components of which neither has failed, at any point in the history, changes neither
+// the verdict nor what is out.
+pub proof fn swapping_sound_parts_changes_nothing(
+  rules: Tables,
+  case: Case,
+  swapped: Case,
+  at: Int,
+) {
+  require history.swaps_sound_parts(swapped.history, at)
+  require case.history == swapped.history.without(at), differ_only_in_history(case, swapped)
+  claim if assess(rules, case) returns without_it and assess(rules, swapped) returns with_it {
+    with_it.verdict == without_it.verdict and lists_what_is_out(rules, case, with_it)
+  }
+
+  if assess(rules, swapped) returns with_it {
+    history.swapping_sound_parts_moves_nothing(rules.engine.items, swapped.history, swapped.now, at)
+    (faults, same_faults) = (faults_after(case.history), faults_after(swapped.history))
+    same_faults_put_same_out(rules.engine.items, faults, same_faults)
+    a_worse_case_permits_no_more(rules, case, faults, swapped, same_faults)
+    a_worse_case_permits_no_more(rules, swapped, same_faults, case, faults)
+    verdict.no_other_verdict_grants_the_same(with_it.verdict)
+  }
+}
+
 // Whether `repaired` is the case with these repairs entered at its present reading, in any order.
 spec fn has_repairs_entered(case: Case, repaired: Case, components: [Text]) -> Bool {
   differ_only_in_history(case, repaired)
