@@ -28,7 +28,4 @@ pub proof fn nothing_is_out_without_faults(items: [Item]) {
 pub proof fn same_faults_are_as_many(failed: Set<Text>, faults: SpecSet<Text>) {
   require members(failed) == faults
   claim failed.size == faults.size()
-
-  pigeonhole(failed.keys(), name => name, faults.keys())
-  pigeonhole(faults.keys(), name => name, failed.keys())
 }
