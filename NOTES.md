@@ -33,7 +33,7 @@ The ticket on swaps doesn't say what becomes of the clocks. Rules 3 and 6 don't 
 - Dispatch needs at least one minute and one flight left. A flight that ends exactly on the limit is allowed.
 - Every allowance of an entry runs on that entry's clock. If a backup fails and a shorter allowance takes over, it may have run out already.
 - Reporting a known fault again changes nothing. A repair that holds for a minute or a flight gives a new clock, but a repair and a new fault at the same reading leave the old one running.
-- A swap moves only a fault's own clock. Whatever needs its new position is timed from when that stopped working, and the position that it left gets a new clock only once the engine has run with it working.
+- What a moved fault had put out doesn't pass its clock on. Whatever needs the new position is timed from when that stopped working, and the position that the fault left gets a new clock only once the engine has run with it working.
 - A fault counts from its own reading. To count the flight on which it appeared, give the flights completed before that one.
 - Tables are refused for an unknown field, an undeclared name, a circular dependency, two entries for one combination, a name that two items or two allowances share, or a name repeated among an item's inputs or in a combination.
 - A case is refused for an unknown field or name, a reading that goes backward, an event that names a function, a repair of something that hadn't failed, a swap with no `with` or of a component with itself, or a `with` on a fault or a repair, even a null one. The command then prints no verdicts at all.

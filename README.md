@@ -44,10 +44,25 @@ too. An entry's clock starts when the last of its combination goes out.
 
 ## The cases
 [examples/cases.json](examples/cases.json) is a list of cases. Each has a `name`, a `history` of
-`fault` and `repair` events with the oldest first, and a reading `now`. The `hours` and `flights` of
-an event and of `now` are the engine's running totals. A case may list the `conditions` that are met,
-and the length of the `next_flight`, which then has to fit in the time that's left. Without one, a
-minute has to be left.
+`fault`, `repair` and `swap` events with the oldest first, and a reading `now`. The `hours` and
+`flights` of an event and of `now` are the engine's running totals. A case may list the `conditions`
+that are met, and the length of the `next_flight`, which then has to fit in the time that's left.
+Without one, a minute has to be left.
+
+A **swap** says that the parts in two positions changed places at that reading:
+
+    {"event": "swap", "component": "t2_a", "with": "t2_b", "hours": "1000:10", "flights": 400}
+
+- It names any two different components, in either order. No other event has a `with`.
+- **A fault goes with its part.** If just one of the two had failed, the fault is now in the other
+  position. If both had, both still have. If neither had, nothing changes, even if one is out.
+- **Names are positions, and don't move.** A moved fault is judged by the entries, backups and
+  combinations of its new position, and puts out whatever needs that. The report and any later event
+  name it by its new position.
+- **A swap never restarts a clock.** A moved fault keeps the one that it had, and its new position's
+  limits are counted from there, for combinations too. If that position was already out on an earlier
+  clock, the earlier one counts. So if `t2_a` fails at 1000:00 and is swapped with `t2_b` at 1400:00,
+  100 of T2-B's 500 hours are left.
 
 ## The answer
 - A time limited verdict gives every **choice** of time left, as in `TIME LIMITED, 1 flight left, or
@@ -109,6 +124,7 @@ leaves room for 3,161 components with an N of 2, 310 with 3, and 105 with 4.
 ## The library
 Add this folder with `stet add DIR controls/dispatch`. [dispatch.stet](dispatch.stet) has the whole
 interface. Tables and cases can be read from JSON, as here, or built as a `Draft` and a `Case`. A
+swap is built as `Event { event: :swap, component: "t2_a", with: "t2_b", hours, flights }`. A
 `:time_limited` verdict holds the list of its choices. The assessment and each of its repairs have a
 `verdict` and its `required_conditions`. `survey(tables, n, met)` gives a survey's four parts as data,
 and fails for the surveys that the command refuses.
@@ -131,12 +147,14 @@ These hold of `assess`, which the command and the library's users call, for all 
 - **Tables with an undeclared name are never accepted,** so a misspelled backup, supply or source can't
   pass for one that works. Nor can a source be listed twice, and count as its own backup.
 - **A case is accepted exactly when it's valid:** its names are declared, its events are about
-  components, no reading goes backward, and nothing is repaired unless it had failed.
+  components, each swap names two different ones and no other event has a `with`, no reading goes
+  backward, and nothing is repaired unless it had failed.
 - **A component or function is out exactly when it has failed or too few of its inputs work.** The
   assessment's lists of faults, unlisted faults and losses hold just those that they should.
 - **Nobody flies with a fault that has no allowance, on a failed backup, or past a limit.** Each
-  unrepaired fault has an allowance of its own. None of its backups is out, and its limits cover all
-  the minutes and flights since the fault was reported, along with those of any choice.
+  unrepaired fault has an allowance of its own, in the position that it's in now. None of its backups
+  is out, and its limits cover all the minutes and flights since the fault was reported, wherever that
+  was, along with those of any choice.
 - **The tables permit every choice that's given:** no essential function is lost, and each entry that
   applies has an allowance whose backups work, whose conditions are met, and whose limits cover the
   choice's minutes and flights. Those cover the next flight.
@@ -147,7 +165,11 @@ These hold of `assess`, which the command and the library's users call, for all 
   them it isn't. They're among the case's met conditions, sorted, and each given once. That holds for
   the case's verdict and for each repair's.
 - **A clock starts at the reading where its outage began,** which is the last one up to which the
-  engine ran with that item working. No later fault restarts it.
+  engine ran with that item working. Only a fault that's swapped in can make it earlier, by bringing
+  its own. No later fault restarts it.
+- **A swap moves each fault with its part, and never restarts its clock** or changes how many faults
+  there are. Swapping two components of which neither has failed, anywhere in the history, changes no
+  clock, no verdict and no list of faults or losses.
 - **One more fault never adds a choice that wasn't already permitted,** wherever it's put in the
   history. The same holds for the sets of faults that the searches compare.
 - **A suggested repair gives just the verdict that it promises,** once it's entered in the history at
@@ -171,14 +193,16 @@ so they don't rule out a panic. They rely on the items being sorted by dependenc
 which is checked whenever tables are loaded.
 
 ## What's only tested
-On 6,000 random sets of tables and histories, against a model that flies a minute at a time:
+On 9,000 random sets of tables and histories, a third of them drawn with swaps, against a model that
+flies a minute at a time:
 - what's said under "The answer" of the deciding combination and of which repairs are suggested
 - that each suggested repair improves the verdict, and the order in which they're given
 - that each verdict's line in the report names the conditions that it requires
 - which entries are reported, and the time left or the reason given for each allowance.
 
 The model also checks the verdicts, their conditions and the losses, in case a claim says the wrong
-thing.
+thing. The histories with swaps also check that the whole assessment is the same whichever component a
+swap names first, and without a swap of two that haven't failed.
 
 On 1,500 random surveys, against the same model:
 - that a survey lists every single fault, and no larger set whose verdict is already told, and their
@@ -193,9 +217,10 @@ By examples:
 - the printed survey, and which surveys are refused
 - the command's exit codes, and that it prints no verdicts if any case is mistaken.
 
-test/large.py runs 2,000 sensors with 300 faults and 1,000 conditions, a history of 20,000 events, a
-batch of 4,950 cases and a verdict with 101 choices, each in well under a second. Hundreds of choices
-take longer: 300 faults that leave 301 choices, and as many repairs, take 2 to 3 seconds.
+test/large.py runs 2,000 sensors with 300 faults and 1,000 conditions, a history of 20,000 events and
+one of as many swaps, a batch of 4,950 cases and a verdict with 101 choices, each in well under a
+second. Hundreds of choices take longer: 300 faults that leave 301 choices, and as many repairs, take 2
+to 3 seconds.
 
 test/survey.py surveys 150 sensors in sets of up to 3, which is 562,625 sets and takes about 5 seconds.
 The time grows with the number of sets times the size of the tables. At the limit, 310 sensors in sets

@@ -51,6 +51,15 @@ history += [event(["fault", "repair"][i % 2], "a1", i // 5) for i in range(20000
 report = judge(paired_sensors(1000), [case(history, 4000)])
 assert report[0] == "case: TIME LIMITED, 1000:00 hours left", report[0]
 
+# One clock follows its fault through 20,001 swaps, ten times around all the sensors.
+ring = [f"{side}{i}" for i in range(1000) for side in "ab"]
+history = [event("fault", "a0", 0)]
+history += [
+    {**event("swap", ring[i % 2000], i // 5), "with": ring[(i + 1) % 2000]} for i in range(20001)
+]
+report = judge(paired_sensors(1000), [case(history, 4000)])
+assert report[:2] == ["case: TIME LIMITED, 1000:00 hours left", "  faults: b0"], report[:2]
+
 # Every pair of faults among 100 sensors.
 names = [f"{side}{i}" for i in range(50) for side in "ab"]
 cases = [case([event("fault", x, 0), event("fault", y, 1)], 2) for x in names for y in names if x < y]
