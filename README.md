@@ -59,10 +59,12 @@ A **swap** says that the parts in two positions changed places at that reading:
 - **Names are positions, and don't move.** A moved fault is judged by the entries, backups and
   combinations of its new position, and puts out whatever needs that. The report and any later event
   name it by its new position.
-- **A swap never restarts a clock.** A moved fault keeps the one that it had, and its new position's
-  limits are counted from there, for combinations too. If that position was already out on an earlier
-  clock, the earlier one counts. So if `t2_a` fails at 1000:00 and is swapped with `t2_b` at 1400:00,
-  100 of T2-B's 500 hours are left.
+- **A swap never restarts a fault's clock.** A moved fault keeps the one that it had, and its new
+  position's limits are counted from there, for combinations too. If that position was already out on
+  an earlier clock, the earlier one counts. So if `t2_a` fails at 1000:00 and is swapped with `t2_b` at
+  1400:00, 100 of T2-B's 500 hours are left.
+- **What the fault puts out can get a new clock.** If a failed supply is swapped, a probe that needs its
+  new position is timed from when that probe stopped working.
 
 ## The answer
 - A time limited verdict gives every **choice** of time left, as in `TIME LIMITED, 1 flight left, or
@@ -140,57 +142,65 @@ fn forbidden_cases(tables_json: [u8], cases_json: [u8]) -> List<Text> {
 ```
 
 ## What's proved
-These hold of `assess`, which the command and the library's users call, for all tables and all cases.
+These hold for all tables and cases, whether the command or the library judges them.
 [src/meaning.stet](src/meaning.stet) says what the right verdict is, from the tables and the case alone.
+
+Of the tables and the case:
 - **The tables that are applied are the ones that were drafted.** No component, function, condition or
-  entry is dropped, added or changed on the way from a `Draft`.
+  entry is dropped, added or changed.
 - **Tables with an undeclared name are never accepted,** so a misspelled backup, supply or source can't
   pass for one that works. Nor can a source be listed twice, and count as its own backup.
 - **A case is accepted exactly when it's valid:** its names are declared, its events are about
   components, each swap names two different ones and no other event has a `with`, no reading goes
   backward, and nothing is repaired unless it had failed.
-- **A component or function is out exactly when it has failed or too few of its inputs work.** The
-  assessment's lists of faults, unlisted faults and losses hold just those that they should.
-- **Nobody flies with a fault that has no allowance, on a failed backup, or past a limit.** Each
-  unrepaired fault has an allowance of its own, in the position that it's in now. None of its backups
-  is out, and its limits cover all the minutes and flights since the fault was reported, wherever that
-  was, along with those of any choice.
-- **The tables permit every choice that's given:** no essential function is lost, and each entry that
-  applies has an allowance whose backups work, whose conditions are met, and whose limits cover the
-  choice's minutes and flights. Those cover the next flight.
-- **All that the tables permit is within one of the choices,** so the time left is exact to the minute,
-  and dispatch is never forbidden without cause. No choice equals or beats another, and the most
-  minutes come first.
-- **With just the conditions that it says it requires, a verdict is the same,** and with only some of
-  them it isn't. They're among the case's met conditions, sorted, and each given once. That holds for
-  the case's verdict and for each repair's.
-- **A clock starts at the reading where its outage began,** which is the last one up to which the
-  engine ran with that item working. Only a fault that's swapped in can make it earlier, by bringing
-  its own. No later fault restarts it.
-- **A swap moves each fault with its part, and never restarts its clock** or changes how many faults
-  there are. Swapping two components of which neither has failed, anywhere in the history, changes no
-  clock, no verdict and no list of faults or losses.
-- **One more fault never adds a choice that wasn't already permitted,** wherever it's put in the
-  history. The same holds for the sets of faults that the searches compare.
+- **A component or function is out exactly when it has failed or too little of what it needs works.**
+  The lists of faults, of faults with no allowance and of losses hold just the names that they should.
+
+Of the verdict:
+- **No fault is carried without an allowance, on a failed backup, or past its limit.** Each unrepaired
+  fault has an allowance for the position that it's in now, with no backup out. Its limits cover any
+  choice that's given, on top of all the minutes and flights since the fault was reported.
+- **The tables permit every choice that's given,** and each leaves room for the next flight. No
+  essential function is lost, and each entry that applies has an allowance whose backups work, whose
+  conditions are met, and whose limits cover the choice.
+- **All that the tables permit is within one of the choices,** to the minute, so dispatch is forbidden
+  only if they permit no next flight. No choice equals or beats another, and the most minutes come first.
+- **A verdict needs just the conditions that it says it requires.** It's the same if only those are met,
+  and differs if one of them is then dropped. That goes for each repair's verdict too.
+- **One more fault never adds a choice that wasn't already permitted,** wherever it's put in the history.
 - **A suggested repair gives just the verdict that it promises,** once it's entered in the history at
   the present reading. It never takes away anything that was permitted.
 
-These hold of `survey`, for every survey that isn't refused.
-[src/proofs/survey_rules.stet](src/proofs/survey_rules.stet) states them against `assess`.
-- **Nothing is hidden.** Any surveyed set is permitted just the minutes and flights that all the listed
-  sets within it are, itself included. It keeps its verdict if only the conditions that they require
-  are met.
-- **Each set is counted once,** under the verdict that it would get as a case, and each listed set has
-  that verdict, with every choice.
+Of the clocks:
+- **A component's or function's clock starts when it goes out,** and no later fault restarts it. It
+  starts earlier only if a swap brings in an older fault.
+- **A swap moves each fault with its part.** It never restarts that fault's clock, or changes how many
+  faults there are.
+- **Swapping two parts of which neither has failed changes no verdict,** no clock, and nothing about
+  what has failed or is lost.
+
+All these rules count time by those clocks, and swaps can affect them in two ways that you might not
+expect. [REVIEWS.md](REVIEWS.md) has examples.
+- **A swap can renew the limit on what a fault puts out.** Anything gets a new clock once it has worked
+  for a minute or a flight. So swapping a failed supply back and forth can keep giving its probe the
+  whole allowance again, until the supply's own runs out.
+- **A swap can ground an engine early.** A position keeps a swapped-in fault's clock for as long as it
+  stays out, even after that fault is repaired. A combination that a swap brings about may also be
+  charged for time before the swap.
+
+Of any survey that isn't refused, as [src/proofs/survey_rules.stet](src/proofs/survey_rules.stet) states:
+- **The listed sets hide no limit or condition.** Any surveyed set is permitted just the minutes and
+  flights that every listed set within it is, itself included. It keeps its verdict if only the
+  conditions that those sets require are met.
+- **Each set is counted once,** under the verdict that it would get as a case. A listed set has that
+  verdict too, with every choice.
 - **With the same conditions met, no history is given more than any listed set** within its unrepaired
   faults.
 
-In the report, the words UNRESTRICTED, TIME LIMITED and FORBIDDEN are proved to be chosen for just those
-verdicts, and "no limit" for just the usable allowances that have none.
-
-The proofs start from a `Draft` and a `Case`, and not from their JSON. They cover the calls that return,
-so they don't rule out a panic. They rely on the items being sorted by dependency with none left out,
-which is checked whenever tables are loaded.
+Reading the JSON and printing the report are only tested, except that the words UNRESTRICTED, TIME
+LIMITED, FORBIDDEN and "no limit" are proved to match the verdict or allowance that they describe. The
+proofs don't rule out a panic. They rely on components and functions being sorted by what they need,
+with none left out, which is checked whenever tables are loaded.
 
 ## What's only tested
 On 9,000 random sets of tables and histories, a third of them drawn with swaps, against a model that
