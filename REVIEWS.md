@@ -50,3 +50,65 @@ gives more time than might be meant. A reading is hours, then flights, and 2 to 
 - An allowance with `"hours": "5", "flights": null` has no limit in flights, as if the field were left
   out, and likewise for `"hours": null`. A blank cell in an exported table would pass without a warning.
 - Flights are printed with commas, as in `1,199 flights left`. Hours and a survey's counts aren't.
+
+## 2027-01-09, second review, of commit 03f6e31
+**No bug was found.** The cases below are for the owner to decide, as the five above still are.
+
+### What was tried
+All of it went through the built command. The library wasn't tried from another package again.
+- 10,000 random cases, with 8 to 20 components and up to 7 faults. Every subset of each case's faults was
+  entered as repairs, 228,000 cases in all, to check the deciding combination and the suggested repairs.
+- In those cases, each choice was flown to its last minute and flight, and then to its end, where it has
+  to be forbidden. Each failed part was followed through its swaps, and timed from its own report
+  without NOTES.md's rules for clocks. None was carried past a limit or on a failed backup.
+- Changes that should alter no verdict: shuffling the tables, reversing the cases, and adding 10^15 to
+  every reading. 200 surveys were compared with shuffled tables too.
+- All 4,096 sets of the example engine's faults, under each set of conditions, to find missed repairs.
+- Numbers with a point or an exponent, values of the wrong type, a field repeated by an escape, a
+  byte-order mark, Latin-1, deep nesting, and Unicode line breaks in names. Conditions with commas,
+  spaces or a leading dash in `--met`, surveys of 0 to 4 components, and a full disk.
+- A million cases took 14 seconds. The largest survey of 2, with 3,161 components, took 6 minutes.
+
+### For the owner to decide
+A reading is hours, then flights. Unless other tables are given, these use the example ones.
+
+1. **How should a fault that doesn't follow its part be recorded?** That's the other outcome of the
+   ticket's test, in which the wiring is at fault, and the ways to write it give very different answers.
+   `t2_a` fails at 1000:00, 400, and is swapped with `t2_b` at 1490:00, 596. Now is 1510:00, 600. After a
+   ten-minute run, the fault still shows in `t2_a`, so `t2_b` is entered as repaired and `t2_a` as failed.
+   - With those two events at 1490:10, 596: `TIME LIMITED, 480:10 hours left`, though the wiring has been
+     faulty for 510 of its 500 hours. The program takes it that `t2_a` worked for ten minutes.
+   - With them at the swap's own reading, or with just the first fault entered: `FORBIDDEN`, and
+     `overrun by 10:00`.
+
+   The first is the natural way to write it. README.md doesn't say which to use, and nothing warns.
+2. **Should a repair that never held give a new clock if the part is then swapped?** `t2_a` fails at
+   1000:00, 400. At 1490:00, 596, it's repaired and swapped with `t2_b`, and `t2_b` fails at that same
+   reading. Now is 1510:00, 600. The answer is `TIME LIMITED, 480:00 hours left`, though that part has
+   been failed for all of 510 hours. Swapping first and then repairing the same part gives `FORBIDDEN`,
+   and `overrun by 10:00`. NOTES.md says that a repair and a new fault at one reading leave the old clock
+   running, but its rule 13, which is the ticket's, says that this swap changes nothing. The program
+   follows rule 13.
+3. **Should an allowance with no flights left say that it has time for a flight?** `alternator` fails at
+   300:00, 90. Now is 318:20, 99, `not_etops` is met, and the next flight is 2:15. The verdict is rightly
+   `FORBIDDEN`, but its only reason is `alternator under ALT: only 1:40 left for the next flight`. That
+   reads as if a shorter flight would do, when 9 flights have been flown and ALT allows 6. Each allowance
+   gets just one reason, and `no flights left` appears only if the next flight would fit.
+4. **Should the repairs include a smallest way to dispatch?** README.md says that a smaller set may exist.
+   The gap can be wide, and depends on the names. Say that `probe1` to `probe6` each have the backups
+   `supply_a` and `supply_b`, all eight may be carried for 100 hours, and all eight have just failed.
+   The smallest suggestion is to repair all six probes, though repairing the two supplies gives the same
+   100 hours. If they're named `bus_a` and `bus_b`, those two are suggested instead. On the example tables,
+   with `channel_a`, `p3_a`, `sensor_supply`, `t2_a` and `t2_b` just failed, three repairs are suggested for
+   125 hours, which `sensor_supply + t2_b` would give too. A smaller set was missed in 11 of the 10,000
+   random cases.
+5. **Is a survey fast enough for tables that list their pairs?** Take sensors in twins, with an entry like
+   CROSSED for each sensor on one side and each on the other but its twin. For 150 sensors, that's 5,700
+   entries, and sets of up to 3 take 37 seconds, against 3 without those entries. For 100 sensors in sets
+   of up to 4, it's nearly 4 minutes, with no sign of progress. README.md says that the time grows with
+   the tables, but none of its figures is for tables with such entries.
+
+### Also noticed
+- A mistake in a history names its case, but not the case's or the event's place in the file. Cases may
+  share a name, so it can be hard to find.
+- If `--survey` is given twice, the last one counts, with no warning.
