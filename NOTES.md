@@ -1,10 +1,7 @@
 # Notes
 
 ## Open questions about the spec
-The ticket on swaps doesn't say what becomes of the clocks. Rules 3 and 6 don't let a swap restart a fault's clock, so that goes with the fault (rule 14). Where they leave a choice, the earlier start is taken, which may give less time than the owner would:
-- Should a moved fault's clock count the time before it failed, in which its part was out for want of a supply or a channel? It does, as it did before the swap.
-- Should a combination that a swap brings about be timed from the swap? It's timed from the latest of its members' clocks, like any other, so `t2_a + p3_b` may count hours in which the fault was still in `p3_a`.
-- Should swapping back undo a swap? A position that stays out keeps the earliest clock that it has had, so two failed parts that have been swapped both stay on the older fault's clock.
+None.
 
 ## Rules that must always hold
 1. A failed component never serves as the backup that excuses another fault. Nor does anything that it has put out of action.
@@ -33,8 +30,13 @@ The ticket on swaps doesn't say what becomes of the clocks. Rules 3 and 6 don't 
 - Dispatch needs at least one minute and one flight left. A flight that ends exactly on the limit is allowed.
 - Every allowance of an entry runs on that entry's clock. If a backup fails and a shorter allowance takes over, it may have run out already.
 - Reporting a known fault again changes nothing. A repair that holds for a minute or a flight gives a new clock, but a repair and a new fault at the same reading leave the old one running.
+- A moved fault's clock counts time in which its position was out before it failed.
+- A combination is timed from the latest of its members' clocks, even if a swap brings it about.
+- Whatever stays out keeps the earliest clock that it has had, even once the fault that brought that clock is repaired or swapped back.
+- A repaired part takes no clock with it in a swap, even at the repair's own reading.
 - What a moved fault had put out doesn't pass its clock on. Whatever needs the new position is timed from when that stopped working, and the position that the fault left gets a new clock only once the engine has run with it working.
 - A fault counts from its own reading. To count the flight on which it appeared, give the flights completed before that one.
+- A null limit is the same as one that's left out.
 - Tables are refused for an unknown field, an undeclared name, a circular dependency, two entries for one combination, a name that two items or two allowances share, or a name repeated among an item's inputs or in a combination.
 - A case is refused for an unknown field or name, a reading that goes backward, an event that names a function, a repair of something that hadn't failed, a swap with no `with` or of a component with itself, or a `with` on a fault or a repair, even a null one. The command then prints no verdicts at all.
 - Names are compared exactly, including their case. Two cases may share a name, and are reported in the file's order.

@@ -114,6 +114,17 @@ test "a position that stays out keeps its clock when its fault leaves" {
   expect replay(moved + [at(31, :fault, cause)]).last_worked("probe") == reading(31, 3)
 }
 
+test "a moved fault's clock counts the time that its position was out before it failed" {
+  events = [at(10, :fault, "supply"), at(20, :fault, "probe"), at(20, :repair, "supply")]
+  expect replay(events + [either_swap(30, "probe", "spare")]).last_worked("spare") == reading(10, 1)
+}
+
+test "a position that stays out keeps a swapped-in clock once that fault has gone" {
+  moved = [at(10, :fault, "spare"), at(20, :fault, "supply"), either_swap(30, "probe", "spare")]
+  gone = each(at(40, :repair, "probe"), swap_at(40, "probe", "spare"))
+  expect replay(moved + [gone]).last_worked("probe") == reading(10, 1)
+}
+
 test "a sound part takes no clock with it" {
   cause: List<Event> =
     each([at(10, :fault, "supply")], [at(10, :fault, "probe"), at(30, :repair, "probe")])

@@ -178,6 +178,15 @@ test "a moved fault joins the combinations of its new position" with scenarios {
   })
 }
 
+test "a combination that a swap brings about is timed from its members' clocks" with scenarios {
+  faults = [fault("t2_a", "1000:00", 400), fault("p3_a", "1000:00", 400)]
+  swapped = swap_of("p3_a", "p3_b", "1200:00", 480)
+  with_tool(() => {
+    lines = run_history(faults + [swapped], "1200:00", 480).stdout.lines()
+    expect lines.has("  t2_a + p3_b under CROSSED: overrun by 50:00")
+  })
+}
+
 test "swapping sound parts changes nothing, even if one of them is out" with scenarios {
   supply = fault("sensor_supply", "2000:00", 800)
   swapped = swap_of("t2_a", "t2_b", "2040:30", 817)

@@ -20,6 +20,13 @@ test "an allowance is read with its limits" {
   expect tables.listed == Set.of(["a"])
 }
 
+test "a null limit is the same as one that's left out" {
+  source = `{"name": "A", "backups": [], "hours": "2:30", "flights": 3}`
+  field = each(`"hours": "2:30"`, `"flights": 3`)
+  expect with_allowances(with_null_field(source, field)).entries
+    == with_allowances(without_field(source, field)).entries
+}
+
 test "a combination or an entry with no allowance doesn't list a fault" {
   tables = with_entries(
     `{"combination": ["a"], "allowances": []}, {"combination": ["b", "a"], `
