@@ -103,14 +103,36 @@ fn swap_of(one: Str, other: Str, hours: Str, flights: Int) -> Text {
   event_json("swap", first, second, hours, flights)
 }
 
-fn run_history(events: [Text], hours: Str, flights: Int, met: [Text] = []) -> CommandResult {
+fn run_history(
+  events: [Text],
+  hours: Str,
+  flights: Int,
+  met: [Text] = [],
+  next_flight: Str = "0:01",
+) -> CommandResult {
   now = json.object().put("hours", hours).put("flights", flights).finish()
   write_file(
     "case",
     "[\{\"name\": \"Swapped\", \"history\": [{events.join(",")}], \"now\": {now}, "
-      + "\"conditions\": {json.encode(met)}}]",
+      + "\"conditions\": {json.encode(met)}, \"next_flight\": \"{next_flight}\"}]",
   )
   run_command("tables case")
+}
+
+test "an allowance with no flights left doesn't offer time for a shorter one" with scenarios {
+  (hours, flights, reason) = each(
+    ("318:20", 99, "no flights left"),
+    ("318:20", 96, "no flights left"),
+    ("319:59", 96, "no flights left"),
+    ("318:20", 95, "only 1:40 left for the next flight"),
+    ("320:00", 99, "no time left"),
+    ("321:00", 99, "overrun by 1:00"),
+  )
+  events = [fault("alternator", "300:00", 90)]
+  with_tool(() => {
+    lines = run_history(events, hours, flights, ["not_etops"], "2:15").stdout.lines()
+    expect lines[0] == "Swapped: FORBIDDEN" and lines.has("  alternator under ALT: {reason}")
+  })
 }
 
 fn probe_swapped() -> List<Text> {
