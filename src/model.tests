@@ -316,7 +316,7 @@ test "the verdict, and what is lost, match the model" {
   expect with_several_choices >= 300
 }
 
-// An allowance's standing, in the model's words. Its first problem is the one that's given.
+// An allowance's standing, in the model's words. Just one of its problems is given.
 fn model_standing(draft: Draft, case: Case, run: Run, used: Left, allowance: Allowance) -> Text {
   for name in allowance.backups {
     if not works(draft, run.failed, name) { return "backup {name}" }
@@ -328,8 +328,12 @@ fn model_standing(draft: Draft, case: Case, run: Run, used: Left, allowance: All
 
   minutes = allowance.hours.map(limit => limit.minutes - used.0) else endless
   flights = allowance.flights.map(limit => limit - used.1) else endless
-  if minutes < case.next_flight.minutes { return "minutes {minutes}" }
-  if flights < 1 { "flights" } else { "usable {minutes} {flights}" }
+  if minutes >= 1 and flights < 1 { return "flights" }
+  if minutes < case.next_flight.minutes {
+    "minutes {minutes}"
+  } else {
+    "usable {minutes} {flights}"
+  }
 }
 
 fn as_words(standing: Standing) -> Text {

@@ -174,8 +174,23 @@ fn left_of(limit: Count?, used: Int) -> Amount {
   if limit is some(allowed) { exactly(allowed - used) } else { unlimited }
 }
 
+spec fn one_flight(minutes: Count) -> Remaining {
+  Remaining { minutes: exactly(minutes), flights: exactly(1) }
+}
+
 // Says whether one of an entry's allowances can be used for the next flight.
 pub fn Situation.standing(self, entry: Entry, allowance: Allowance, out: Set<Text>) -> Standing {
+  // A refusal only offers time if a flight of that length could really be made.
+  claim if result is :refused(:too_few_minutes(minutes)) and minutes > 0 {
+    is_backed(allowance, self, members(out))
+      and lasts(allowance, entry, @history, one_flight(minutes))
+  }
+
+  // It only blames the flights if not even the shortest one could be.
+  claim if result is :refused(:no_flights_left) {
+    not lasts(allowance, entry, @history, one_flight(1))
+  }
+
   if allowance.backups.first_where(name => out.has(name)) is some(backup) {
     return :refused(:backup_out(backup))
   }
