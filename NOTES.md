@@ -28,6 +28,7 @@ None.
 - Only the present is judged, so a past overrun isn't reported.
 - Hours are engine hours, read from the same meter as the history. Time on the ground doesn't count.
 - Dispatch needs at least one minute and one flight left. A flight that ends exactly on the limit is allowed.
+- A refused allowance gets one reason. With a minute or more left but no flights, that's `no flights left`, however long the next flight is.
 - Every allowance of an entry runs on that entry's clock. If a backup fails and a shorter allowance takes over, it may have run out already.
 - Reporting a known fault again changes nothing. A repair that holds for a minute or a flight gives a new clock, but a repair and a new fault at the same reading leave the old one running.
 - A moved fault's clock counts time in which its position was out before it failed.

@@ -200,11 +200,11 @@ pub fn Situation.standing(self, entry: Entry, allowance: Allowance, out: Set<Tex
   }
 
   left = remaining_of(allowance, entry, @history)
+  if left.minutes >= exactly(1) and left.flights < exactly(1) { return :refused(:no_flights_left) }
   if left.minutes < exactly(@next_flight.minutes) {
     return :refused(:too_few_minutes(left.minutes.count))
   }
 
-  if left.flights < exactly(1) { return :refused(:no_flights_left) }
   :usable(left)
 }
 
