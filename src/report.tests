@@ -2,7 +2,7 @@ import /dispatch { AllowanceFinding, Case, Repair, assess }
 import ./engine { Component, Name }
 import ./history { Reading }
 import ./remaining { exactly, unlimited }
-import ./sample { fault, hours_of }
+import ./sample { example_tables, fault, hours_of }
 import ./tables { Allowance, Draft, Entry, Tables }
 
 fn left(minutes: Int?, flights: Int?) -> Remaining {
@@ -177,6 +177,55 @@ test "a better repair comes first, though one that's neither better nor worse li
     "repair c: TIME LIMITED, 10 flights left, or 100:00 hours and 30 flights left",
     "repair a: TIME LIMITED, 10 flights left, or 100:00 hours and 20 flights left",
     "repair b: TIME LIMITED, 10 flights left, or 50:00 hours and 40 flights left",
+  ]
+}
+
+fn repairs_for_new_faults(rules: Tables, faults: [Text]) -> List<Text> {
+  case = Case { ..probe_case([], "0", 0), history: faults.map(name => fault(name)) }
+  answer(rules, case).filter(line => line.starts_with("repair "))
+}
+
+fn probes(count: Int) -> List<Text> { List.filled_by(count, i => "probe{i + 1}").sorted() }
+
+// Each probe has both supplies as its backups, and all of them have just failed.
+fn repairs_for_probes(count: Int, limit: Str?) -> List<Text> {
+  supplies: List<Name> = ["supply_a", "supply_b"]
+  names = probes(count).map(name => Name(name)) + supplies
+  entries = names.map(name => {
+    backups: List<Name> = if supplies.has(name) { [] } else { supplies }
+    Entry { combination: [name], allowances: [allow(name, limit, none, backups)] }
+  })
+
+  rules = Tables(Draft { components: names.map(name => Component { name }), entries })
+  repairs_for_new_faults(rules, names)
+}
+
+test "two supplies are suggested before all the probes that they back up" {
+  count = each(6, 10)
+  all_probes = probes(count).join(" + ")
+  expect repairs_for_probes(count, "100") == [
+    "repair supply_a + supply_b: TIME LIMITED, 100:00 hours left",
+    "repair {all_probes}: TIME LIMITED, 100:00 hours left",
+    "repair {all_probes} + supply_a + supply_b: UNRESTRICTED",
+  ]
+  expect repairs_for_probes(count, none)
+    == ["repair supply_a + supply_b: UNRESTRICTED", "repair {all_probes}: UNRESTRICTED"]
+}
+
+test "with more than 12 faults, no smaller set of repairs is looked for" {
+  all_probes = probes(11).join(" + ")
+  expect repairs_for_probes(11, "100") == [
+    "repair {all_probes}: TIME LIMITED, 100:00 hours left",
+    "repair {all_probes} + supply_a + supply_b: UNRESTRICTED",
+  ]
+}
+
+test "two repairs are suggested before three that give the same time" {
+  faults: List<Text> = ["channel_a", "p3_a", "sensor_supply", "t2_a", "t2_b"]
+  expect repairs_for_new_faults(example_tables(), faults) == [
+    "repair sensor_supply + t2_b: TIME LIMITED, 125:00 hours left",
+    "repair channel_a + p3_a + t2_a: TIME LIMITED, 125:00 hours left",
+    "repair channel_a + p3_a + sensor_supply + t2_a + t2_b: UNRESTRICTED",
   ]
 }
 
