@@ -85,9 +85,10 @@ fn Run.swap_parts(edit self, draft: Draft, one: Text, other: Text) {
 }
 
 fn fly(draft: Draft, case: Case) -> Run {
+  names = draft.components.map(each => each.name) + draft.functions.map(each => each.name)
   var run = Run {
     stopwatches: draft.entries.map(_ => (0, 0)),
-    time_out: Map.of(item_names, name => ("{name}", (0, 0))),
+    time_out: Map.of(names, name => ("{name}", (0, 0))),
   }
 
   for event in case.history {
@@ -463,39 +464,96 @@ test "the deciding faults give the verdict by themselves, and none can be spared
   })
 }
 
-test "each repair gives what it promises, with no wasted work, and no single repair is missed" {
-  in_random_worlds((draft, case) => {
-    found = assess(Tables(draft), case)
-    present = model_verdict(draft, case)
-    for repair in found.repairs {
-      promised = as_choices(repair.verdict)
-      expect promised == after_repairs(draft, case, repair.components)
-        and is_better(promised, present)
-      for name in repair.components {
-        expect is_better(promised, after_repairs(draft, case, without(repair.components, name)))
-      }
+// Runs `check` on the same 450 random worlds each time, in which 4 to 12 components have all just
+// failed, and many are each other's backups.
+fn in_tangled_worlds<E>(check: fn(Draft, Case) fails E) {
+  var rng = random.new(4)
+  for i in 0..450 {
+    names = List.filled_by(4 + i % 9, n => Name("part{n}"))
+    var draft = Draft { components: names.map(name => Component { name }), entries: [] }
+    for name in names {
+      allowances = List.filled_by(1 + rng.below(2), n => {
+        backups = some_of(edit rng, names.filter(each => each != name), 4)
+        hours: Hours? = if rng.below(3) == 0 { Hours { minutes: 1 + rng.below(3) } } else { none }
+        Allowance { name: "{name}-{n}", backups, hours, unrestricted: hours is none }
+      })
+
+      draft.entries.push(Entry { combination: [name], allowances })
     }
 
-    for name in found.faults {
-      is_suggested = found.repairs.any(repair => repair.components == [name])
-      expect is_suggested == is_better(after_repairs(draft, case, [name]), present)
+    check(draft, all_at_once(names, [], Reading { hours: Hours { minutes: 0 }, flights: 0 }))
+  }
+}
+
+// Each set of these names, with the smallest first.
+fn sets_within(names: [Text]) -> List<List<Text>> {
+  sets = List.filled_by(1 << names.size, mask => {
+    var set = List<Text>()
+    for i, name in names {
+      if (mask >> i) % 2 == 1 { set.push(name) }
     }
 
-    // The smallest come first, and among those a better verdict, or else a greater first choice.
-    // None is given twice.
-    for i, later in found.repairs {
-      for earlier in found.repairs[..i] {
-        expect earlier.components.size <= later.components.size
-        if earlier.components.size < later.components.size { continue }
-        (first, second) = (as_choices(earlier.verdict), as_choices(later.verdict))
-        expect not is_better(second, first) and first[0] >= second[0]
-      }
-    }
-
-    expect found.repairs.all(repair => repair.components.is_sorted())
-    expect Set.of(found.repairs.map(repair => repair.components)).size == found.repairs.size
-    expect found.repairs.any(repair => repair.verdict is :unrestricted) == (present != free)
+    set
   })
+
+  sets.sorted().sorted_by(set => set.size)
+}
+
+fn check_smallest_repairs(draft: Draft, case: Case) {
+  found = assess(Tables(draft), case)
+  present = model_verdict(draft, case)
+  if present == free { return }
+  sets = sets_within(found.faults)
+  to_better = sets.first_where(set => is_better(after_repairs(draft, case, set), present))
+  expect found.repairs[0].components.size == to_better?.size
+
+  to_free = sets.first_where(set => after_repairs(draft, case, set) == free)
+  suggested = found.repairs.first_where(repair => repair.verdict is :unrestricted)
+  expect suggested?.components.size == to_free?.size
+}
+
+test "no fewer repairs than are suggested give a better verdict, or unrestricted" {
+  set_time_limit(120s)
+  in_tangled_worlds(check_smallest_repairs)
+  in_random_worlds(check_smallest_repairs)
+}
+
+test "each repair gives what it promises, with no wasted work, and no single repair is missed" {
+  in_tangled_worlds(check_repairs)
+  in_random_worlds(check_repairs)
+}
+
+fn check_repairs(draft: Draft, case: Case) {
+  found = assess(Tables(draft), case)
+  present = model_verdict(draft, case)
+  for repair in found.repairs {
+    promised = as_choices(repair.verdict)
+    expect promised == after_repairs(draft, case, repair.components)
+      and is_better(promised, present)
+    for name in repair.components {
+      expect is_better(promised, after_repairs(draft, case, without(repair.components, name)))
+    }
+  }
+
+  for name in found.faults {
+    is_suggested = found.repairs.any(repair => repair.components == [name])
+    expect is_suggested == is_better(after_repairs(draft, case, [name]), present)
+  }
+
+  // The smallest come first, and among those a better verdict, or else a greater first choice.
+  // None is given twice.
+  for i, later in found.repairs {
+    for earlier in found.repairs[..i] {
+      expect earlier.components.size <= later.components.size
+      if earlier.components.size < later.components.size { continue }
+      (first, second) = (as_choices(earlier.verdict), as_choices(later.verdict))
+      expect not is_better(second, first) and first[0] >= second[0]
+    }
+  }
+
+  expect found.repairs.all(repair => repair.components.is_sorted())
+  expect Set.of(found.repairs.map(repair => repair.components)).size == found.repairs.size
+  expect found.repairs.any(repair => repair.verdict is :unrestricted) == (present != free)
 }
 
 // The conditions that a line of the report says are required.
@@ -537,16 +595,7 @@ test "each verdict that's printed holds with just the conditions that it names, 
 
 // Every set of 1 to `largest` components, in a survey's order.
 fn surveyed_sets(largest: Int) -> List<List<Text>> {
-  sets = List.filled_by(1 << component_names.size, mask => {
-    var set = List<Text>()
-    for i, name in component_names {
-      if (mask >> i) % 2 == 1 { set.push(name) }
-    }
-
-    set
-  })
-
-  sets.filter(set => 1 <= set.size <= largest).sorted().sorted_by(set => set.size)
+  sets_within(component_names).filter(set => 1 <= set.size <= largest)
 }
 
 // The case in which these faults all appear at the reading `now`.
