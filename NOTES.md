@@ -18,6 +18,7 @@ None.
 12. A swap never changes how many faults an engine has.
 13. Swapping two components of which neither has failed changes no answer.
 14. A swap never restarts a clock. A moved fault keeps the one that it had, unless its new position was already out on an earlier one.
+15. With 12 faults or fewer, no smaller set of repairs than the first one suggested gives a better verdict.
 
 ## Other rules
 - Among repairs of one size, two verdicts of which neither is better are ordered by the first choice in which they differ, with the most minutes first, and then the most flights.

@@ -83,8 +83,9 @@ A **swap** says that the parts in two positions changed places at that reading:
   given.
 - The **repairs** include every single repair that helps, at least one way to a better verdict, and at
   least one way to unrestricted. One that only adds or widens a later choice helps too. No set has a
-  repair that it could do without, but a smaller set may exist, and not every set is listed. The
-  smallest come first, and among those a better verdict does.
+  repair that it could do without, and not every set is listed. **With 12 faults or fewer,** they
+  include a smallest set that gives a better verdict, and a smallest that gives unrestricted. With more,
+  a smaller set may exist. The smallest come first, and among those a better verdict does.
 
 ## The survey
     tmp/main examples/tables.json --survey 3 --met no_icing --met not_etops

@@ -1,4 +1,4 @@
-// The sets of faults that a survey tries. Each is a sorted list of names.
+// The sets of faults that a survey tries, or a search for repairs. Each is a sorted list of names.
 part proofs/fault_sets
 
 pub spec fn has_no_repeats<T: Exact + Equal>(items: [T]) -> Bool {
@@ -53,7 +53,7 @@ pub fn sets_of(names: [Text], size: Size) -> List<List<Text>> {
 
   if size == 0 { return [[]] }
 
-  // allow(may-not-terminate): the size is less each time, and a survey starts it below 4.
+  // allow(may-not-terminate): the size is less each time, and no caller starts it above 12.
   smaller = sets_of(names, size - 1)
   var sets = List<List<Text>>()
   for at, set in smaller {
