@@ -172,3 +172,51 @@ test "a swap may be read or built, and no event's `with` may be null" {
   expect cases_from_json(with_null_field(source, `"with": "t2_b"`)) fails json.Error { .. }
   expect cases_from_json(source.replace(`"fault"`, `"fault", "with": null`)) fails json.Error { .. }
 }
+
+fn swap_of(one: Str, other: Str, at: Str, flights: Count) -> Event {
+  Event { ..fault(one, at, flights), event: :swap, with: other }
+}
+
+// With its twin as backup, a supply may be carried for 500 hours, and the probe that needs it
+// for 50.
+fn twin_supplies() -> Tables {
+  var draft = Draft { components: [], entries: [] }
+  for (side, twin) in [("a", "b"), ("b", "a")] {
+    draft.components.push(Component { name: "supply_{side}" })
+    draft.components.push(Component { name: "probe_{side}", needs: ["supply_{side}"] })
+    for (kind, limit) in [("supply", "500"), ("probe", "50")] {
+      name: Name = "{kind}_{side}"
+      allowance = Allowance { ..for_hours(name, limit), backups: ["{kind}_{twin}"] }
+      draft.entries.push(entry_for(name, [allowance]))
+    }
+  }
+
+  Tables(draft)
+}
+
+test "swapping a failed supply doesn't renew the limit on a probe that needs it" {
+  events: List<Event> = [fault("supply_a"), swap_of("supply_a", "supply_b", "49", 16)]
+  expect assess(twin_supplies(), case_at("49", 16, events)).verdict == limited("1")
+
+  back: List<Event> = [swap_of("supply_a", "supply_b", "49:01", 16)]
+  (history, probe) = each((events, "probe_b"), (events + back, "probe_a"))
+  found = assess(twin_supplies(), case_at("60", 20, history))
+  expect found.verdict == :forbidden
+  expect found.entries.has(entry_of(probe, [(probe, :refused(:too_few_minutes(-600)))]))
+}
+
+test "a function is timed from when too few sources were left, and so is what needs it" {
+  (at_least, expected) = each((1, limited("60", 26)), (2, limited("30", 16)))
+  sources: List<Name> = ["a", "b", "c"]
+  rules = Tables(Draft {
+    components: sources.map(name => Component { name })
+      + [Component { name: "valve", needs: ["feed"] }],
+    functions: [Function { name: "feed", sources: ["a", "b"], at_least, essential: false }],
+    entries: sources.map(name => entry_for(name, [
+      Allowance { name, backups: [], unrestricted: true },
+    ])) + [entry_for("valve", [Allowance { ..for_hours("V", "100"), flights: 40 }])],
+  })
+
+  events = [fault("c"), fault("a", "30", 10), swap_of("c", "b", "60", 20)]
+  expect assess(rules, case_at("70", 24, events)).verdict == expected
+}
