@@ -285,10 +285,23 @@ pub spec fn History.follows(self, items: [Item], events: [Event]) -> Bool {
     and every name: Text { @last_worked(name) == clock_start(items, events, @now, name) }
 }
 
+// Whether each item's clock had started by any reading at which too few of its inputs were left,
+// going by the clocks of those that are out. A component needs all of its inputs.
+pub spec fn History.is_timed_from_causes(self, items: [Item]) -> Bool {
+  out = out_with(items, members(@failed))
+  every item in items {
+    every reading: Reading {
+      lost = item.inputs.count(input => out.has(input) and @last_worked(input).is_no_later_than(reading))
+      if item.inputs.size - lost < item.at_least { @last_worked(item.name).is_no_later_than(reading) }
+    }
+  }
+}
+
 // Replays the events, oldest first, and then runs on to the reading `now`.
 pub fn History.of(engine: Engine, events: [Event], now: Reading) -> History {
   claim succeeds == is_possible(engine.items, events, now)
   claim if succeeds { result.now == now and result.follows(engine.items, events) }
+  claim if succeeds { result.is_timed_from_causes(engine.items) }
 
   proof nothing_is_out_without_faults(engine.items)
   var history = History()

@@ -32,9 +32,9 @@ fn is_better(one: Choices, other: Choices) -> Bool {
 }
 
 fn works(draft: Draft, failed: [Text], name: Str) -> Bool {
+  if failed.any(each => each == name) { return false }
   if draft.components.first_where(each => each.name == name) is some(component) {
-    return not failed.has(component.name)
-      and component.needs.all(each => works(draft, failed, each))
+    return component.needs.all(each => works(draft, failed, each))
   }
 
   function = draft.functions.first_where(each => each.name == name) else panic("it's declared")
@@ -50,7 +50,7 @@ type Run {
   minutes: Int = 0,
   flights: Int = 0,
   stopwatches: List<Left>,
-  time_out: Map<Text, Left>,  // For each component and function. Only a swap looks at these.
+  time_out: Map<Text, Left>,  // For each component and function. Only an event looks at these.
 }
 
 fn Run.fly_to(edit self, draft: Draft, minutes: Int, flights: Int) {
@@ -69,15 +69,40 @@ fn Run.fly_to(edit self, draft: Draft, minutes: Int, flights: Int) {
   }
 }
 
-// Each fault takes the time that it has used to its new position, and to the entries that name it.
-fn Run.swap_parts(edit self, draft: Draft, one: Text, other: Text) {
+// Each fault takes the time that it has used to its new position.
+fn Run.swap_parts(edit self, one: Text, other: Text) {
   before = copy @time_out
   for edit name in @failed {
     destination = if name == one { other } else if name == other { one } else { continue }
     @time_out[destination] = [before[name], before[destination]].max() else panic("there are two")
     name = destination
   }
+}
 
+// Whatever would be out with just the outages of some age is at least that old itself.
+fn Run.age_losses(edit self, draft: Draft) {
+  outages =
+    @time_out.keys().filter(name => @time_out[name] != (0, 0) and not works(draft, @failed, name))
+  for age in Set.of(outages.map(name => @time_out[name])) {
+    as_old = outages.filter(name => fits(age, @time_out[name]))
+    for name, edit time in @time_out {
+      if not works(draft, as_old, name) { time = max(time, age) }
+    }
+  }
+}
+
+fn Run.record(edit self, draft: Draft, event: Event) {
+  before = copy @time_out
+  if event.with is some(other) {
+    @swap_parts(event.component, other)
+  } else {
+    @failed.retain(name => name != event.component)
+    if event.event is :fault { @failed.push(event.component) }
+  }
+
+  @age_losses(draft)
+
+  // An entry's stopwatch is put forward with those of its combination.
   for i, entry in draft.entries {
     if not entry.combination.any(name => @time_out[name] != before[name]) { continue }
     @stopwatches[i] = entry.combination.map(name => @time_out[name]).min() else panic("not empty")
@@ -93,13 +118,7 @@ fn fly(draft: Draft, case: Case) -> Run {
 
   for event in case.history {
     run.fly_to(draft, event.hours.minutes, event.flights)
-    if event.with is some(other) {
-      run.swap_parts(draft, event.component, other)
-      continue
-    }
-
-    run.failed.retain(name => name != event.component)
-    if event.event is :fault { run.failed.push(event.component) }
+    run.record(draft, event)
   }
 
   run.fly_to(draft, case.now.hours.minutes, case.now.flights)
