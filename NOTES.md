@@ -19,12 +19,13 @@ None.
 13. Swapping two components of which neither has failed changes no answer.
 14. A swap never restarts a clock. A moved fault keeps the one that it had, unless its new position was already out on an earlier one.
 15. With 12 faults or fewer, no smaller set of repairs than the first one suggested gives a better verdict.
+16. Whatever was swapped, nothing that's out has a later clock than it gets from what puts it out.
 
 ## Other rules
 - Among repairs of one size, two verdicts of which neither is better are ordered by the first choice in which they differ, with the most minutes first, and then the most flights.
 - Faults that are listed singly may be carried together while their backups work. To restrict or forbid a pair, list it.
 - A combination never excuses a fault that has no allowance of its own. It only ever adds a restriction.
-- Entries apply to a sound component that has lost its supply or channel, and its clock runs from when it stopped working. But it needs no entry of its own, as a failed one does.
+- Entries apply to a sound component that has lost its supply or channel, and its clock runs from when it stopped working, unless a swap has brought it an earlier one. But it needs no entry of its own, as a failed one does.
 - The deciding combination needn't name the fault that started a clock.
 - Only the present is judged, so a past overrun isn't reported.
 - Hours are engine hours, read from the same meter as the history. Time on the ground doesn't count.
@@ -36,7 +37,7 @@ None.
 - A combination is timed from the latest of its members' clocks, even if a swap brings it about.
 - Whatever stays out keeps the earliest clock that it has had, even once the fault that brought that clock is repaired or swapped back.
 - A repaired part takes no clock with it in a swap, even at the repair's own reading.
-- What a moved fault had put out doesn't pass its clock on. Whatever needs the new position is timed from when that stopped working, and the position that the fault left gets a new clock only once the engine has run with it working.
+- What a moved fault had put out doesn't pass its clock on to what the fault puts out now, which takes the fault's own. The position that the fault left gets a new clock only once the engine has run with it working.
 - A fault counts from its own reading. To count the flight on which it appeared, give the flights completed before that one.
 - A null limit is the same as one that's left out.
 - Tables are refused for an unknown field, an undeclared name, a circular dependency, two entries for one combination, a name that two items or two allowances share, or a name repeated among an item's inputs or in a combination.

@@ -63,8 +63,10 @@ A **swap** says that the parts in two positions changed places at that reading:
   position's limits are counted from there, for combinations too. If that position was already out on
   an earlier clock, the earlier one counts. So if `t2_a` fails at 1000:00 and is swapped with `t2_b` at
   1400:00, 100 of T2-B's 500 hours are left.
-- **What the fault puts out can get a new clock.** If a failed supply is swapped, a probe that needs its
-  new position is timed from when that probe stopped working.
+- **Whatever is out takes an earlier clock from what puts it out,** along any chain, in minutes and
+  flights. A component's clock starts no later than that of anything that it needs that's out. A
+  function's starts no later than the reading at which too few sources were left, going by the clocks
+  of those that are out. So swapping a failed supply wins no time for the probes that need it.
 
 ## The answer
 - A time limited verdict gives every **choice** of time left, as in `TIME LIMITED, 1 flight left, or
@@ -180,14 +182,9 @@ Of the clocks:
 - **Swapping two parts of which neither has failed changes no verdict,** no clock, and nothing about
   what has failed or is lost.
 
-All these rules count time by those clocks, and swaps can affect them in two ways that you might not
-expect. [REVIEWS.md](REVIEWS.md) has examples.
-- **A swap can renew the limit on what a fault puts out.** Anything gets a new clock once it has worked
-  for a minute or a flight. So swapping a failed supply back and forth can keep giving its probe the
-  whole allowance again, until the supply's own runs out.
-- **A swap can ground an engine early.** A position keeps a swapped-in fault's clock for as long as it
-  stays out, even after that fault is repaired. A combination that a swap brings about may also be
-  charged for time before the swap.
+All these rules count time by those clocks, so **a swap can ground an engine early.** Whatever stays out
+keeps the earliest clock that it has had, even after the fault that brought it is repaired or swapped
+back. A combination that a swap brings about may also be charged for time before the swap.
 
 Of any survey that isn't refused, as [src/proofs/survey_rules.stet](src/proofs/survey_rules.stet) states:
 - **The listed sets hide no limit or condition.** Any surveyed set is permitted just the minutes and

@@ -201,6 +201,28 @@ fn History.swap_parts(edit self, one: Str, other: Str) {
   @fit(other, one_failed, one_began)
 }
 
+// The reading at which too few of an item's inputs were left, going by the clocks of those that are
+// out, or else the present one.
+fn History.lost_at(self, item: Item, out: Set<Text>) -> Reading {
+  clocks = item.inputs.filter(input => out.has(input)).map(input => @last_worked(input))
+  spare = item.inputs.size - item.at_least
+  if clocks.size <= spare { return @now }
+
+  minutes = clocks.map(began => began.hours.minutes).sorted()[spare]
+  Reading { hours: Hours { minutes }, flights: clocks.map(began => began.flights).sorted()[spare] }
+}
+
+// Whatever is out takes an earlier clock from what puts it out. Each item comes after its inputs,
+// so one pass takes a clock along any chain.
+fn History.pass_on_clocks(edit self, engine: Engine) {
+  out = engine.out(@failed)
+  for item in engine.items {
+    if out.has(item.name) {
+      @clocks[item.name] = earlier_of(@last_worked(item.name), @lost_at(item, out))
+    }
+  }
+}
+
 fn check_component(engine: Engine, name: Str) {
   if engine.role(name) != :component { fail HistoryError.not_a_component(name) }
 }
@@ -277,6 +299,8 @@ pub fn History.record(edit self, engine: Engine, event: Event) {
     :repair => @failed.swap_remove(name)
     :swap => @swap_parts(name, event.with else panic("a swap has been checked for its `with`"))
   }
+
+  @pass_on_clocks(engine)
 }
 
 // The faults and clocks are the ones that these events give.
@@ -291,8 +315,11 @@ pub spec fn History.is_timed_from_causes(self, items: [Item]) -> Bool {
   out = out_with(items, members(@failed))
   every item in items {
     every reading: Reading {
-      lost = item.inputs.count(input => out.has(input) and @last_worked(input).is_no_later_than(reading))
-      if item.inputs.size - lost < item.at_least { @last_worked(item.name).is_no_later_than(reading) }
+      lost =
+        item.inputs.count(input => out.has(input) and @last_worked(input).is_no_later_than(reading))
+      if item.inputs.size - lost < item.at_least {
+        @last_worked(item.name).is_no_later_than(reading)
+      }
     }
   }
 }

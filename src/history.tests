@@ -85,10 +85,16 @@ test "a repair that never ran doesn't restart the clock of a fault that is then 
   expect history.last_worked("spare") == reading(10, 1)
 }
 
-test "what needs a fault's new position is timed from the swap" {
+test "what needs a fault's new position takes that fault's clock" {
   history = replay([at(10, :fault, "spare"), either_swap(30, "spare", "supply")])
   expect history.last_worked("supply") == reading(10, 1)
-  expect history.last_worked("probe") == reading(30, 3)
+  expect history.last_worked("probe") == reading(10, 1)
+}
+
+test "a clock passes down a chain, and stays on what's still out once its fault is repaired" {
+  moved = [at(10, :fault, "spare"), at(20, :fault, "probe"), either_swap(30, "spare", "supply")]
+  history = replay(moved + [at(30, :fault, "spare"), at(each(30, 40), :repair, "supply")])
+  expect history.last_worked(each("probe", "sensing")) == reading(10, 1)
 }
 
 test "two failed parts that are swapped are both on the older clock" {
@@ -96,7 +102,7 @@ test "two failed parts that are swapped are both on the older clock" {
   history = replay(faults + [either_swap(30, "probe", "spare")])
   expect history.failed == Set.of(["probe", "spare"])
   expect history.last_worked(each("probe", "spare")) == reading(10, 1)
-  expect history.last_worked("sensing") == reading(20, 2)
+  expect history.last_worked("sensing") == reading(10, 1)
 }
 
 test "a fault that moves to a position that was out is on the earlier of their clocks" {

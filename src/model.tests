@@ -126,7 +126,10 @@ fn fly(draft: Draft, case: Case) -> Run {
 }
 
 fn model_verdict(draft: Draft, case: Case) -> Choices {
-  run = fly(draft, case)
+  verdict_after(draft, case, fly(draft, case))
+}
+
+fn verdict_after(draft: Draft, case: Case, run: Run) -> Choices {
   for fault in run.failed {
     if not draft.entries.any(entry => entry.combination == [fault]) { return grounded }
   }
@@ -518,15 +521,23 @@ fn sets_within(names: [Text]) -> List<List<Text>> {
   sets.sorted().sorted_by(set => set.size)
 }
 
+// This saves flying the history again for each of thousands of sets.
+fn without_faults(draft: Draft, case: Case, run: Run, repaired: [Text]) -> Choices {
+  verdict_after(draft, case, Run {
+    ..run,
+    failed: run.failed.filter(name => not repaired.has(name)),
+  })
+}
+
 fn check_smallest_repairs(draft: Draft, case: Case) {
   found = assess(Tables(draft), case)
   present = model_verdict(draft, case)
   if present == free { return }
-  sets = sets_within(found.faults)
-  to_better = sets.first_where(set => is_better(after_repairs(draft, case, set), present))
+  (run, sets) = (fly(draft, case), sets_within(found.faults))
+  to_better = sets.first_where(set => is_better(without_faults(draft, case, run, set), present))
   expect found.repairs[0].components.size == to_better?.size
 
-  to_free = sets.first_where(set => after_repairs(draft, case, set) == free)
+  to_free = sets.first_where(set => without_faults(draft, case, run, set) == free)
   suggested = found.repairs.first_where(repair => repair.verdict is :unrestricted)
   expect suggested?.components.size == to_free?.size
 }
