@@ -242,6 +242,43 @@ test "a swap just before a limit wins no time" with scenarios {
   })
 }
 
+test "a fault that doesn't follow its part keeps its clock, if it shows before the next flight"
+    with scenarios {
+  (hours, flights, words, standing) = each(
+    ("1490:10", 596, "FORBIDDEN", "overrun by 10:00"),
+    ("1492:00", 597, "TIME LIMITED, 482:00 hours left", "482:00 hours left"),
+  )
+  events = [
+    fault("t2_a", "1000:00", 400),
+    swap_of("t2_a", "t2_b", "1490:00", 596),
+    event_json("repair", "t2_b", none, hours, flights),
+    fault("t2_a", hours, flights),
+  ]
+  with_tool(() => {
+    lines = run_history(events, "1510:00", 600).stdout.lines()
+    expect lines[0] == "Swapped: {words}" and lines.has("  t2_a under T2-A: {standing}")
+  })
+}
+
+test "a position keeps its clock after a swap whatever puts it out, but not after a repair alone"
+    with scenarios {
+  (failed, channel) = (fault("t2_a", "1000:00", 400), fault("channel_a", "1490:10", 596))
+  swapped = [
+    failed,
+    swap_of("t2_a", "t2_b", "1490:00", 596),
+    event_json("repair", "t2_b", none, "1490:00", 596),
+    channel,
+  ]
+  repaired = [failed, event_json("repair", "t2_a", none, "1490:00", 596), channel]
+  with_tool(() => {
+    lines = run_history(swapped, "1495:00", 598).stdout.lines()
+    expect lines[0] == "Swapped: TIME LIMITED, 5:00 hours left"
+    expect lines.has("  t2_a under T2-A: 5:00 hours left")
+    expect run_history(repaired, "1495:00", 598).stdout.lines()[0]
+      == "Swapped: TIME LIMITED, 120:10 hours left"
+  })
+}
+
 test "a mistaken swap gives no verdicts" with scenarios {
   needless = `a fault or a repair of t2_a can't have a "with"`
   (event, words) = each(
