@@ -4,7 +4,7 @@
 import random { Rng }
 import /dispatch { Case, ListedSet, OutWithNoEntry, Reasons, Tally, assess, survey }
 import ./engine { Component, Function, Name }
-import ./history { Event, Reading }
+import ./history { Event, History, Reading }
 import ./hours { Hours }
 import ./remaining { Amount }
 import ./report
@@ -51,6 +51,7 @@ type Run {
   flights: Int = 0,
   stopwatches: List<Left>,
   time_out: Map<Text, Left>,  // For each component and function. Only an event looks at these.
+  suspects: List<Text> = [],  // The positions that a fault has left since the last flight.
 }
 
 fn Run.fly_to(edit self, draft: Draft, minutes: Int, flights: Int) {
@@ -58,13 +59,15 @@ fn Run.fly_to(edit self, draft: Draft, minutes: Int, flights: Int) {
     step = if @minutes < minutes { (1, 0) } else { (0, 1) }
     @minutes += step.0
     @flights += step.1
+    if step.1 > 0 { @suspects.clear() }
     for i, entry in draft.entries {
       running = (@stopwatches[i].0 + step.0, @stopwatches[i].1 + step.1)
       @stopwatches[i] = if all_out(draft, @failed, entry) { running } else { (0, 0) }
     }
 
     for name, edit time in @time_out {
-      time = if works(draft, @failed, name) { (0, 0) } else { (time.0 + step.0, time.1 + step.1) }
+      is_cleared = works(draft, @failed, name) and not @suspects.has(name)
+      time = if is_cleared { (0, 0) } else { (time.0 + step.0, time.1 + step.1) }
     }
   }
 }
@@ -75,6 +78,7 @@ fn Run.swap_parts(edit self, one: Text, other: Text) {
   for edit name in @failed {
     destination = if name == one { other } else if name == other { one } else { continue }
     @time_out[destination] = [before[name], before[destination]].max() else panic("there are two")
+    @suspects.push(name)
     name = destination
   }
 }
@@ -104,7 +108,10 @@ fn Run.record(edit self, draft: Draft, event: Event) {
 
   // An entry's stopwatch is put forward with those of its combination.
   for i, entry in draft.entries {
-    if not entry.combination.any(name => @time_out[name] != before[name]) { continue }
+    if entry.combination.all(name => @time_out[name] == before[name] and not @suspects.has(name)) {
+      continue
+    }
+
     @stopwatches[i] = entry.combination.map(name => @time_out[name]).min() else panic("not empty")
   }
 }
@@ -472,6 +479,38 @@ test "however its parts are swapped, no fault is flown past a limit counted from
   })
 
   expect moved >= 300
+}
+
+// This knows nothing of the rule for clocks either. Had the swap been left out, the position would
+// have stayed out, on the clock that it had.
+test "a position that's out again before the next flight has won no time by a swap" {
+  var out_again = 0
+  in_worlds_with_swaps((draft, case) => {
+    engine = Tables(draft).engine
+    for at, event in case.history {
+      other = event.with else continue
+      before = History.of(engine, case.history[..at], Reading {
+        hours: event.hours,
+        flights: event.flights,
+      })
+
+      for count in at + 1..=case.history.size {
+        later = after_first(case, count)
+        if later.now.flights > event.flights { break }
+        after = History.of(engine, later.history, later.now)
+        for position in [event.component, other] {
+          if not before.failed.has(position) or works(draft, after.failed.keys(), position) {
+            continue
+          }
+
+          expect after.last_worked(position).is_no_later_than(before.last_worked(position))
+          if later.now != before.now { out_again += 1 }
+        }
+      }
+    }
+  })
+
+  expect out_again >= 300
 }
 
 test "the deciding faults give the verdict by themselves, and none can be spared" {
