@@ -1,7 +1,7 @@
 # Notes
 
 ## Open questions about the spec
-None.
+- When a position keeps its clock after a swap, should it keep an earlier one that it's given before the next flight? It does, which gives the least time. Say that `t2_a` fails at 1000:00 and `t2_b` at 1400:00, and they're swapped, which puts both on the older clock. If `t2_b` is repaired, runs for ten minutes and fails again with no flight between, it's timed from 1000:00, and not from 1400:00.
 
 ## Rules that must always hold
 1. A failed component never serves as the backup that excuses another fault. Nor does anything that it has put out of action.
@@ -20,6 +20,7 @@ None.
 14. A swap never restarts a clock. A moved fault keeps the one that it had, unless its new position was already out on an earlier one.
 15. With 12 faults or fewer, no smaller set of repairs than the first one suggested gives a better verdict.
 16. Whatever was swapped, nothing that's out has a later clock than it gets from what puts it out.
+17. Passing clocks on, and keeping them after a swap, never give a history more time than it would have without those two rules. They don't change the verdict of one with no swap.
 
 ## Other rules
 - Among repairs of one size, two verdicts of which neither is better are ordered by the first choice in which they differ, with the most minutes first, and then the most flights.
@@ -32,12 +33,13 @@ None.
 - Dispatch needs at least one minute and one flight left. A flight that ends exactly on the limit is allowed.
 - A refused allowance gets one reason. With a minute or more left but no flights, that's `no flights left`, however long the next flight is.
 - Every allowance of an entry runs on that entry's clock. If a backup fails and a shorter allowance takes over, it may have run out already.
-- Reporting a known fault again changes nothing. A repair that holds for a minute or a flight gives a new clock, but a repair and a new fault at the same reading leave the old one running.
+- Reporting a known fault again changes nothing. A repair that holds for a minute or a flight gives a new clock, unless a swap has taken a failed part from that position since the last flight. A repair and a new fault at the same reading leave the old one running.
 - A moved fault's clock counts time in which its position was out before it failed.
 - A combination is timed from the latest of its members' clocks, even if a swap brings it about.
 - Whatever stays out keeps the earliest clock that it has had, even once the fault that brought that clock is repaired or swapped back.
 - A repaired part takes no clock with it in a swap, even at the repair's own reading.
-- What a moved fault had put out doesn't pass its clock on to what the fault puts out now, which takes the fault's own. The position that the fault left gets a new clock only once the engine has run with it working.
+- What a moved fault had put out doesn't pass its clock on to what the fault puts out now, which takes the fault's own.
+- A position that keeps its clock after a swap passes it on only while it's out. A swap of two failed parts makes both positions keep theirs.
 - A fault counts from its own reading. To count the flight on which it appeared, give the flights completed before that one.
 - A null limit is the same as one that's left out.
 - Tables are refused for an unknown field, an undeclared name, a circular dependency, two entries for one combination, a name that two items or two allowances share, or a name repeated among an item's inputs or in a combination.

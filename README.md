@@ -67,6 +67,12 @@ A **swap** says that the parts in two positions changed places at that reading:
   flights. A component's clock starts no later than that of anything that it needs that's out. A
   function's starts no later than the reading at which too few sources were left, going by the clocks
   of those that are out. So swapping a failed supply wins no time for the probes that need it.
+- **The position that a failed part leaves keeps its clock until the count of flights next goes up,**
+  since the fault may be in the wiring. If it's out again before then, for any reason and even after a
+  repair, it's on that clock. So if a ground run shows that the fault hasn't moved, enter a repair of
+  the new position and a fault in the old one.
+- **If a fault is only found not to have moved after the count of flights has gone up, leave the swap
+  out** of the history. A history can't show that it's the same fault, so it would get a new clock.
 
 ## The answer
 - A time limited verdict gives every **choice** of time left, as in `TIME LIMITED, 1 flight left, or

@@ -138,15 +138,18 @@ pub type History {
   pub readonly now: Reading,
   pub readonly failed: Set<Text>,
   // When each clock started, for whatever was out on the way to the present reading, and for each
-  // position that a fault has been moved to since.
+  // position that is held or has been given an earlier clock since.
   clocks: Map<Text, Reading>,
+  // The positions that a swap has taken a failed part from since the count of flights last went up.
+  // They keep their clocks, since the fault may yet turn out to be in the wiring.
+  held: Set<Text>,
 }
   claim every _, began in @clocks { began.is_no_later_than(@now) }
 
 // The history of a new engine.
 pub fn History.new() -> History {
   now = Reading { hours: Hours { minutes: 0 }, flights: 0 }
-  History { now, failed: Set(), clocks: Map() }
+  History { now, failed: Set(), clocks: Map(), held: Set() }
 }
 
 // The last reading up to which this component or function worked, and so did any failed part that
@@ -175,8 +178,9 @@ pub fn History.run_to(edit self, engine: Engine, reading: Reading) {
   if not @now.is_no_later_than(reading) { fail HistoryError.goes_backward(reading) }
   if reading == @now { return }
 
+  if reading.flights > @now.flights { @held.clear() }
   var clocks = Map<Text, Reading>()
-  for name in engine.out(@failed) { clocks[name] = @last_worked(name) }
+  for name in engine.out(@failed).union(@held) { clocks[name] = @last_worked(name) }
 
   @clocks = clocks
   @now = reading
@@ -187,6 +191,7 @@ pub fn History.run_to(edit self, engine: Engine, reading: Reading) {
 fn History.fit(edit self, position: Str, has_failed: Bool, began: Reading) {
   proved require began.is_no_later_than(@now)
 
+  if @failed.has(position) { @held.add(position) }
   if has_failed {
     @clocks[position] = earlier_of(@last_worked(position), began)
     @failed.add(position)
@@ -300,7 +305,9 @@ pub fn History.record(edit self, engine: Engine, event: Event) {
     :swap => @swap_parts(name, event.with else panic("a swap has been checked for its `with`"))
   }
 
-  @pass_on_clocks(engine)
+  // Only a swap can leave a clock later than its cause's, and only until the next flight. Looking
+  // after every event would slow down long histories.
+  if not @held.is_empty() { @pass_on_clocks(engine) }
 }
 
 // The faults and clocks are the ones that these events give.

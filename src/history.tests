@@ -117,7 +117,29 @@ test "a position that stays out keeps its clock when its fault leaves" {
   cause = each("probe", "supply")
   moved = [at(10, :fault, "probe"), either_swap(30, "probe", "spare")]
   expect replay(moved + [at(30, :fault, cause)]).last_worked("probe") == reading(10, 1)
-  expect replay(moved + [at(31, :fault, cause)]).last_worked("probe") == reading(31, 3)
+}
+
+test "a position that a fault has left keeps its clock until the count of flights goes up" {
+  cause = each("probe", "supply")
+  moved = [at(10, :fault, "probe"), either_swap(30, "probe", "spare")]
+  expect replay(moved + [at(39, :fault, cause)]).last_worked("probe") == reading(10, 1)
+  expect replay(moved + [at(40, :fault, cause)]).last_worked("probe") == reading(40, 4)
+
+  recurs: List<Event> = [at(31, :fault, cause), at(32, :repair, cause), at(39, :fault, cause)]
+  expect replay(moved + recurs).last_worked("probe") == reading(10, 1)
+}
+
+test "a position passes on the clock that it has kept, but only once it's out again" {
+  moved = [at(10, :fault, "supply"), either_swap(30, "supply", "spare")]
+  expect replay(moved + [at(35, :fault, "supply")]).last_worked("probe") == reading(10, 1)
+  expect replay(moved + [at(35, :fault, "probe")]).last_worked("probe") == reading(35, 3)
+}
+
+test "each of two failed parts that are swapped leaves its position on the older clock" {
+  faults = [at(10, :fault, "probe"), at(20, :fault, "spare"), either_swap(30, "probe", "spare")]
+  position = each("probe", "spare")
+  history = replay(faults + [at(30, :repair, position), at(35, :fault, position)])
+  expect history.last_worked(position) == reading(10, 1)
 }
 
 test "a moved fault's clock counts the time that its position was out before it failed" {
