@@ -30,7 +30,7 @@ pub type Engine { pub readonly items: List<Item>, roles: Map<Text, Role> }
   }
 
 // No item has the name of an earlier one, or is an input of itself or of an earlier one.
-spec fn is_in_order(items: [Item]) -> Bool {
+pub spec fn is_in_order(items: [Item]) -> Bool {
   every j in 0..items.size {
     not items[j].inputs.has(items[j].name) and every i in 0..j {
       items[i].name != items[j].name and not items[i].inputs.has(items[j].name)

@@ -2,6 +2,7 @@
 part proofs/history
 
 import json { Json }
+import ./clocks { Clocks, are_well_formed, clock_start, clocks_after, held_after, nothing_is_held }
 import ./engine {
   Engine, Item, has_role, members, more_faults_put_more_out, same_faults_put_same_out,
   nothing_is_out_without_faults, out_with,
@@ -114,26 +115,6 @@ pub spec fn is_possible(items: [Item], events: [Event], now: Reading) -> Bool {
     and (last.event is not :repair or faults_after(earlier).has(last.component))
 }
 
-spec fn first_of(one: Reading, other: Reading) -> Reading {
-  Reading {
-    hours: if one.hours.minutes <= other.hours.minutes { one.hours } else { other.hours },
-    flights: if one.flights <= other.flights { one.flights } else { other.flights },
-  }
-}
-
-// Where an item's clock starts. Looking back from `now`, that's the end of the first stretch
-// between two readings in which the engine ran with the item working. If a fault was swapped in
-// since then, and its clock had started earlier, it's that one.
-pub spec fn clock_start(items: [Item], events: [Event], now: Reading, name: Text) -> Reading {
-  last = events.last() else return now
-  if now != reading_of(last) and not out_after(items, events).has(name) { return now }
-  earlier = events[..events.size - 1]
-  own = clock_start(items, earlier, reading_of(last), name)
-  source = moved_by(last, name)
-  if source == name or not faults_after(earlier).has(source) { return own }
-  first_of(own, clock_start(items, earlier, reading_of(last), source))
-}
-
 pub type History {
   pub readonly now: Reading,
   pub readonly failed: Set<Text>,
@@ -152,12 +133,18 @@ pub fn History.new() -> History {
   History { now, failed: Set(), clocks: Map(), held: Set() }
 }
 
-// The last reading up to which this component or function worked, and so did any failed part that
-// has been moved there during its outage. Its limits are counted from there.
+// The last reading up to which this component or function worked, unless a swap has left it on an
+// earlier clock. Its limits are counted from there.
 pub fn History.last_worked(self, name: Str) -> Reading {
   claim result.is_no_later_than(@now)
 
   @clocks.get(name) else @now
+}
+
+pub spec fn History.all_clocks(self) -> Clocks {
+  claim every name: Text { result.start(name) == @last_worked(name) }
+
+  Clocks { now: @now, started: SpecMap.of(@clocks) }
 }
 
 // Runs the engine, with the faults that it has, up to a later reading. Nothing else stops a
@@ -167,22 +154,36 @@ pub fn History.run_to(edit self, engine: Engine, reading: Reading) {
   claim identical(@failed, old @failed)
   claim if succeeds { @now == reading }
 
-  // Whatever is out keeps its clock, and everything else has worked up to the new reading.
+  claim if fails { identical(self, old self) }
   claim if succeeds {
     every name: Text {
-      keeps_clock = out_with(engine.items, members(@failed)).has(name) or reading == old @now
+      @held.has(name) == ((old @held).has(name) and reading.flights == (old @now).flights)
+    }
+  }
+
+  // Whatever is out or held keeps its clock, and everything else has worked up to the new reading.
+  claim if succeeds {
+    every name: Text {
+      keeps_clock =
+        out_with(engine.items, members(@failed)).has(name) or @held.has(name) or reading == old @now
       @last_worked(name) == if keeps_clock { (old self).last_worked(name) } else { reading }
     }
+  }
+
+  claim every events: List<Event> {
+    if succeeds and (old self).follows(engine.items, events) { @follows(engine.items, events) }
+  } by {
+    a_run_is_followed(engine.items, events, old self, self)
   }
 
   if not @now.is_no_later_than(reading) { fail HistoryError.goes_backward(reading) }
   if reading == @now { return }
 
   if reading.flights > @now.flights { @held.clear() }
-  var clocks = Map<Text, Reading>()
-  for name in engine.out(@failed).union(@held) { clocks[name] = @last_worked(name) }
+  var kept = Map<Text, Reading>()
+  for name in engine.out(@failed).union(@held) { kept[name] = @last_worked(name) }
 
-  @clocks = clocks
+  @clocks = kept
   @now = reading
 }
 
@@ -207,25 +208,57 @@ fn History.swap_parts(edit self, one: Str, other: Str) {
 }
 
 // The reading at which too few of an item's inputs were left, going by the clocks of those that are
-// out, or else the present one.
-fn History.lost_at(self, item: Item, out: Set<Text>) -> Reading {
-  clocks = item.inputs.filter(input => out.has(input)).map(input => @last_worked(input))
-  spare = item.inputs.size - item.at_least
-  if clocks.size <= spare { return @now }
+// out, or none if it has enough.
+fn History.lost_at(self, item: Item, out: Set<Text>) -> Reading? {
+  proved require item.at_least <= item.inputs.size
+  claim result == @all_clocks().lost_at(item, members(out))
+  claim if result is some(began) { began.is_no_later_than(@now) }
 
-  minutes = clocks.map(began => began.hours.minutes).sorted()[spare]
-  Reading { hours: Hours { minutes }, flights: clocks.map(began => began.flights).sorted()[spare] }
+  starts = item.inputs.filter(input => out.has(input)).map(input => @last_worked(input))
+  prove item.inputs.filter(input => out.has(input))
+    == item.inputs.filter(input => members(out).has(input))
+  prove starts
+    == item.inputs.filter(input => members(out).has(input)).map(input => @all_clocks().start(input))
+  spare = item.inputs.size - item.at_least
+  if starts.size <= spare { return none }
+
+  minutes = starts.map(began => began.hours.minutes).sorted()[spare]
+  Reading { hours: Hours { minutes }, flights: starts.map(began => began.flights).sorted()[spare] }
 }
 
 // Whatever is out takes an earlier clock from what puts it out. Each item comes after its inputs,
 // so one pass takes a clock along any chain.
 fn History.pass_on_clocks(edit self, engine: Engine) {
+  claim identical(self, History { ..old self, clocks: @clocks })
+  claim @all_clocks().start_as(
+    (old self).all_clocks().passed_on(engine.items, out_with(engine.items, members(@failed)))
+  )
+
   out = engine.out(@failed)
-  for item in engine.items {
-    if out.has(item.name) {
-      @clocks[item.name] = earlier_of(@last_worked(item.name), @lost_at(item, out))
+  for at, item in engine.items {
+    invariant identical(self, History { ..old self, clocks: @clocks })
+    invariant @all_clocks()
+      .start_as((old self).all_clocks().passed_on(engine.items[..at], members(out)))
+
+    spec right = (old self).all_clocks().passed_on(engine.items[..at], members(out))
+    proof clocks.same_clocks_lose_alike(item, @all_clocks(), right, members(out))
+    prove if not out.has(item.name) { right.lost_at(item, members(out)) is none } by {
+      prove item.inputs.count(input => members(out).has(input)) <= item.inputs.size - item.at_least
+    }
+
+    prove engine.items[..at + 1][..at] == engine.items[..at]
+    if out.has(item.name) and @lost_at(item, out) is some(began) {
+      @clocks[item.name] = earlier_of(@last_worked(item.name), began)
     }
   }
+
+  proof clocks.same_outages_pass_on_the_same(
+    engine.items,
+    (old self).all_clocks(),
+    members(out),
+    (old self).all_clocks(),
+    out_with(engine.items, members(@failed)),
+  )
 }
 
 fn check_component(engine: Engine, name: Str) {
@@ -251,37 +284,30 @@ pub fn History.record(edit self, engine: Engine, event: Event) {
     }
   }
 
-  // No event restarts the clock of an earlier fault, or of anything that was lost with it. Only a
-  // swap can bring it an earlier one.
+  // No event restarts the clock of an earlier fault, or of anything that was lost with it. It can
+  // only be given an earlier one, and only if a fault has been swapped since the last flight.
   claim every earlier: Text {
     if (old @failed).has(earlier) or engine.out(old @failed).has(earlier) {
       began = (old self).last_worked(earlier)
       @last_worked(earlier) == began
-        or (moved_by(event, earlier) != earlier and @last_worked(earlier).is_no_later_than(began))
+        or (not @held.is_empty() and @last_worked(earlier).is_no_later_than(began))
     }
   }
 
-  // A component that was working until its fault is timed from that fault.
+  // Without such a swap, a component that was working until its fault is timed from that fault.
   claim if succeeds
-      and event.event is not :swap
+      and @held.is_empty()
       and @now != old @now
       and not engine.out(old @failed).has(event.component) {
     @last_worked(event.component) == Reading { hours: event.hours, flights: event.flights }
   }
 
-  // So is everything else that was working, unless the engine hasn't run since the last event, or a
-  // swap brings it a fault.
-  claim if succeeds {
-    every other: Text {
-      keeps_clock = out_with(engine.items, members(old @failed)).has(other) or @now == old @now
-      own = if keeps_clock { (old self).last_worked(other) } else { @now }
-      source = moved_by(event, other)
-      @last_worked(other)
-        == if source != other and (old @failed).has(source) {
-          first_of(own, (old self).last_worked(source))
-        } else {
-          own
-        }
+  // The faults, the held positions and the clocks are those of the history with this event added.
+  claim every events: List<Event> {
+    if succeeds
+        and events.last() == event
+        and (old self).follows(engine.items, events[..events.size - 1]) {
+      @follows(engine.items, events)
     }
   }
 
@@ -299,21 +325,43 @@ pub fn History.record(edit self, engine: Engine, event: Event) {
   if event.event is :repair and not @failed.has(name) { fail HistoryError.nothing_to_repair(name) }
 
   @run_to(engine, Reading { hours: event.hours, flights: event.flights })
+  spec ran = self
   match event.event {
     :fault => @failed.add(name)
     :repair => @failed.swap_remove(name)
     :swap => @swap_parts(name, event.with else panic("a swap has been checked for its `with`"))
   }
 
+  spec moved = @all_clocks()
+  prove moved.start_as(ran.all_clocks().swapped(members(ran.failed), event))
+  prove every position: Text {
+    @held.has(position)
+      == (ran.held.has(position)
+        or (ran.failed.has(position) and moved_by(event, position) != position))
+  }
+
   // Only a swap can leave a clock later than its cause's, and only until the next flight. Looking
   // after every event would slow down long histories.
   if not @held.is_empty() { @pass_on_clocks(engine) }
+
+  prove every events: List<Event> {
+    if events.last() == event and ran.follows(engine.items, events[..events.size - 1]) {
+      @follows(engine.items, events)
+    }
+  } by {
+    an_event_is_followed(engine.items, events, ran, moved, self)
+  }
 }
 
-// The faults and clocks are the ones that these events give.
+// The events are possible, and the faults, the held positions and the clocks are the ones they
+// give.
 pub spec fn History.follows(self, items: [Item], events: [Event]) -> Bool {
-  members(@failed) == faults_after(events)
-    and every name: Text { @last_worked(name) == clock_start(items, events, @now, name) }
+  is_possible(items, events, @now)
+    and members(@failed) == faults_after(events)
+    and every name: Text {
+      @held.has(name) == held_after(events, @now).has(name)
+        and @last_worked(name) == clock_start(items, events, @now, name)
+    }
 }
 
 // Whether each item's clock had started by any reading at which too few of its inputs were left,
@@ -337,11 +385,9 @@ pub fn History.of(engine: Engine, events: [Event], now: Reading) -> History {
   claim if succeeds { result.now == now and result.follows(engine.items, events) }
   claim if succeeds { result.is_timed_from_causes(engine.items) }
 
-  proof nothing_is_out_without_faults(engine.items)
   var history = History()
   for at, event in events {
     invariant history.follows(engine.items, events[..at])
-    invariant is_possible(engine.items, events[..at], history.now)
     invariant history.now
       == if at == 0 {
         Reading { hours: Hours { minutes: 0 }, flights: 0 }
@@ -349,16 +395,12 @@ pub fn History.of(engine: Engine, events: [Event], now: Reading) -> History {
         reading_of(events[at - 1])
       }
 
-    proof same_faults_put_same_out(
-      engine.items,
-      members(history.failed),
-      faults_after(events[..at]),
-    )
     proof earlier_part_is_possible(engine.items, events, now, at)
     history.record(engine, event)
+    prove events[..at + 1][..at] == events[..at]
   }
 
-  proof same_faults_put_same_out(engine.items, members(history.failed), faults_after(events))
   history.run_to(engine, now)
+  proof a_history_is_timed_from_causes(engine.items, events, history)
   history
 }

@@ -29,3 +29,26 @@ pub proof fn same_faults_are_as_many(failed: Set<Text>, faults: SpecSet<Text>) {
   require members(failed) == faults
   claim failed.size == faults.size()
 }
+
+// What's said of `Engine.out`, for any set of faults.
+pub proof fn what_lacks_inputs_is_out(items: [Item], failed: SpecSet<Text>) {
+  require is_in_order(items)
+
+  spec out = out_with(items, failed)
+  claim every item in items {
+    if item.inputs.count(input => out.has(input)) > item.inputs.size - item.at_least {
+      out.has(item.name)
+    }
+  }
+
+  if items.last() is some(last) {
+    earlier = items[..items.size - 1]
+    what_lacks_inputs_is_out(earlier, failed)
+    before = out_with(earlier, failed)
+    prove every item in items {
+      item.inputs.count(input => out.has(input)) == item.inputs.count(input => before.has(input))
+    } by {
+      prove not item.inputs.has(last.name)
+    }
+  }
+}

@@ -1,5 +1,121 @@
 part of history
 
+proof fn a_run_is_followed(items: [Item], events: [Event], before: History, after: History) {
+  require are_well_formed(items),
+    before.follows(items, events),
+    before.now.is_no_later_than(after.now)
+  require identical(after.failed, before.failed)
+  require every name: Text {
+    after.held.has(name) == (before.held.has(name) and after.now.flights == before.now.flights)
+  }
+
+  require every name: Text {
+    keeps_clock = out_with(items, members(after.failed)).has(name)
+      or after.held.has(name)
+      or after.now == before.now
+    after.last_worked(name) == if keeps_clock { before.last_worked(name) } else { after.now }
+  }
+
+  claim after.follows(items, events)
+
+  same_faults_put_same_out(items, members(after.failed), faults_after(events))
+  clocks.running_on(items, events, before.now, after.now)
+}
+
+// This is why clocks needn't be passed on while no position is held.
+proof fn an_event_is_followed(
+  items: [Item],
+  events: [Event],
+  before: History,
+  moved: Clocks,
+  after: History,
+) {
+  require are_well_formed(items), events.size > 0
+
+  spec event = events[events.size - 1]
+  spec earlier = events[..events.size - 1]
+
+  require before.follows(items, earlier), before.now == reading_of(event), after.now == before.now
+  require is_possible(items, events, after.now), members(after.failed) == faults_after(events)
+  require every position: Text {
+    after.held.has(position)
+      == (before.held.has(position)
+        or (before.failed.has(position) and moved_by(event, position) != position))
+  }
+
+  require moved.start_as(before.all_clocks().swapped(members(before.failed), event))
+  require after.all_clocks().start_as(
+    if after.held.is_empty() {
+      moved
+    } else {
+      moved.passed_on(items, out_with(items, members(after.failed)))
+    }
+  )
+
+  claim after.follows(items, events)
+
+  prove every name: Text {
+    after.held.has(name) == held_after(events, after.now).has(name)
+  }
+
+  if after.held.is_empty() {
+    prove nothing_is_held(events, after.now)
+    clocks.most_events_move_no_clock(items, events, after.now)
+    prove moved.start_as(before.all_clocks())
+  } else {
+    ran = clocks_after(items, earlier, after.now)
+    prove every name: Text {
+      ran.start(name) == clock_start(items, earlier, after.now, name)
+    }
+
+    swapped = ran.swapped(faults_after(earlier), event)
+    prove moved.start_as(swapped)
+    same_faults_put_same_out(items, members(after.failed), faults_after(events))
+    clocks.same_outages_pass_on_the_same(
+      items,
+      moved,
+      out_with(items, members(after.failed)),
+      swapped,
+      out_after(items, events),
+    )
+    prove every name: Text {
+      after.last_worked(name) == clock_start(items, events, after.now, name)
+    }
+  }
+}
+
+proof fn a_history_is_timed_from_causes(items: [Item], events: [Event], history: History) {
+  require are_well_formed(items), history.follows(items, events)
+  claim history.is_timed_from_causes(items)
+
+  out = out_with(items, members(history.failed))
+  right = clocks_after(items, events, history.now)
+  same_faults_put_same_out(items, members(history.failed), faults_after(events))
+  clocks.all_are_timed_from_causes(items, events, history.now, out)
+  prove every name: Text {
+    right.start(name) == clock_start(items, events, history.now, name)
+  }
+
+  prove every item in items {
+    every reading: Reading {
+      lost = item.inputs.count(
+        input => out.has(input) and history.last_worked(input).is_no_later_than(reading)
+      )
+      if item.inputs.size - lost < item.at_least {
+        history.last_worked(item.name).is_no_later_than(reading)
+      }
+    }
+  } by {
+    lost = item.inputs.count(
+      input => out.has(input) and history.last_worked(input).is_no_later_than(reading)
+    )
+    if item.inputs.size - lost < item.at_least {
+      prove right.is_lost_by(item, out, clocks.minutes_of(reading))
+      prove right.is_lost_by(item, out, clocks.flights_of(reading))
+    }
+  }
+}
+
 // What follows from `clock_start`, which is where `History.of` is proved to start each clock.
 
 // Whether the engine ran with this item working, between the first `count` events and the next
@@ -11,16 +127,16 @@ spec fn ran_with(items: [Item], events: [Event], now: Reading, name: Text, count
   next != reading_of(events[count - 1]) and not out_after(items, events[..count]).has(name)
 }
 
-// Whether this event is a swap that brings a failed part to the position.
-spec fn brings_fault(events: [Event], at: Int, position: Text) -> Bool {
+// Whether a swap has moved a failed part since the count of flights last went up, as of this event.
+spec fn follows_a_swap(events: [Event], at: Int) -> Bool {
   require 0 <= at < events.size
 
-  source = moved_by(events[at], position)
-  source != position and faults_after(events[..at]).has(source)
+  not nothing_is_held(events[..at + 1], reading_of(events[at]))
 }
 
 // If an item worked up to some event, and the engine hasn't run with it working since, then its
-// clock starts at that event's reading. It can only be earlier, and only if a fault was swapped in.
+// clock starts at that event's reading. It can only be earlier, and only if a fault was swapped
+// since the last flight before that event.
 pub proof fn a_clock_starts_where_the_outage_began(
   items: [Item],
   events: [Event],
@@ -28,21 +144,33 @@ pub proof fn a_clock_starts_where_the_outage_began(
   name: Text,
   at: Int,
 ) {
-  require 0 <= at < events.size
+  require are_well_formed(items), is_possible(items, events, now), 0 <= at < events.size
   require at == 0 or ran_with(items, events, now, name, at)
   require every count in at + 1..=events.size { not ran_with(items, events, now, name, count) }
   claim clock_start(items, events, now, name).is_no_later_than(reading_of(events[at]))
-  claim if every later in at..events.size { not brings_fault(events, later, name) } {
+  claim if every later in at..events.size { not follows_a_swap(events, later) } {
     clock_start(items, events, now, name) == reading_of(events[at])
   }
 
   last = events.size - 1
+  (earlier, then) = (events[..last], reading_of(events[last]))
+  prove not ran_with(items, events, now, name, events.size)
+  clocks.the_last_step(items, events, now)
   if at < last {
-    a_clock_starts_where_the_outage_began(items, events[..last], reading_of(events[last]), name, at)
+    a_clock_starts_where_the_outage_began(items, earlier, then, name, at)
+    prove every later in at..last {
+      follows_a_swap(events, later) == follows_a_swap(earlier, later)
+    }
+  } else {
+    clocks.no_clock_starts_after_now(items, earlier, then)
+    if at > 0 { clocks.the_last_step(items, earlier, then) }
   }
+
+  if not follows_a_swap(events, last) { clocks.most_events_move_no_clock(items, events, now) }
 }
 
-// Once an item is out, no number of further faults moves its clock.
+// Once an item is out, no number of further faults restarts its clock. They don't move it at all,
+// unless one comes between a swap and the next flight.
 pub proof fn later_faults_never_restart_a_clock(
   items: [Item],
   events: [Event],
@@ -51,13 +179,18 @@ pub proof fn later_faults_never_restart_a_clock(
   count: Int,
   then: Reading,
 ) {
-  require 1 <= count <= events.size
+  require are_well_formed(items), is_possible(items, events, now), 1 <= count <= events.size
   require out_after(items, events[..count]).has(name)
   require every at in count..events.size { events[at].event is :fault }
   claim out_after(items, events).has(name)
-  claim clock_start(items, events, now, name) == clock_start(items, events[..count], then, name)
+  claim clock_start(items, events, now, name)
+    .is_no_later_than(clock_start(items, events[..count], then, name))
+  claim if every at in count..events.size { not follows_a_swap(events, at) } {
+    clock_start(items, events, now, name) == clock_start(items, events[..count], then, name)
+  }
 
   last = events.size - 1
+  clocks.the_last_step(items, events, now)
   if count <= last {
     later_faults_never_restart_a_clock(
       items,
@@ -68,6 +201,13 @@ pub proof fn later_faults_never_restart_a_clock(
       then,
     )
     more_faults_put_more_out(items, faults_after(events[..last]), faults_after(events))
+    prove every at in count..last {
+      follows_a_swap(events, at) == follows_a_swap(events[..last], at)
+    }
+
+    if not follows_a_swap(events, last) { clocks.most_events_move_no_clock(items, events, now) }
+  } else {
+    clocks.the_last_step(items, events, then)
   }
 }
 
@@ -99,16 +239,12 @@ pub proof fn an_open_fault_is_timed_from_its_report(
   }
 
   last = events.size - 1
+  clocks.the_last_step(items, events, now)
   if at < last {
     an_open_fault_is_timed_from_its_report(items, events[..last], reading_of(events[last]), at)
   } else {
-    no_clock_starts_after_now(items, events[..last], reading_of(events[last]), events[at].component)
+    clocks.no_clock_starts_after_now(items, events[..last], reading_of(events[last]))
   }
-}
-
-pub proof fn no_clock_starts_after_now(items: [Item], events: [Event], now: Reading, name: Text) {
-  require is_possible(items, events, now)
-  claim clock_start(items, events, now, name).is_no_later_than(now)
 }
 
 proof fn earlier_part_is_possible(items: [Item], events: [Event], now: Reading, at: Int) {
@@ -129,27 +265,24 @@ proof fn earlier_part_is_possible(items: [Item], events: [Event], now: Reading, 
 
 // With one more fault anywhere in a history, no fault goes away and no clock starts later.
 pub proof fn one_more_fault_delays_no_clock(items: [Item], events: [Event], now: Reading, at: Int) {
-  require is_possible(items, events, now), 0 <= at < events.size, events[at].event is :fault
-  claim faults_after(events).has_all(faults_after(events.without(at)))
-  claim every name: Text {
-    clock_start(items, events, now, name)
-      .is_no_later_than(clock_start(items, events.without(at), now, name))
-  }
+  require are_well_formed(items), is_possible(items, events, now)
+  require 0 <= at < events.size, events[at].event is :fault
+  claim clocks.is_no_better(items, events, events.without(at), now)
 
   last = events.size - 1
-  earlier = events[..last]
+  (earlier, then) = (events[..last], reading_of(events[last]))
   if at < last {
-    one_more_fault_delays_no_clock(items, earlier, reading_of(events[last]), at)
+    one_more_fault_delays_no_clock(items, earlier, then, at)
+    prove events.without(at)[..last - 1] == earlier.without(at)
+    clocks.a_worse_history_stays_worse(items, events, events.without(at), now)
   } else {
-    prove every name: Text {
-      clock_start(items, earlier, reading_of(events[last]), name)
-        .is_no_later_than(reading_of(events[last]))
-    } by {
-      no_clock_starts_after_now(items, earlier, reading_of(events[last]), name)
-    }
+    prove events.without(at) == earlier
+    clocks.the_last_step(items, events, now)
+    clocks.no_clock_starts_after_now(items, events, now)
+    clocks.running_on(items, earlier, then, now)
+    more_faults_put_more_out(items, faults_after(earlier), faults_after(events))
+    prove held_after(events, now).has_all(held_after(earlier, now))
   }
-
-  more_faults_put_more_out(items, faults_after(events.without(at)), faults_after(events))
 }
 
 // The events after the first `count` are repairs at the present reading.
@@ -159,7 +292,7 @@ pub proof fn repairs_made_now_move_no_clock(
   now: Reading,
   count: Int,
 ) {
-  require 0 <= count <= events.size
+  require are_well_formed(items), is_possible(items, events, now), 0 <= count <= events.size
   require every event in events[count..] { event.event is :repair and reading_of(event) == now }
   claim every name: Text {
     clock_start(items, events, now, name) == clock_start(items, events[..count], now, name)
@@ -173,6 +306,7 @@ pub proof fn repairs_made_now_move_no_clock(
 
   if count < events.size {
     repairs_made_now_move_no_clock(items, events[..events.size - 1], now, count)
+    clocks.most_events_move_no_clock(items, events, now)
   }
 }
 
@@ -192,6 +326,8 @@ pub proof fn a_swap_never_restarts_a_clock(
     clock_start(items, events, now, moved_by(event, position))
       .is_no_later_than(clock_start(items, earlier, reading_of(event), position))
   }
+
+  clocks.the_last_step(items, events, now)
 }
 
 // Whether this event swaps two components of which neither has failed.
@@ -210,19 +346,32 @@ pub proof fn swapping_sound_parts_moves_nothing(
   now: Reading,
   at: Int,
 ) {
-  require every item in items { item.at_least <= item.inputs.size }
-  require is_possible(items, events, now), swaps_sound_parts(events, at)
+  require are_well_formed(items), is_possible(items, events, now), swaps_sound_parts(events, at)
   claim is_possible(items, events.without(at), now)
   claim faults_after(events) == faults_after(events.without(at))
   claim every name: Text {
     clock_start(items, events, now, name) == clock_start(items, events.without(at), now, name)
   }
 
-  last = events.size - 1
-  if at < last {
-    swapping_sound_parts_moves_nothing(items, events[..last], reading_of(events[last]), at)
-  }
+  claim held_after(events, now) == held_after(events.without(at), now)
 
-  nothing_is_out_without_faults(items)
-  same_faults_put_same_out(items, faults_after(events), faults_after(events.without(at)))
+  last = events.size - 1
+  (earlier, then) = (events[..last], reading_of(events[last]))
+  if at < last {
+    swapping_sound_parts_moves_nothing(items, earlier, then, at)
+    prove events.without(at)[..last - 1] == earlier.without(at)
+    prove is_possible(items, events.without(at), now)
+    clocks.a_worse_history_stays_worse(items, events, events.without(at), now)
+    clocks.a_worse_history_stays_worse(items, events.without(at), events, now)
+  } else {
+    prove events.without(at) == earlier
+    prove faults_after(events) == faults_after(earlier)
+    clocks.most_events_move_no_clock(items, events, now)
+    clocks.the_last_step(items, events, now)
+    clocks.running_on(items, earlier, then, now)
+    same_faults_put_same_out(items, faults_after(events), faults_after(earlier))
+    prove every name: Text {
+      held_after(events, now).has(name) == held_after(earlier, now).has(name)
+    }
+  }
 }

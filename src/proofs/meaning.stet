@@ -295,12 +295,15 @@ pub proof fn a_repair_gives_what_it_promised(
     if before.repairs.has(repair) { after.verdict == repair.verdict }
   }
 
-  history.repairs_made_now_move_no_clock(
-    rules.engine.items, repaired.history, case.now, case.history.size,
-  )
-  promised = faults_left(case, SpecSet.of(repair.components))
-  a_worse_case_permits_no_more(rules, case, promised, repaired, faults_after(repaired.history))
-  a_worse_case_permits_no_more(rules, repaired, faults_after(repaired.history), case, promised)
+  if is_valid(rules, repaired) {
+    history.repairs_made_now_move_no_clock(
+      rules.engine.items, repaired.history, case.now, case.history.size,
+    )
+    promised = faults_left(case, SpecSet.of(repair.components))
+    a_worse_case_permits_no_more(rules, case, promised, repaired, faults_after(repaired.history))
+    a_worse_case_permits_no_more(rules, repaired, faults_after(repaired.history), case, promised)
+  }
+
   verdict.no_other_verdict_grants_the_same(repair.verdict)
 }
 

@@ -63,7 +63,7 @@ pub proof fn a_set_is_judged_as_its_case(
     }
   }
 
-  a_case_of_a_set_permits_the_same(rules, met, faults, case)
+  if is_valid(rules, case) { a_case_of_a_set_permits_the_same(rules, met, faults, case) }
   prove every outcome: Verdict {
     every other: Verdict {
       if is_verdict(rules, case, outcome) and is_verdict(rules, case, other) { other == outcome }
@@ -181,7 +181,7 @@ proof fn the_lines_give_the_conditions(
   require is_case_of(faults, case),
     differ_only_in_conditions(case, other),
     every name in other.conditions { case.conditions.has(name) }
-  require is_verdict(rules, case, outcome), is_verdict(rules, other, again)
+  require is_valid(rules, case), is_verdict(rules, case, outcome), is_verdict(rules, other, again)
   require hides_nothing(rules, listed, faults),
     grants_what_all_do(outcome, listed, faults),
     meets_all_named(other, listed, faults)
@@ -200,13 +200,18 @@ proof fn the_lines_give_the_conditions(
 }
 
 proof fn no_clock_has_run(items: [engine.Item], events: [Event], now: history.Reading) {
-  require all_appear_at(events, now)
+  require clocks.are_well_formed(items), is_possible(items, events, now), all_appear_at(events, now)
   claim every name: Text { clock_start(items, events, now, name) == now }
   claim every name: Text {
     faults_after(events).has(name) == any event in events { event.component == name }
   }
 
-  if events.size > 0 { no_clock_has_run(items, events[..events.size - 1], now) }
+  claim clocks.nothing_is_held(events, now)
+
+  if events.size > 0 {
+    no_clock_has_run(items, events[..events.size - 1], now)
+    clocks.most_events_move_no_clock(items, events, now)
+  }
 }
 
 proof fn a_case_of_a_set_permits_the_same(
@@ -215,7 +220,9 @@ proof fn a_case_of_a_set_permits_the_same(
   faults: [Text],
   case: Case,
 ) {
-  require is_case_of(faults, case), meets_just(case, met)
+  require is_case_of(faults, case),
+    meets_just(case, met),
+    is_possible(rules.engine.items, case.history, case.now)
   claim every name: Text { faults_after(case.history).has(name) == faults.has(name) }
   claim every wanted: Remaining {
     permits(rules, case, faults_after(case.history), wanted)
@@ -264,9 +271,5 @@ proof fn fewer_faults_are_permitted_at_once(
   }
 
   more_faults_put_more_out(rules.engine.items, SpecSet.of(faults), faults_after(case.history))
-  prove every name: Text {
-    clock_start(rules.engine.items, case.history, case.now, name).is_no_later_than(case.now)
-  } by {
-    history.no_clock_starts_after_now(rules.engine.items, case.history, case.now, name)
-  }
+  clocks.no_clock_starts_after_now(rules.engine.items, case.history, case.now)
 }
