@@ -375,3 +375,77 @@ pub proof fn swapping_sound_parts_moves_nothing(
     }
   }
 }
+
+// The position that a swap takes a failed part from keeps its clock until the count of flights goes
+// up, whatever happens to it meanwhile, and after that for as long as it stays out.
+pub proof fn a_position_keeps_its_clock_after_a_swap(
+  items: [Item],
+  events: [Event],
+  now: Reading,
+  position: Text,
+  at: Int,
+) {
+  require is_possible(items, events, now), 0 <= at < events.size
+  require faults_after(events[..at]).has(position), moved_by(events[at], position) != position
+  require every count in at + 1..=events.size {
+    next = if count == events.size { now } else { reading_of(events[count]) }
+    next.flights == events[at].flights or not ran_with(items, events, now, position, count)
+  }
+
+  claim clock_start(items, events, now, position)
+    .is_no_later_than(clock_start(items, events[..at], reading_of(events[at]), position))
+  claim events[at].flights <= now.flights
+  claim if now.flights == events[at].flights { held_after(events, now).has(position) }
+
+  last = events.size - 1
+  prove now.flights == events[at].flights or not ran_with(items, events, now, position, events.size)
+  clocks.the_last_step(items, events, now)
+  if at < last {
+    a_position_keeps_its_clock_after_a_swap(
+      items,
+      events[..last],
+      reading_of(events[last]),
+      position,
+      at,
+    )
+  }
+}
+
+// Where a clock would start if none were passed on or held. Looking back from `now`, that's the end
+// of the first stretch between two readings in which the engine ran with the item working. If a
+// fault was swapped in since then, and its clock had started earlier, it's that one.
+spec fn own_clock_start(items: [Item], events: [Event], now: Reading, name: Text) -> Reading {
+  last = events.last() else return now
+  if now != reading_of(last) and not out_after(items, events).has(name) { return now }
+  earlier = events[..events.size - 1]
+  own = own_clock_start(items, earlier, reading_of(last), name)
+  source = moved_by(last, name)
+  if source == name or not faults_after(earlier).has(source) { return own }
+  clocks.first_of(own, own_clock_start(items, earlier, reading_of(last), source))
+}
+
+// Passing clocks on and holding them never make one start later, and change none if there's no
+// swap.
+pub proof fn no_clock_starts_after_its_own(items: [Item], events: [Event], now: Reading) {
+  require are_well_formed(items), is_possible(items, events, now)
+  claim every name: Text {
+    clock_start(items, events, now, name)
+      .is_no_later_than(own_clock_start(items, events, now, name))
+  }
+
+  claim if every event in events { event.event is not :swap } {
+    nothing_is_held(events, now) and every name: Text {
+      clock_start(items, events, now, name) == own_clock_start(items, events, now, name)
+    }
+  }
+
+  if events.last() is some(last) {
+    no_clock_starts_after_its_own(items, events[..events.size - 1], reading_of(last))
+    clocks.the_last_step(items, events, now)
+    clocks.no_clock_starts_after_now(items, events, now)
+    prove every name: Text { moved_by(last, moved_by(last, name)) == name }
+    if every event in events { event.event is not :swap } {
+      clocks.most_events_move_no_clock(items, events, now)
+    }
+  }
+}
