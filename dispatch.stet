@@ -142,6 +142,10 @@ pub fn assess(rules: Tables, case: Case) -> Assessment fails HistoryError | Tabl
     }
   }
 
+  claim if succeeds and result.faults.size <= 12 {
+    meaning.suggests_the_smallest(rules, case, result.verdict, result.repairs)
+  }
+
   situation = case.situation(rules)
   failed = situation.history.failed
   proof meaning.a_situation_is_judged_as_its_case(rules, case, situation)
@@ -159,6 +163,7 @@ pub fn assess(rules: Tables, case: Case) -> Assessment fails HistoryError | Tabl
   prove every name: Text { lost.has(name) == (out.has(name) and not failed.has(name)) }
   applicable = rules.entries.filter(entry => verdict.applies(entry, out))
   outcome = verdict.judge(rules, situation, failed)
+  proof meaning.a_case_has_the_same_smallest_repairs(rules, case, situation, outcome)
 
   Assessment {
     verdict: outcome,

@@ -116,6 +116,32 @@ pub spec fn faults_left(case: Case, repaired: SpecSet<Text>) -> SpecSet<Text> {
   faults_after(case.history).difference(repaired)
 }
 
+// No set of repairs that would permit anything more is smaller than the first suggestion. None that
+// would give unrestricted is smaller than all the suggestions that do.
+pub spec fn suggests_the_smallest(
+  rules: Tables,
+  case: Case,
+  present: Verdict,
+  suggested: [Repair],
+) -> Bool {
+  opaque
+
+  every repaired: SpecSet<Text> {
+    every outcome: Verdict {
+      if is_verdict_with(rules, case, faults_left(case, repaired), outcome)
+          and not is_no_better(outcome, present) {
+        suggested.size > 0
+          and suggested[0].components.size <= repaired.size()
+          and if outcome is :unrestricted {
+            any repair in suggested {
+              repair.verdict is :unrestricted and repair.components.size <= repaired.size()
+            }
+          }
+      }
+    }
+  }
+}
+
 // Whether the fault that this event reports may be carried for `left` more, in the position that
 // it's in now. It needs an allowance of that position's own, with no backup that is out or has an
 // open fault, and whose limits aren't passed even when they're counted from that event.

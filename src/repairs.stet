@@ -2,11 +2,14 @@
 //
 // There can be exponentially many such sets, so these searches don't list them all. They rely on
 // the rule that one more fault never makes a verdict better (`more_faults_are_never_better`).
+part proofs/repairs
+
 import ./engine { members }
-import ./fault_sets { sets_of }
+import ./fault_sets { has_no_repeats, is_set_of, sets_of }
 import ./relief { are_required, required_conditions }
+import ./remaining { Remaining, is_within_one, no_limits }
 import ./tables { Tables }
-import ./verdict { Situation, Verdict, is_best, judge }
+import ./verdict { Situation, Verdict, granted, is_best, is_no_better, judge, permits }
 
 // With more faults than this, there are too many sets of repairs to be sure of a smallest.
 const max_faults_for_smallest = 12
@@ -42,6 +45,37 @@ fn Goal.is_met_by(self, outcome: Verdict) -> Bool {
   }
 }
 
+// Whether the tables permit enough to meet the goal, with just these faults left.
+spec fn Goal.is_met_with(self, rules: Tables, situation: Situation, left: SpecSet<Text>) -> Bool {
+  opaque
+
+  match self {
+    :better_than(present) => any wanted: Remaining {
+      permits(rules, situation, left, wanted) and not is_within_one(wanted, granted(present))
+    }
+    :unrestricted => permits(rules, situation, left, no_limits)
+  }
+}
+
+// Whether the goal is missed even if this is the only fault left.
+fn Goal.needs_repair_of(self, fault: Text, rules: Tables, situation: Situation) -> Bool {
+  claim if result and is_goal_for(self, rules, situation) and situation.history.failed.has(fault) {
+    is_unavoidable(fault, self, rules, situation)
+  }
+
+  left = Set.of([fault])
+  outcome = judge(rules, situation, left)
+  proof a_fault_that_fails_alone_is_unavoidable(
+    fault,
+    self,
+    rules,
+    situation,
+    members(left),
+    outcome,
+  )
+  not @is_met_by(outcome)
+}
+
 // A search for sets of repairs that are enough to meet a goal.
 type Search {
   rules: read Tables,
@@ -50,14 +84,53 @@ type Search {
   faults: [Text],
   unavoidable: List<Text>,  // No set is enough without all of these.
 }
+  claim is_goal_for(@goal, @rules, @situation) and are_faults_of(@faults, @situation)
+  claim has_no_repeats(@unavoidable)
+  claim every fault in @unavoidable { is_unavoidable(fault, @goal, @rules, @situation) }
 
 fn Search.new(rules: Tables, situation: Situation, faults: [Text], goal: Goal) -> Search {
-  unavoidable = faults.filter(fault => not goal.is_met_by(judge(rules, situation, Set.of([fault]))))
+  proved require is_goal_for(goal, rules, situation) and are_faults_of(faults, situation)
+  claim identical(result.rules, rules)
+    and identical(result.situation, situation)
+    and result.goal == goal
+
+  unavoidable = faults.filter(fault => goal.needs_repair_of(fault, rules, situation))
   Search { rules, situation, goal, faults, unavoidable }
 }
 
 fn Search.is_enough(self, repaired: Set<Text>) -> Bool {
-  @goal.is_met_by(judge(@rules, @situation, @situation.history.failed.difference(repaired)))
+  claim every same: SpecSet<Text> {
+    if every name in @faults { same.has(name) == repaired.has(name) } { result == @would_do(same) }
+  }
+
+  left = @situation.history.failed.difference(repaired)
+  outcome = judge(@rules, @situation, left)
+  prove every same: SpecSet<Text> {
+    if every name in @faults { same.has(name) == repaired.has(name) } {
+      @goal.is_met_by(outcome) == @would_do(same)
+    }
+  } by {
+    verdict.same_faults_have_the_same_best(
+      @rules,
+      @situation,
+      members(left),
+      left_after(@situation, same),
+      outcome,
+    )
+    a_verdict_shows_whether_a_goal_is_met(
+      @goal,
+      @rules,
+      @situation,
+      left_after(@situation, same),
+      outcome,
+    )
+  }
+
+  @goal.is_met_by(outcome)
+}
+
+spec fn Search.would_do(self, repaired: SpecSet<Text>) -> Bool {
+  @goal.is_met_with(@rules, @situation, left_after(@situation, repaired))
 }
 
 // Returns sets of repairs that are enough, with none to spare. Each has the repairs that can't be
@@ -72,16 +145,42 @@ fn Search.ways(self) -> List<List<Text>> {
 
 // Returns a smallest set of repairs that's enough, unless one of `known` is already as small.
 fn Search.smaller_way(self, known: [Repair]) -> List<Text>? {
+  claim if result is some(way) { @would_do(SpecSet.of(way)) }
+  claim every repaired: SpecSet<Text> {
+    if @would_do(repaired) {
+      if result is some(way) {
+        way.size <= repaired.size()
+      } else {
+        has_one_within(known, @goal, repaired.size())
+      }
+    }
+  }
+
   others = @faults.filter(fault => not @unavoidable.has(fault))
-  for more in 0..=others.size {
+  proof each_way_is_among_the_sets(self, others)
+  for more in 0..others.size + 1 {
+    invariant every repaired: SpecSet<Text> {
+      if @would_do(repaired) { among(others, repaired).size >= more }
+    }
+
     size = @unavoidable.size + more
     if known.any(repair => repair.components.size <= size and @goal.is_met_by(repair.verdict)) {
       return none
     }
 
-    for extra in sets_of(others, more) {
+    sets = sets_of(others, more)
+    proof fault_sets.each_set_is_made_once(others, more)
+    for at, extra in sets {
+      invariant every repaired: SpecSet<Text> {
+        if @would_do(repaired) { not sets[..at].has(among(others, repaired)) }
+      }
+
       way = @unavoidable + extra
-      if @is_enough(Set.of(way)) { return way.sorted() }
+      if @is_enough(Set.of(way)) {
+        prove every name: Text { SpecSet.of(way.sorted()).has(name) == way.has(name) }
+        prove @would_do(SpecSet.of(way.sorted()))
+        return way.sorted()
+      }
     }
   }
 
@@ -119,39 +218,101 @@ fn repair_of(rules: Tables, situation: Situation, components: List<Text>) -> Rep
   Repair { components, verdict: outcome, required_conditions: required }
 }
 
+// Whether some suggestion meets the goal with no more than `size` repairs.
+spec fn has_one_within(repairs: [Repair], goal: Goal, size: Int) -> Bool {
+  any repair in repairs {
+    repair.components.size <= size and goal.is_met_by(repair.verdict)
+  }
+}
+
+// Whether no set of repairs that meets the goal is smaller than all the suggestions that do.
+spec fn Search.has_a_smallest_in(self, repairs: [Repair]) -> Bool {
+  every repaired: SpecSet<Text> {
+    if @would_do(repaired) { has_one_within(repairs, @goal, repaired.size()) }
+  }
+}
+
+fn Search.add_a_smallest(self, edit repairs: List<Repair>) {
+  claim @has_a_smallest_in(repairs)
+  claim (old repairs).is_prefix_of(repairs)
+  claim every repair in repairs[old repairs.size..] { is_right(@rules, @situation, repair) }
+
+  way = @smaller_way(repairs) else return
+  repair = repair_of(@rules, @situation, way)
+  proof a_verdict_shows_whether_a_goal_is_met(
+    @goal,
+    @rules,
+    @situation,
+    left_after(@situation, SpecSet.of(way)),
+    repair.verdict,
+  )
+  repairs.push(repair)
+}
+
+// Whether the first suggestion is no larger than any set of repairs that improves the verdict, and
+// one that gives unrestricted is no larger than any other set that does.
+pub spec fn are_smallest(rules: Tables, situation: Situation, repairs: [Repair]) -> Bool {
+  opaque
+
+  every present: Verdict {
+    every repaired: SpecSet<Text> {
+      every outcome: Verdict {
+        if is_best(rules, situation, members(situation.history.failed), present)
+            and is_best(rules, situation, left_after(situation, repaired), outcome)
+            and not is_no_better(outcome, present) {
+          repairs.size > 0
+            and repairs[0].components.size <= repaired.size()
+            and if outcome is :unrestricted {
+              any repair in repairs {
+                repair.verdict is :unrestricted and repair.components.size <= repaired.size()
+              }
+            }
+        }
+      }
+    }
+  }
+}
+
 // Returns ways to get any better verdict, and ways to get to unrestricted. They include every
 // single repair that helps and, unless there are too many faults, a smallest way to each. The
 // smallest come first, and among those a better verdict does.
 pub fn suggest_repairs(rules: Tables, situation: Situation) -> List<Repair> {
   claim every repair in result { is_right(rules, situation, repair) }
+  claim if situation.history.failed.size <= 12 { are_smallest(rules, situation, result) }
 
   present = judge(rules, situation, situation.history.failed)
-  if present is :unrestricted { return [] }
+  if present is :unrestricted {
+    proof nothing_beats_unrestricted(rules, situation)
+    return []
+  }
 
   faults = situation.history.failed.keys().sorted()
+  prove every name: Text { faults.has(name) == situation.history.failed.has(name) }
+  spec before = present
   to_better = Search(rules, situation, faults, :better_than(present))
   to_unrestricted = Search(rules, situation, faults, :unrestricted)
   ways = Set.of(to_better.ways() + to_unrestricted.ways()).keys()
   var repairs = ways.map(components => repair_of(rules, situation, components))
   if faults.size <= max_faults_for_smallest {
     // Unrestricted is looked for first, since the same set may be a smallest way to do better.
-    if to_unrestricted.smaller_way(repairs) is some(way) {
-      repairs.push(repair_of(rules, situation, way))
-    }
-
-    if to_better.smaller_way(repairs) is some(way) {
-      repairs.push(repair_of(rules, situation, way))
-    }
+    to_unrestricted.add_a_smallest(edit repairs)
+    to_better.add_a_smallest(edit repairs)
+    prove to_unrestricted.has_a_smallest_in(repairs)
   }
 
-  repairs.sort_with((a, b) => a.goes_before(b))
-  repairs
-}
-
-fn Repair.goes_before(self, other: Repair) -> Bool {
-  if @components.size != other.components.size { return @components.size < other.components.size }
+  spec unsorted = repairs
 
   // A sort can't go by `is_better_than`, which leaves some pairs unordered. This order agrees with
   // it, since a better verdict has the greater choice where the two first differ.
-  @verdict.choices() > other.verdict.choices()
+  repairs.sort_with((a, b) => a.verdict.choices() > b.verdict.choices())
+  repairs.sort_by(repair => repair.components.size)
+  prove every repair in unsorted {
+    repairs.has(repair) and repairs[0].components.size <= repair.components.size
+  }
+
+  prove if faults.size <= max_faults_for_smallest { are_smallest(rules, situation, repairs) } by {
+    the_smallest_are_suggested(rules, situation, before, unsorted, repairs)
+  }
+
+  repairs
 }

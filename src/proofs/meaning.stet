@@ -166,6 +166,24 @@ proof fn a_verdict_stands_while_its_choices_do(
   }
 }
 
+// Carries what's proved of `suggest_repairs` over to the case.
+pub proof fn a_case_has_the_same_smallest_repairs(
+  rules: Tables,
+  case: Case,
+  situation: Situation,
+  present: Verdict,
+) {
+  require describes(rules, case, situation)
+  require verdict.is_best(rules, situation, members(situation.history.failed), present)
+  claim every suggested: List<Repair> {
+    if repairs.are_smallest(rules, situation, suggested) {
+      suggests_the_smallest(rules, case, present, suggested)
+    }
+  }
+
+  a_situation_is_judged_as_its_case(rules, case, situation)
+}
+
 pub proof fn open_faults_may_be_carried(rules: Tables, case: Case, outcome: Verdict) {
   require is_valid(rules, case)
   claim if is_verdict(rules, case, outcome) {
