@@ -4,8 +4,7 @@ part proofs/history
 import json { Json }
 import ./clocks { Clocks, are_well_formed, clock_start, clocks_after, held_after, nothing_is_held }
 import ./engine {
-  Engine, Item, has_role, members, more_faults_put_more_out, same_faults_put_same_out,
-  nothing_is_out_without_faults, out_with,
+  Engine, Item, has_role, members, more_faults_put_more_out, same_faults_put_same_out, out_with,
 }
 import ./hours { Count, Hours }
 
@@ -230,6 +229,10 @@ fn History.lost_at(self, item: Item, out: Set<Text>) -> Reading? {
 // so one pass takes a clock along any chain.
 fn History.pass_on_clocks(edit self, engine: Engine) {
   claim identical(self, History { ..old self, clocks: @clocks })
+  claim every name: Text {
+    @last_worked(name).is_no_later_than((old self).last_worked(name))
+  }
+
   claim @all_clocks().start_as(
     (old self).all_clocks().passed_on(engine.items, out_with(engine.items, members(@failed)))
   )

@@ -36,24 +36,13 @@ pub fn deciding_faults(rules: Tables, situation: Situation) -> List<Text> {
   pared_down(failed.keys().sorted(), faults => judge(rules, situation, faults) == present)
 }
 
+// What a set of repairs is meant to give.
 type Goal = better_than(Verdict) | unrestricted
 
 fn Goal.is_met_by(self, outcome: Verdict) -> Bool {
   match self {
     :better_than(present) => outcome.is_better_than(present)
     :unrestricted => outcome is :unrestricted
-  }
-}
-
-// Whether the tables permit enough to meet the goal, with just these faults left.
-spec fn Goal.is_met_with(self, rules: Tables, situation: Situation, left: SpecSet<Text>) -> Bool {
-  opaque
-
-  match self {
-    :better_than(present) => any wanted: Remaining {
-      permits(rules, situation, left, wanted) and not is_within_one(wanted, granted(present))
-    }
-    :unrestricted => permits(rules, situation, left, no_limits)
   }
 }
 
@@ -129,10 +118,6 @@ fn Search.is_enough(self, repaired: Set<Text>) -> Bool {
   @goal.is_met_by(outcome)
 }
 
-spec fn Search.would_do(self, repaired: SpecSet<Text>) -> Bool {
-  @goal.is_met_with(@rules, @situation, left_after(@situation, repaired))
-}
-
 // Returns sets of repairs that are enough, with none to spare. Each has the repairs that can't be
 // avoided. If one more is enough, every such choice is given, and otherwise one larger set is.
 fn Search.ways(self) -> List<List<Text>> {
@@ -178,7 +163,6 @@ fn Search.smaller_way(self, known: [Repair]) -> List<Text>? {
       way = @unavoidable + extra
       if @is_enough(Set.of(way)) {
         prove every name: Text { SpecSet.of(way.sorted()).has(name) == way.has(name) }
-        prove @would_do(SpecSet.of(way.sorted()))
         return way.sorted()
       }
     }
@@ -218,20 +202,7 @@ fn repair_of(rules: Tables, situation: Situation, components: List<Text>) -> Rep
   Repair { components, verdict: outcome, required_conditions: required }
 }
 
-// Whether some suggestion meets the goal with no more than `size` repairs.
-spec fn has_one_within(repairs: [Repair], goal: Goal, size: Int) -> Bool {
-  any repair in repairs {
-    repair.components.size <= size and goal.is_met_by(repair.verdict)
-  }
-}
-
-// Whether no set of repairs that meets the goal is smaller than all the suggestions that do.
-spec fn Search.has_a_smallest_in(self, repairs: [Repair]) -> Bool {
-  every repaired: SpecSet<Text> {
-    if @would_do(repaired) { has_one_within(repairs, @goal, repaired.size()) }
-  }
-}
-
+// Adds a smallest set that meets the goal, if the suggestions lack one.
 fn Search.add_a_smallest(self, edit repairs: List<Repair>) {
   claim @has_a_smallest_in(repairs)
   claim (old repairs).is_prefix_of(repairs)
@@ -287,7 +258,6 @@ pub fn suggest_repairs(rules: Tables, situation: Situation) -> List<Repair> {
   }
 
   faults = situation.history.failed.keys().sorted()
-  prove every name: Text { faults.has(name) == situation.history.failed.has(name) }
   spec before = present
   to_better = Search(rules, situation, faults, :better_than(present))
   to_unrestricted = Search(rules, situation, faults, :unrestricted)

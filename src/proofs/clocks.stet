@@ -6,14 +6,11 @@ proof fn a_rank_is_a_count(counts: [Count], rank: Int, limit: Int) {
     == (counts.count(each => each <= limit) > rank)
 
   sorted = counts.sorted()
-  prove sorted.count(each => each <= limit) == counts.count(each => each <= limit)
   if rank < counts.size {
     if sorted[rank] <= limit {
-      count_join(sorted[..rank + 1], sorted[rank + 1..], each => each <= limit)
       prove sorted[..rank + 1].count(each => each <= limit) == rank + 1
     } else {
       count_join(sorted[..rank], sorted[rank..], each => each <= limit)
-      prove sorted[rank..].count(each => each <= limit) == 0
     }
   }
 }
@@ -66,7 +63,6 @@ pub proof fn older_outages_pass_on_older_clocks(
     if other.lost_at(last, fewer) is some(began) {
       older_outages_lose_no_less(last, minutes_of(began), one, more, other, fewer)
       older_outages_lose_no_less(last, flights_of(began), one, more, other, fewer)
-      prove one.lost_at(last, more) is some(sooner) and sooner.is_no_later_than(began)
     }
   }
 }
@@ -101,16 +97,6 @@ proof fn one_pass_times_all_from_causes(items: [Item], clocks: Clocks, out: Spec
   if items.last() is some(last) {
     earlier = items[..items.size - 1]
     one_pass_times_all_from_causes(earlier, clocks, out)
-    (before, after) = (clocks.passed_on(earlier, out), clocks.passed_on(items, out))
-    prove every name: Text { name == last.name or after.start(name) == before.start(name) }
-    prove every item in items {
-      every mark: Mark {
-        if after.is_lost_by(item, out, mark) { before.is_lost_by(item, out, mark) }
-      }
-    } by {
-      prove not item.inputs.has(last.name)
-      older_outages_lose_no_less(item, mark, before, out, after, out)
-    }
   }
 }
 
@@ -125,7 +111,6 @@ proof fn a_second_pass_changes_nothing(items: [Item], clocks: Clocks, out: SpecS
     if before.lost_at(last, out) is some(began) {
       older_outages_lose_no_less(last, minutes_of(began), clocks, out, before, out)
       older_outages_lose_no_less(last, flights_of(began), clocks, out, before, out)
-      prove clocks.start(last.name).is_no_later_than(began)
     }
   }
 }
@@ -180,7 +165,6 @@ pub proof fn no_clock_starts_after_now(items: [Item], events: [Event], now: Read
 
   if events.last() is some(last) {
     no_clock_starts_after_now(items, events[..events.size - 1], reading_of(last))
-    the_last_step(items, events, now)
   }
 }
 
@@ -193,14 +177,6 @@ proof fn fewer_outages_are_timed_too(
 ) {
   require clocks.are_timed_from_causes(items, more), more.has_all(fewer), same.start_as(clocks)
   claim same.are_timed_from_causes(items, fewer)
-
-  prove every item in items {
-    every mark: Mark {
-      if same.is_lost_by(item, fewer, mark) { is_by(same.start(item.name), mark) }
-    }
-  } by {
-    older_outages_lose_no_less(item, mark, clocks, more, same, fewer)
-  }
 }
 
 // After a run, everything is timed from its causes, whichever of them go out next, so long as none
@@ -227,18 +203,6 @@ proof fn a_run_leaves_all_timed(
   claim after.are_timed_from_causes(items, next)
 
   what_lacks_inputs_is_out(items, faults)
-  prove every item in items {
-    every mark: Mark {
-      if after.is_lost_by(item, next, mark) { is_by(after.start(item.name), mark) }
-    }
-  } by {
-    if not is_by(after.now, mark) {
-      older_outages_lose_no_less(item, mark, before, out, after, next)
-      prove item.inputs.count(input => out.has(input) and is_by(before.start(input), mark))
-        <= item.inputs.count(input => out.has(input))
-      prove out.has(item.name)
-    }
-  }
 }
 
 // Nothing that's out has a later clock than it gets from what puts it out. While no position is
@@ -256,8 +220,7 @@ pub proof fn all_are_timed_from_causes(
   after = clocks_after(items, events, now)
   if events.last() is some(last) {
     earlier = events[..events.size - 1]
-    before = clocks_after(items, earlier, reading_of(last))
-    swapped = before.swapped(faults_after(earlier), last)
+    swapped = clocks_after(items, earlier, reading_of(last)).swapped(faults_after(earlier), last)
     all_out = out_after(items, events)
     passed = swapped.passed_on(items, all_out)
     one_pass_times_all_from_causes(items, swapped, all_out)
@@ -268,29 +231,11 @@ pub proof fn all_are_timed_from_causes(
     } else if all_out.has_all(out) {
       fewer_outages_are_timed_too(items, passed, all_out, after, out)
     } else {
-      nothing_held_means_nothing_moved(events)
       all_are_timed_from_causes(items, earlier, now, all_out)
       an_event_that_moves_no_fault(items, events)
       all_are_timed_from_causes(items, earlier, now, out)
-      fewer_outages_are_timed_too(items, before, out, after, out)
-    }
-  } else {
-    prove every item in items {
-      every mark: Mark {
-        if after.is_lost_by(item, out, mark) { is_by(now, mark) }
-      }
     }
   }
-}
-
-proof fn nothing_held_means_nothing_moved(events: [Event]) {
-  require events.size > 0
-
-  spec then = reading_of(events[events.size - 1])
-
-  require nothing_is_held(events, then)
-
-  claim nothing_is_held(events[..events.size - 1], then) and not moves_a_fault(events)
 }
 
 proof fn an_event_that_moves_no_fault(items: [Item], events: [Event]) {
@@ -305,14 +250,6 @@ proof fn an_event_that_moves_no_fault(items: [Item], events: [Event]) {
   claim clocks_after(items, events, reading_of(last)).start_as(before)
 
   swapped = before.swapped(faults_after(earlier), last)
-  prove swapped.start_as(before)
-  fewer_outages_are_timed_too(
-    items,
-    before,
-    out_after(items, events),
-    swapped,
-    out_after(items, events),
-  )
   a_second_pass_changes_nothing(items, swapped, out_after(items, events))
 }
 
@@ -330,9 +267,7 @@ pub proof fn most_events_move_no_clock(items: [Item], events: [Event], now: Read
     clock_start(items, events, then, name) == clock_start(items, earlier, then, name)
   }
 
-  if nothing_is_held(events, then) {
-    nothing_held_means_nothing_moved(events)
-  } else {
+  if not nothing_is_held(events, then) {
     more_faults_put_more_out(items, faults_after(events), faults_after(earlier))
   }
 
@@ -359,7 +294,6 @@ pub proof fn a_worse_history_stays_worse(
 
   last = worse[worse.size - 1]
   (earlier, other) = (worse[..worse.size - 1], better[..better.size - 1])
-  prove faults_after(worse).has_all(faults_after(better))
   prove held_after(worse, now).has_all(held_after(better, now))
   more_faults_put_more_out(items, faults_after(better), faults_after(worse))
   (older, newer) = (clocks_after(items, earlier, then), clocks_after(items, other, then))
@@ -368,7 +302,6 @@ pub proof fn a_worse_history_stays_worse(
       and newer.start(name) == clock_start(items, other, then, name)
   }
 
-  prove older.are_no_later_than(newer)
   older_outages_pass_on_older_clocks(
     items,
     older.swapped(faults_after(earlier), last),

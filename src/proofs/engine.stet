@@ -44,11 +44,5 @@ pub proof fn what_lacks_inputs_is_out(items: [Item], failed: SpecSet<Text>) {
   if items.last() is some(last) {
     earlier = items[..items.size - 1]
     what_lacks_inputs_is_out(earlier, failed)
-    before = out_with(earlier, failed)
-    prove every item in items {
-      item.inputs.count(input => out.has(input)) == item.inputs.count(input => before.has(input))
-    } by {
-      prove not item.inputs.has(last.name)
-    }
   }
 }

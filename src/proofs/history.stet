@@ -69,8 +69,6 @@ proof fn an_event_is_followed(
     }
 
     swapped = ran.swapped(faults_after(earlier), event)
-    prove moved.start_as(swapped)
-    same_faults_put_same_out(items, members(after.failed), faults_after(events))
     clocks.same_outages_pass_on_the_same(
       items,
       moved,
@@ -78,9 +76,6 @@ proof fn an_event_is_followed(
       swapped,
       out_after(items, events),
     )
-    prove every name: Text {
-      after.last_worked(name) == clock_start(items, events, after.now, name)
-    }
   }
 }
 
@@ -158,9 +153,6 @@ pub proof fn a_clock_starts_where_the_outage_began(
   clocks.the_last_step(items, events, now)
   if at < last {
     a_clock_starts_where_the_outage_began(items, earlier, then, name, at)
-    prove every later in at..last {
-      follows_a_swap(events, later) == follows_a_swap(earlier, later)
-    }
   } else {
     clocks.no_clock_starts_after_now(items, earlier, then)
     if at > 0 { clocks.the_last_step(items, earlier, then) }
@@ -201,9 +193,6 @@ pub proof fn later_faults_never_restart_a_clock(
       then,
     )
     more_faults_put_more_out(items, faults_after(events[..last]), faults_after(events))
-    prove every at in count..last {
-      follows_a_swap(events, at) == follows_a_swap(events[..last], at)
-    }
 
     if not follows_a_swap(events, last) { clocks.most_events_move_no_clock(items, events, now) }
   } else {
@@ -273,15 +262,12 @@ pub proof fn one_more_fault_delays_no_clock(items: [Item], events: [Event], now:
   (earlier, then) = (events[..last], reading_of(events[last]))
   if at < last {
     one_more_fault_delays_no_clock(items, earlier, then, at)
-    prove events.without(at)[..last - 1] == earlier.without(at)
     clocks.a_worse_history_stays_worse(items, events, events.without(at), now)
   } else {
-    prove events.without(at) == earlier
     clocks.the_last_step(items, events, now)
     clocks.no_clock_starts_after_now(items, events, now)
     clocks.running_on(items, earlier, then, now)
     more_faults_put_more_out(items, faults_after(earlier), faults_after(events))
-    prove held_after(events, now).has_all(held_after(earlier, now))
   }
 }
 
@@ -359,13 +345,9 @@ pub proof fn swapping_sound_parts_moves_nothing(
   (earlier, then) = (events[..last], reading_of(events[last]))
   if at < last {
     swapping_sound_parts_moves_nothing(items, earlier, then, at)
-    prove events.without(at)[..last - 1] == earlier.without(at)
-    prove is_possible(items, events.without(at), now)
     clocks.a_worse_history_stays_worse(items, events, events.without(at), now)
     clocks.a_worse_history_stays_worse(items, events.without(at), events, now)
   } else {
-    prove events.without(at) == earlier
-    prove faults_after(events) == faults_after(earlier)
     clocks.most_events_move_no_clock(items, events, now)
     clocks.the_last_step(items, events, now)
     clocks.running_on(items, earlier, then, now)
@@ -398,7 +380,6 @@ pub proof fn a_position_keeps_its_clock_after_a_swap(
   claim if now.flights == events[at].flights { held_after(events, now).has(position) }
 
   last = events.size - 1
-  prove now.flights == events[at].flights or not ran_with(items, events, now, position, events.size)
   clocks.the_last_step(items, events, now)
   if at < last {
     a_position_keeps_its_clock_after_a_swap(
@@ -443,7 +424,6 @@ pub proof fn no_clock_starts_after_its_own(items: [Item], events: [Event], now: 
     no_clock_starts_after_its_own(items, events[..events.size - 1], reading_of(last))
     clocks.the_last_step(items, events, now)
     clocks.no_clock_starts_after_now(items, events, now)
-    prove every name: Text { moved_by(last, moved_by(last, name)) == name }
     if every event in events { event.event is not :swap } {
       clocks.most_events_move_no_clock(items, events, now)
     }

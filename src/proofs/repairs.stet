@@ -1,5 +1,35 @@
 part of repairs
 
+// Whether the tables permit enough to meet the goal, with just these faults left.
+spec fn Goal.is_met_with(self, rules: Tables, situation: Situation, left: SpecSet<Text>) -> Bool {
+  opaque
+
+  match self {
+    :better_than(present) => any wanted: Remaining {
+      permits(rules, situation, left, wanted) and not is_within_one(wanted, granted(present))
+    }
+    :unrestricted => permits(rules, situation, left, no_limits)
+  }
+}
+
+spec fn Search.would_do(self, repaired: SpecSet<Text>) -> Bool {
+  @goal.is_met_with(@rules, @situation, left_after(@situation, repaired))
+}
+
+// Whether some suggestion meets the goal with no more than `size` repairs.
+spec fn has_one_within(repairs: [Repair], goal: Goal, size: Int) -> Bool {
+  any repair in repairs {
+    repair.components.size <= size and goal.is_met_by(repair.verdict)
+  }
+}
+
+// Whether no set of repairs that meets the goal is smaller than all the suggestions that do.
+spec fn Search.has_a_smallest_in(self, repairs: [Repair]) -> Bool {
+  every repaired: SpecSet<Text> {
+    if @would_do(repaired) { has_one_within(repairs, @goal, repaired.size()) }
+  }
+}
+
 // A goal of doing better is measured against the engine's present verdict.
 spec fn is_goal_for(goal: Goal, rules: Tables, situation: Situation) -> Bool {
   if goal is :better_than(present) {
@@ -105,12 +135,6 @@ proof fn a_set_has_room_for(names: [Text], set: SpecSet<Text>) {
 proof fn nothing_beats_unrestricted(rules: Tables, situation: Situation) {
   require is_best(rules, situation, members(situation.history.failed), :unrestricted)
   claim are_smallest(rules, situation, [])
-
-  prove every present: Verdict {
-    if is_best(rules, situation, members(situation.history.failed), present) {
-      is_within_one(no_limits, granted(present))
-    }
-  }
 }
 
 proof fn the_smallest_are_suggested(
@@ -143,24 +167,5 @@ proof fn the_smallest_are_suggested(
     if is_best(rules, situation, failed, other) { other == present }
   } by {
     verdict.no_other_verdict_grants_the_same(present)
-  }
-
-  prove every repaired: SpecSet<Text> {
-    every outcome: Verdict {
-      if is_best(rules, situation, left_after(situation, repaired), outcome)
-          and not is_no_better(outcome, present) {
-        has_one_within(found, :better_than(present), repaired.size())
-          and if outcome is :unrestricted { has_one_within(found, :unrestricted, repaired.size()) }
-      }
-    }
-  } by {
-    prove Goal.better_than(present).is_met_with(rules, situation, left_after(situation, repaired))
-    a_verdict_shows_whether_a_goal_is_met(
-      :unrestricted,
-      rules,
-      situation,
-      left_after(situation, repaired),
-      outcome,
-    )
   }
 }
