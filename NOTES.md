@@ -17,13 +17,14 @@
 11. With the same conditions met, no history is given more than any listed set within its unrepaired faults.
 12. A swap never changes how many faults an engine has.
 13. Swapping two components of which neither has failed changes no answer.
-14. A swap never restarts a clock. A moved fault keeps the one that it had, unless its new position was already out on an earlier one.
+14. A swap never restarts a clock. A moved fault keeps the one that it had, unless its new position was already on an earlier one.
 15. With 12 faults or fewer, no smaller set of repairs than the first one suggested gives a better verdict.
 16. Whatever was swapped, nothing that's out has a later clock than it gets from what puts it out.
 17. Passing clocks on, and keeping them after a swap, never give a history more time than it would have without those two rules. They don't change the verdict of one with no swap.
 
 ## Other rules
 - Among repairs of one size, two verdicts of which neither is better are ordered by the first choice in which they differ, with the most minutes first, and then the most flights.
+- With 12 faults or fewer, a smallest set of repairs is added to the other suggestions only if none of them is as small. If several sets would do, just one is added.
 - Faults that are listed singly may be carried together while their backups work. To restrict or forbid a pair, list it.
 - A combination never excuses a fault that has no allowance of its own. It only ever adds a restriction.
 - Entries apply to a sound component that has lost its supply or channel, and its clock runs from when it stopped working, unless a swap has brought it an earlier one. But it needs no entry of its own, as a failed one does.

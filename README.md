@@ -60,7 +60,7 @@ A **swap** says that the parts in two positions changed places at that reading:
   combinations of its new position, and puts out whatever needs that. The report and any later event
   name it by its new position.
 - **A swap never restarts a fault's clock.** A moved fault keeps the one that it had, and its new
-  position's limits are counted from there, for combinations too. If that position was already out on
+  position's limits are counted from there, for combinations too. If that position was already on
   an earlier clock, the earlier one counts. So if `t2_a` fails at 1000:00 and is swapped with `t2_b` at
   1400:00, 100 of T2-B's 500 hours are left.
 - **Whatever is out takes an earlier clock from what puts it out,** along any chain, in minutes and
@@ -152,7 +152,8 @@ fn forbidden_cases(tables_json: [u8], cases_json: [u8]) -> List<Text> {
 
 ## What's proved
 These hold for all tables and cases, whether the command or the library judges them.
-[src/meaning.stet](src/meaning.stet) says what the right verdict is, from the tables and the case alone.
+[src/meaning.stet](src/meaning.stet) says what the right verdict is, from the tables and the case alone,
+and [src/clocks.stet](src/clocks.stet) where each clock starts.
 
 Of the tables and the case:
 - **The tables that are applied are the ones that were drafted.** No component, function, condition or
@@ -179,10 +180,20 @@ Of the verdict:
 - **One more fault never adds a choice that wasn't already permitted,** wherever it's put in the history.
 - **A suggested repair gives just the verdict that it promises,** once it's entered in the history at
   the present reading. It never takes away anything that was permitted.
+- **With 12 faults or fewer, no smaller set of repairs than the first one suggested gives a better
+  verdict.** If a set would give unrestricted, one that does, and is no larger, is suggested.
+- **An allowance that's refused with some time left would cover a flight of just that length.** One
+  that's refused for having no flights left would cover none.
 
 Of the clocks:
 - **A component's or function's clock starts when it goes out,** and no later fault restarts it. It
-  starts earlier only if a swap brings in an older fault.
+  starts earlier only if some failed part was swapped during that outage, or before it with no flight
+  between.
+- **Nothing that's out has a later clock than it gets from what puts it out,** whatever was swapped, in
+  minutes or in flights.
+- **The position that a failed part leaves gets no later clock** until the count of flights goes up, or
+  after that for as long as it stays out.
+- **Those two rules never make a clock start later,** and change none in a history with no swap.
 - **A swap moves each fault with its part.** It never restarts that fault's clock, or changes how many
   faults there are.
 - **Swapping two parts of which neither has failed changes no verdict,** no clock, and nothing about
@@ -209,14 +220,16 @@ with none left out, which is checked whenever tables are loaded.
 ## What's only tested
 On 9,000 random sets of tables and histories, a third of them drawn with swaps, against a model that
 flies a minute at a time:
-- what's said under "The answer" of the deciding combination and of which repairs are suggested
+- what's said under "The answer" of the deciding combination, and the rest of what's said there of which
+  repairs are suggested
 - that each suggested repair improves the verdict, and the order in which they're given
 - that each verdict's line in the report names the conditions that it requires
 - which entries are reported, and the time left or the reason given for each allowance.
 
 The model also checks the verdicts, their conditions and the losses, in case a claim says the wrong
 thing. The histories with swaps also check that the whole assessment is the same whichever component a
-swap names first, and without a swap of two that haven't failed.
+swap names first, and without a swap of two that haven't failed. The repairs are also checked on 450 more
+tables, with 4 to 12 faults that are each other's backups.
 
 On 1,500 random surveys, against the same model:
 - that a survey lists every single fault, and no larger set whose verdict is already told, and their
@@ -232,9 +245,11 @@ By examples:
 - the command's exit codes, and that it prints no verdicts if any case is mistaken.
 
 test/large.py runs 2,000 sensors with 300 faults and 1,000 conditions, a history of 20,000 events and
-one of as many swaps, a batch of 4,950 cases and a verdict with 101 choices, each in well under a
-second. Hundreds of choices take longer: 300 faults that leave 301 choices, and as many repairs, take 2
-to 3 seconds.
+one of as many swaps, a swap at the end of a chain of 100,000 needs, a batch of 4,950 cases, a search for
+the fewest of 12 repairs and a verdict with 101 choices, each in well under a second.
+Hundreds of choices take longer: 300 faults that leave 301 choices, and as many repairs, take 2 to 3
+seconds. Each event between a swap and the next flight takes a pass over the tables, so 200,000 swaps
+among 2,000 sensors take about 5 seconds.
 
 test/survey.py surveys 150 sensors in sets of up to 3, which is 562,625 sets and takes about 5 seconds.
 The time grows with the number of sets times the size of the tables. At the limit, 310 sensors in sets

@@ -97,3 +97,17 @@ report = judge(tables, [{**case(history, 300), "conditions": tables["conditions"
 required = tables["conditions"][:300]
 assert report[0] == f"case: TIME LIMITED, 4700:00 hours left (requires {', '.join(required)})"
 assert f"  repair a0: TIME LIMITED, 4701:00 hours left (requires {', '.join(required[1:])})" in report
+
+# 12 faults in six lost pairs, where no set of five repairs or fewer helps, and each has to be tried.
+history = [event("fault", f"{side}{i}", i) for i in range(6) for side in "ab"]
+report = judge(paired_sensors(1000), [case(history, 6)])
+assert [line.count("+") + 1 for line in report if line.startswith("  repair")] == [6, 12]
+
+# A swapped fault's clock passes down the whole chain of 100,000 dependencies.
+entries = [
+    {"combination": [name], "allowances": [{"name": name, "backups": [], "hours": hours}]}
+    for name, hours in [("c100000", "500"), ("c0", "50")]
+]
+tables = {"components": [*chain, {"name": "spare"}], "entries": entries}
+history = [event("fault", "spare", 0), {**event("swap", "spare", 49), "with": "c100000"}]
+assert judge(tables, [case(history, 49)])[0] == "case: TIME LIMITED, 1:00 hours left"
