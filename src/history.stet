@@ -347,6 +347,12 @@ pub fn History.record(edit self, engine: Engine, event: Event) {
   // after every event would slow down long histories.
   if not @held.is_empty() { @pass_on_clocks(engine) }
 
+  // These two steps keep the search for the proof short.
+  prove every each: Text { @last_worked(each).is_no_later_than(ran.last_worked(each)) }
+  prove if @held.is_empty() {
+    every each: Text { @last_worked(each) == ran.last_worked(each) }
+  }
+
   prove every events: List<Event> {
     if events.last() == event and ran.follows(engine.items, events[..events.size - 1]) {
       @follows(engine.items, events)

@@ -256,7 +256,12 @@ proof fn earlier_part_is_possible(items: [Item], events: [Event], now: Reading, 
 pub proof fn one_more_fault_delays_no_clock(items: [Item], events: [Event], now: Reading, at: Int) {
   require are_well_formed(items), is_possible(items, events, now)
   require 0 <= at < events.size, events[at].event is :fault
-  claim clocks.is_no_better(items, events, events.without(at), now)
+  claim faults_after(events).has_all(faults_after(events.without(at)))
+  claim held_after(events, now).has_all(held_after(events.without(at), now))
+  claim every name: Text {
+    clock_start(items, events, now, name)
+      .is_no_later_than(clock_start(items, events.without(at), now, name))
+  }
 
   last = events.size - 1
   (earlier, then) = (events[..last], reading_of(events[last]))
