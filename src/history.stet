@@ -268,6 +268,63 @@ fn check_component(engine: Engine, name: Str) {
   if engine.role(name) != :component { fail HistoryError.not_a_component(name) }
 }
 
+// Applies an event that has been checked, once the engine has run up to its reading.
+fn History.apply(edit self, engine: Engine, event: Event) {
+  proved require has_right_names(engine.items, event) and @now == reading_of(event)
+  proved require event.event is not :repair or @failed.has(event.component)
+  claim @now == old @now
+  claim every position: Text {
+    @failed.has(position)
+      == if position == event.component and event.event is not :swap {
+        event.event is :fault
+      } else {
+        (old @failed).has(moved_by(event, position))
+      }
+  }
+
+  claim every name: Text {
+    @last_worked(name).is_no_later_than((old self).last_worked(name))
+  }
+
+  claim every name: Text {
+    not @held.is_empty() or @last_worked(name) == (old self).last_worked(name)
+  }
+
+  claim every events: List<Event> {
+    if events.last() == event and (old self).follows(engine.items, events[..events.size - 1]) {
+      @follows(engine.items, events)
+    }
+  }
+
+  spec before = self
+  match event.event {
+    :fault => @failed.add(event.component)
+    :repair => @failed.swap_remove(event.component)
+    :swap =>
+      @swap_parts(event.component, event.with else panic("a swap has been checked for its `with`"))
+  }
+
+  spec moved = @all_clocks()
+  prove moved.start_as(before.all_clocks().swapped(members(before.failed), event))
+  prove every position: Text {
+    @held.has(position)
+      == (before.held.has(position)
+        or (before.failed.has(position) and moved_by(event, position) != position))
+  }
+
+  // Only a swap can leave a clock later than its cause's, and only until the next flight. Looking
+  // after every event would slow down long histories.
+  if not @held.is_empty() { @pass_on_clocks(engine) }
+
+  prove every events: List<Event> {
+    if events.last() == event and before.follows(engine.items, events[..events.size - 1]) {
+      @follows(engine.items, events)
+    }
+  } by {
+    an_event_is_followed(engine.items, events, before, moved, self)
+  }
+}
+
 // A fault that is already known may be reported again, and that changes nothing.
 pub fn History.record(edit self, engine: Engine, event: Event) {
   claim succeeds
@@ -328,38 +385,7 @@ pub fn History.record(edit self, engine: Engine, event: Event) {
   if event.event is :repair and not @failed.has(name) { fail HistoryError.nothing_to_repair(name) }
 
   @run_to(engine, Reading { hours: event.hours, flights: event.flights })
-  spec ran = self
-  match event.event {
-    :fault => @failed.add(name)
-    :repair => @failed.swap_remove(name)
-    :swap => @swap_parts(name, event.with else panic("a swap has been checked for its `with`"))
-  }
-
-  spec moved = @all_clocks()
-  prove moved.start_as(ran.all_clocks().swapped(members(ran.failed), event))
-  prove every position: Text {
-    @held.has(position)
-      == (ran.held.has(position)
-        or (ran.failed.has(position) and moved_by(event, position) != position))
-  }
-
-  // Only a swap can leave a clock later than its cause's, and only until the next flight. Looking
-  // after every event would slow down long histories.
-  if not @held.is_empty() { @pass_on_clocks(engine) }
-
-  // These two steps keep the search for the proof short.
-  prove every each: Text { @last_worked(each).is_no_later_than(ran.last_worked(each)) }
-  prove if @held.is_empty() {
-    every each: Text { @last_worked(each) == ran.last_worked(each) }
-  }
-
-  prove every events: List<Event> {
-    if events.last() == event and ran.follows(engine.items, events[..events.size - 1]) {
-      @follows(engine.items, events)
-    }
-  } by {
-    an_event_is_followed(engine.items, events, ran, moved, self)
-  }
+  @apply(engine, event)
 }
 
 // The events are possible, and the faults, the held positions and the clocks are the ones they
