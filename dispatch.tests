@@ -1,4 +1,6 @@
-import ./src/sample { example_tables, fault, hours_of, limited, with_null_field, without_field }
+import ./src/helpers {
+  allow, entry, example_tables, fault, hours_of, left, limited, with_null_field, without_field,
+}
 
 fn case_with(faults: List<Text>, conditions: List<Name> = []) -> Case {
   now = Reading { hours: Hours { minutes: 90 }, flights: 1 }
@@ -15,13 +17,13 @@ test "an assessment says what is lost, and why each allowance can't be used" {
     lost_functions: ["burner_pressure", "cross_check"],
     lost_essential_functions: ["burner_pressure"],
     entries: [
-      entry_of("sensor_supply", [("SUPPLY", :refused(:backup_out("p3_a")))]),
-      entry_of("t2_b", [
+      finding_for("sensor_supply", [("SUPPLY", :refused(:backup_out("p3_a")))]),
+      finding_for("t2_b", [
         ("T2-B", usable("498:30")),
         ("T2-B-AIR", :refused(:backup_out("air_data"))),
       ]),
-      entry_of("p3_a", [("P3-A", :refused(:backup_out("p3_b")))]),
-      entry_of("p3_b", [("P3-B", :refused(:backup_out("p3_a")))]),
+      finding_for("p3_a", [("P3-A", :refused(:backup_out("p3_b")))]),
+      finding_for("p3_b", [("P3-B", :refused(:backup_out("p3_a")))]),
     ],
     deciding_faults: ["air_data"],
     repairs: [
@@ -44,20 +46,12 @@ test "an assessment says what is lost, and why each allowance can't be used" {
   }
 }
 
-fn entry_of(name: Text, allowances: List<(Text, Standing)>) -> EntryFinding {
+fn finding_for(name: Text, allowances: List<(Text, Standing)>) -> EntryFinding {
   findings = allowances.map(((each, standing)) => AllowanceFinding { name: each, standing })
   EntryFinding { combination: [name], allowances: findings }
 }
 
-fn usable(time: Str) -> Standing { :usable(limited(time).choices()[0]) }
-
-fn entry_for(name: Name, allowances: List<Allowance>) -> Entry {
-  Entry { combination: [name], allowances }
-}
-
-fn for_hours(name: Name, limit: Str) -> Allowance {
-  Allowance { name, backups: [], hours: hours_of(limit) }
-}
+fn usable(time: Str) -> Standing { :usable(left(hours_of(time).minutes, none)) }
 
 fn case_at(now: Str, flights: Count, events: List<Event>) -> Case {
   Case { name: "case", history: events, now: Reading { hours: hours_of(now), flights } }
@@ -66,10 +60,7 @@ fn case_at(now: Str, flights: Count, events: List<Event>) -> Case {
 test "a deciding fault keeps the clock that another fault started" {
   rules = Tables(Draft {
     components: [Component { name: "supply" }, Component { name: "probe", needs: ["supply"] }],
-    entries: [
-      entry_for("supply", [for_hours("S", "500")]),
-      entry_for("probe", [for_hours("P", "50")]),
-    ],
+    entries: [entry(["supply"], [allow("S", "500")]), entry(["probe"], [allow("P", "50")])],
   })
 
   (supply, probe) = (fault("supply"), fault("probe", "60"))
@@ -82,15 +73,13 @@ test "a deciding fault keeps the clock that another fault started" {
 }
 
 test "a limit in flights and one in hours are both choices, for a case and for a repair" {
-  by_flights = Allowance { name: "F", backups: ["b"], flights: 10 }
-  harmless = Allowance { name: "B", backups: [], unrestricted: true }
+  by_flights = allow("F", flights: 10, backups: ["b"])
   rules = Tables(Draft {
     components: [Component { name: "a" }, Component { name: "b" }],
-    entries: [entry_for("a", [for_hours("H", "500"), by_flights]), entry_for("b", [harmless])],
+    entries: [entry(["a"], [allow("H", "500"), by_flights]), entry(["b"], [allow("B")])],
   })
 
-  one_flight = Remaining { minutes: remaining.unlimited, flights: remaining.exactly(1) }
-  both = Verdict.time_limited([one_flight] + limited("482").choices())
+  both = Verdict.time_limited([left(none, 1), left(482 * 60, none)])
   expect assess(rules, case_at("18", 9, [fault("a")])).verdict == both
 
   found = assess(rules, case_at("18", 9, [fault("a"), fault("b")]))
@@ -186,8 +175,8 @@ fn twin_supplies() -> Tables {
     draft.components.push(Component { name: "probe_{side}", needs: ["supply_{side}"] })
     for (kind, limit) in [("supply", "500"), ("probe", "50")] {
       name: Name = "{kind}_{side}"
-      allowance = Allowance { ..for_hours(name, limit), backups: ["{kind}_{twin}"] }
-      draft.entries.push(entry_for(name, [allowance]))
+      allowance = allow(name, limit, backups: ["{kind}_{twin}"])
+      draft.entries.push(entry([name], [allowance]))
     }
   }
 
@@ -202,7 +191,7 @@ test "swapping a failed supply doesn't renew the limit on a probe that needs it"
   (history, probe) = each((events, "probe_b"), (events + back, "probe_a"))
   found = assess(twin_supplies(), case_at("60", 20, history))
   expect found.verdict == :forbidden
-  expect found.entries.has(entry_of(probe, [(probe, :refused(:too_few_minutes(-600)))]))
+  expect found.entries.has(finding_for(probe, [(probe, :refused(:too_few_minutes(-600)))]))
 }
 
 test "a function is timed from when too few sources were left, and so is what needs it" {
@@ -212,9 +201,8 @@ test "a function is timed from when too few sources were left, and so is what ne
     components: sources.map(name => Component { name })
       + [Component { name: "valve", needs: ["feed"] }],
     functions: [Function { name: "feed", sources: ["a", "b"], at_least, essential: false }],
-    entries: sources.map(name => entry_for(name, [
-      Allowance { name, backups: [], unrestricted: true },
-    ])) + [entry_for("valve", [Allowance { ..for_hours("V", "100"), flights: 40 }])],
+    entries: sources.map(name => entry([name], [allow(name)]))
+      + [entry(["valve"], [allow("V", "100", 40)])],
   })
 
   events = [fault("c"), fault("a", "30", 10), swap_of("c", "b", "60", 20)]

@@ -1,7 +1,7 @@
 // These tests run the real main on a simulated machine.
 import json
 import server/scenarios { CommandResult, run_command, start_command, write_file }
-import ./sample { tables_json }
+import ./helpers { tables_json }
 
 const cases_json: [u8] = embed "../examples/cases.json"
 const example_report: [u8] = embed "../examples/report.txt"

@@ -1,6 +1,4 @@
-fn left(minutes: Int, flights: Int) -> Remaining {
-  Remaining { minutes: exactly(minutes), flights: exactly(flights) }
-}
+import ./helpers { left }
 
 test "no entries set no limits, and an entry with no choice allows nothing" {
   expect shared_choices([]) == [no_limits]

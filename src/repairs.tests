@@ -1,4 +1,4 @@
-import ./sample { example_tables, fault, limited, situation_after }
+import ./helpers { example_tables, fault, limited, situation_after }
 
 fn deciding(faults: List<Text>) -> List<Text> {
   deciding_faults(example_tables(), situation_after(faults.map(name => fault(name))))

@@ -1,16 +1,8 @@
 import /dispatch { AllowanceFinding, Case, Repair, assess }
 import ./engine { Component, Name }
 import ./history { Reading }
-import ./remaining { exactly, unlimited }
-import ./sample { example_tables, fault, hours_of }
+import ./helpers { allow, entry, example_tables, fault, hours_of, left }
 import ./tables { Allowance, Draft, Entry, Tables }
-
-fn left(minutes: Int?, flights: Int?) -> Remaining {
-  Remaining {
-    minutes: minutes.map(count => exactly(count)) else unlimited,
-    flights: flights.map(count => exactly(count)) else unlimited,
-  }
-}
 
 test describe_verdict {
   :unrestricted                   => "UNRESTRICTED"
@@ -67,24 +59,14 @@ test "a limit in flights alone is shown for the case, its allowance and a repair
   ]
 }
 
-fn allow(name: Name, limit: Str?, flights: Int?, backups: List<Name> = []) -> Allowance {
-  hours = limit.map(text => hours_of(text))
-  Allowance { name, backups, hours, flights, unrestricted: hours is none and flights is none }
-}
-
 // A probe may be carried for 500 hours with its spare working, or for 10 flights with no backup.
 fn hours_or_flights() -> List<Allowance> {
-  [allow("H", "500", none, ["spare"]), allow("F", none, 10)]
+  [allow("H", "500", backups: ["spare"]), allow("F", flights: 10)]
 }
 
 fn probe_tables(probe: List<Allowance>, valve: List<Allowance> = []) -> Tables {
-  var entries: List<Entry> = [
-    Entry { combination: ["probe"], allowances: probe },
-    Entry { combination: ["spare"], allowances: [allow("S", none, none)] },
-  ]
-  if not valve.is_empty() {
-    entries.push(Entry { combination: ["valve"], allowances: valve })
-  }
+  var entries: List<Entry> = [entry(["probe"], probe), entry(["spare"], [allow("S")])]
+  if not valve.is_empty() { entries.push(entry(["valve"], valve)) }
 
   Tables(Draft {
     components: [
@@ -126,7 +108,7 @@ test "an allowance that can't cover the next flight gives no choice" {
 }
 
 test "a failed backup takes a choice away, and its repair gives that back" {
-  backed_flights: List<Allowance> = [allow("H", "500", none), allow("F", none, 10, ["spare"])]
+  backed_flights: List<Allowance> = [allow("H", "500"), allow("F", flights: 10, backups: ["spare"])]
   (allowances, time_left) = each((hours_or_flights(), "1 flight"), (backed_flights, "482:00 hours"))
   expect answer(probe_tables(allowances), probe_case(["spare"])) == [
     "x: TIME LIMITED, {time_left} left",
@@ -155,19 +137,19 @@ test "the choices of two entries are combined, with the most minutes first" {
 
 test "a better repair comes first, though one that's neither better nor worse lies between" {
   allowances: List<Allowance> = [
-    allow("F", none, 10),
+    allow("F", flights: 10),
     allow("A", "100", 20, ["a"]),
     allow("B", "50", 40, ["b"]),
     allow("C", "100", 30, ["c"]),
   ]
   var draft = Draft {
     components: [Component { name: "probe" }],
-    entries: [Entry { combination: ["probe"], allowances }],
+    entries: [entry(["probe"], allowances)],
   }
 
   for name in ["a", "b", "c"] {
     draft.components.push(Component { name })
-    draft.entries.push(Entry { combination: [name], allowances: [allow(name, none, none)] })
+    draft.entries.push(entry([name], [allow(name)]))
   }
 
   expect answer(Tables(draft), probe_case(["a", "b", "c"], "0", 0)) == [
@@ -193,7 +175,7 @@ fn repairs_for_probes(count: Int, limit: Str?) -> List<Text> {
   names = probes(count).map(name => Name(name)) + supplies
   entries = names.map(name => {
     backups: List<Name> = if supplies.has(name) { [] } else { supplies }
-    Entry { combination: [name], allowances: [allow(name, limit, none, backups)] }
+    entry([name], [allow(name, limit, backups: backups)])
   })
 
   rules = Tables(Draft { components: names.map(name => Component { name }), entries })
@@ -229,16 +211,12 @@ test "two repairs are suggested before three that give the same time" {
   ]
 }
 
-fn free_under(name: Name, conditions: List<Name>) -> Allowance {
-  Allowance { name, backups: [], conditions, unrestricted: true }
-}
-
 fn with_both_conditions(others: [Str] = []) -> Case {
   Case { ..probe_case(others), conditions: ["not_etops", "no_icing"] }
 }
 
 test "a verdict and a repair name the condition that they require, and no other" {
-  rules = probe_tables([free_under("A", ["no_icing"])])
+  rules = probe_tables([allow("A", conditions: ["no_icing"])])
   expect answer(rules, with_both_conditions())[0] == "x: UNRESTRICTED (requires no_icing)"
   expect answer(rules, with_both_conditions(["valve"])) == [
     "x: FORBIDDEN",
@@ -248,20 +226,21 @@ test "a verdict and a repair name the condition that they require, and no other"
 }
 
 test "if either of two conditions would do, just one is required" {
-  rules = probe_tables([free_under("A", ["no_icing"]), free_under("B", ["not_etops"])])
+  rules =
+    probe_tables([allow("A", conditions: ["no_icing"]), allow("B", conditions: ["not_etops"])])
   line = answer(rules, with_both_conditions())[0]
   expect line is "x: UNRESTRICTED (requires no_icing)" | "x: UNRESTRICTED (requires not_etops)"
 }
 
 test "the conditions that are required together are sorted" {
-  rules = probe_tables([free_under("A", ["not_etops", "no_icing"])])
+  rules = probe_tables([allow("A", conditions: ["not_etops", "no_icing"])])
   expect answer(rules, with_both_conditions())[0]
     == "x: UNRESTRICTED (requires no_icing, not_etops)"
 }
 
 test "a condition that only a later choice needs is required too" {
-  by_hours = Allowance { ..allow("H", "500", none), conditions: ["no_icing"] }
-  expect answer(probe_tables([by_hours, allow("F", none, 10)]), with_both_conditions()) == [
+  by_hours = allow("H", "500", conditions: ["no_icing"])
+  expect answer(probe_tables([by_hours, allow("F", flights: 10)]), with_both_conditions()) == [
     "x: TIME LIMITED, 1 flight left, or 482:00 hours left (requires no_icing)",
     "deciding combination: probe",
     "repair probe: UNRESTRICTED",
@@ -273,7 +252,7 @@ test "a condition is named once, and its name can't add a line to the report" {
   rules = Tables(Draft {
     components: [Component { name: "probe" }],
     conditions: [name],
-    entries: [Entry { combination: ["probe"], allowances: [free_under("A", [name, name])] }],
+    entries: [entry(["probe"], [allow("A", conditions: [name, name])])],
   })
 
   expect answer(rules, Case { ..probe_case(), conditions: [name, name] })

@@ -1,8 +1,8 @@
 import /dispatch { Case, assess }
 import ./engine { Component, Function, Name }
 import ./report
-import ./sample { example_tables, fault, hours_of }
-import ./tables { Allowance, Draft, Entry }
+import ./helpers { allow, entry, example_tables, fault }
+import ./tables { Draft, Entry }
 
 test "every set is counted, by its size and its verdict" {
   expect Survey.of(example_tables(), 3, ["no_icing", "not_etops"]).counts == [
@@ -38,22 +38,6 @@ test "one more component than fits in 5,000,000 sets is refused" {
   (most, largest) = each((3161, 2), (310, 3), (105, 4))
   expect not has_more_sets(most, largest, max_sets)
   expect Survey.of(with_components(most + 1), largest, []) fails SurveyError.too_many_sets
-}
-
-fn allow(
-  name: Name,
-  limit: Str? = none,
-  flights: Count? = none,
-  backups: List<Name> = [],
-  conditions: List<Name> = [],
-) -> Allowance {
-  hours = limit.map(text => hours_of(text))
-  unrestricted = hours is none and flights is none
-  Allowance { name, backups, conditions, hours, flights, unrestricted }
-}
-
-fn entry(combination: List<Name>, allowances: List<Allowance>) -> Entry {
-  Entry { combination, allowances }
 }
 
 fn draft_of(components: List<Name>, entries: List<Entry>) -> Draft {

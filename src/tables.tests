@@ -1,5 +1,5 @@
 import ./engine { Item, Role }
-import ./sample { tables_json, with_null_field, without_field }
+import ./helpers { tables_json, with_null_field, without_field }
 
 fn with_entries(entries: Str) -> Tables {
   declared = `"components": [{"name": "a"}, {"name": "b"}], "conditions": ["dry"]`

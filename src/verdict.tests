@@ -1,4 +1,4 @@
-import ./sample { example_tables, fault, limited, situation_after }
+import ./helpers { example_tables, fault, limited, situation_after }
 
 fn judged(situation: Situation) -> Verdict {
   judge(example_tables(), situation, situation.history.failed)

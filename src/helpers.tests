@@ -1,9 +1,10 @@
-// Helpers for tests that use the example tables.
+// What the tests share: the example tables, and one way to build each part of a test.
 import json
+import ./engine { Name }
 import ./history { Event, History, Reading }
 import ./hours { Count, Hours }
 import ./remaining { Remaining, exactly, unlimited }
-import ./tables { Tables }
+import ./tables { Allowance, Entry, Tables }
 import ./verdict { Situation, Verdict }
 
 pub const tables_json: [u8] = embed "../examples/tables.json"
@@ -11,6 +12,23 @@ pub const tables_json: [u8] = embed "../examples/tables.json"
 pub fn example_tables() -> Tables { Tables.from_json(tables_json) }
 
 pub fn hours_of(text: Str) -> Hours { Hours.read(text) else panic("a test's hours are valid") }
+
+// An allowance with no limit in hours or flights is unrestricted.
+pub fn allow(
+  name: Name,
+  limit: Str? = none,
+  flights: Count? = none,
+  backups: List<Name> = [],
+  conditions: List<Name> = [],
+) -> Allowance {
+  hours = limit.map(text => hours_of(text))
+  unrestricted = hours is none and flights is none
+  Allowance { name, backups, conditions, hours, flights, unrestricted }
+}
+
+pub fn entry(combination: List<Name>, allowances: List<Allowance>) -> Entry {
+  Entry { combination, allowances }
+}
 
 pub fn fault(component: Str, at: Str = "0", flights: Count = 0) -> Event {
   Event { event: :fault, component, hours: hours_of(at), flights }
@@ -30,9 +48,16 @@ pub fn situation_after(
   }
 }
 
+// Time left, in which none means that there's no limit.
+pub fn left(minutes: Int?, flights: Int?) -> Remaining {
+  Remaining {
+    minutes: minutes.map(count => exactly(count)) else unlimited,
+    flights: flights.map(count => exactly(count)) else unlimited,
+  }
+}
+
 pub fn limited(time: Str, flights: Int? = none) -> Verdict {
-  flights_left = if flights is some(count) { exactly(count) } else { unlimited }
-  :time_limited([Remaining { minutes: exactly(hours_of(time).minutes), flights: flights_left }])
+  :time_limited([left(hours_of(time).minutes, flights)])
 }
 
 // Removes a field such as `"a": 1`, and its comma, so that what's left is still valid JSON.
