@@ -1,10 +1,10 @@
 import ./src/helpers {
-  allow, entry, example_tables, fault, hours_of, left, limited, with_null_field, without_field,
+  allow, case_at, entry, example_tables, fault, hours_of, left, limited, repair, swap_of,
+  with_null_field, without_field,
 }
 
 fn case_with(faults: List<Text>, conditions: List<Name> = []) -> Case {
-  now = Reading { hours: Hours { minutes: 90 }, flights: 1 }
-  Case { name: "case", history: faults.map(name => fault(name)), now, conditions }
+  case_at(faults.map(name => fault(name)), "1:30", 1, conditions)
 }
 
 test "an assessment says what is lost, and why each allowance can't be used" {
@@ -53,10 +53,6 @@ fn finding_for(name: Text, allowances: List<(Text, Standing)>) -> EntryFinding {
 
 fn usable(time: Str) -> Standing { :usable(left(hours_of(time).minutes, none)) }
 
-fn case_at(now: Str, flights: Count, events: List<Event>) -> Case {
-  Case { name: "case", history: events, now: Reading { hours: hours_of(now), flights } }
-}
-
 test "a deciding fault keeps the clock that another fault started" {
   rules = Tables(Draft {
     components: [Component { name: "supply" }, Component { name: "probe", needs: ["supply"] }],
@@ -64,12 +60,12 @@ test "a deciding fault keeps the clock that another fault started" {
   })
 
   (supply, probe) = (fault("supply"), fault("probe", "60"))
-  found = assess(rules, case_at("61", 0, [supply, probe]))
+  found = assess(rules, case_at([supply, probe], "61", 0))
   expect found.verdict == :forbidden and found.deciding_faults == ["probe"]
 
-  repair = Event { ..fault("supply", "61"), event: :repair }
-  expect assess(rules, case_at("61", 0, [supply, probe, repair])).verdict == :forbidden
-  expect assess(rules, case_at("61", 0, [probe])).verdict == limited("49")
+  repaired = repair("supply", "61", 0)
+  expect assess(rules, case_at([supply, probe, repaired], "61", 0)).verdict == :forbidden
+  expect assess(rules, case_at([probe], "61", 0)).verdict == limited("49")
 }
 
 test "a limit in flights and one in hours are both choices, for a case and for a repair" {
@@ -80,9 +76,9 @@ test "a limit in flights and one in hours are both choices, for a case and for a
   })
 
   both = Verdict.time_limited([left(none, 1), left(482 * 60, none)])
-  expect assess(rules, case_at("18", 9, [fault("a")])).verdict == both
+  expect assess(rules, case_at([fault("a")], "18", 9)).verdict == both
 
-  found = assess(rules, case_at("18", 9, [fault("a"), fault("b")]))
+  found = assess(rules, case_at([fault("a"), fault("b")], "18", 9))
   expect found.verdict == limited("482")
   expect found.repairs.has(Repair { components: ["b"], verdict: both, required_conditions: [] })
 }
@@ -94,7 +90,7 @@ test "a misspelled condition is refused" {
 }
 
 test "a case needs its history, and a planned flight takes some time" {
-  start = `[{"name": "case", "now": {"hours": "1:30", "flights": 1}`
+  start = `[{"name": "x", "now": {"hours": "1:30", "flights": 1}`
   expect cases_from_json(start + `, "history": []}]`) == [case_with([])]
 
   rest = each(
@@ -141,7 +137,7 @@ test "no other field of a case may be left out, or be null" {
 }
 
 test "a swap may be read or built, and no event's `with` may be null" {
-  source = `[{"name": "case", "now": {"hours": "30", "flights": 2}, "history": [`
+  source = `[{"name": "x", "now": {"hours": "30", "flights": 2}, "history": [`
     + `{"event": "fault", "component": "t2_a", "hours": "0", "flights": 0}, `
     + `{"event": "swap", "component": "t2_a", "with": "t2_b", "hours": "10", "flights": 1}]}]`
   swapped = Event {
@@ -152,7 +148,7 @@ test "a swap may be read or built, and no event's `with` may be null" {
     flights: 1,
   }
 
-  built = case_at("30", 2, [fault("t2_a"), swapped])
+  built = case_at([fault("t2_a"), swapped], "30", 2)
   expect cases_from_json(source) == [built]
 
   found = assess(example_tables(), built)
@@ -160,10 +156,6 @@ test "a swap may be read or built, and no event's `with` may be null" {
 
   expect cases_from_json(with_null_field(source, `"with": "t2_b"`)) fails json.Error { .. }
   expect cases_from_json(source.replace(`"fault"`, `"fault", "with": null`)) fails json.Error { .. }
-}
-
-fn swap_of(one: Str, other: Str, at: Str, flights: Count) -> Event {
-  Event { ..fault(one, at, flights), event: :swap, with: other }
 }
 
 // With its twin as backup, a supply may be carried for 500 hours, and the probe that needs it
@@ -185,11 +177,11 @@ fn twin_supplies() -> Tables {
 
 test "swapping a failed supply doesn't renew the limit on a probe that needs it" {
   events: List<Event> = [fault("supply_a"), swap_of("supply_a", "supply_b", "49", 16)]
-  expect assess(twin_supplies(), case_at("49", 16, events)).verdict == limited("1")
+  expect assess(twin_supplies(), case_at(events, "49", 16)).verdict == limited("1")
 
   back: List<Event> = [swap_of("supply_a", "supply_b", "49:01", 16)]
   (history, probe) = each((events, "probe_b"), (events + back, "probe_a"))
-  found = assess(twin_supplies(), case_at("60", 20, history))
+  found = assess(twin_supplies(), case_at(history, "60", 20))
   expect found.verdict == :forbidden
   expect found.entries.has(finding_for(probe, [(probe, :refused(:too_few_minutes(-600)))]))
 }
@@ -206,5 +198,5 @@ test "a function is timed from when too few sources were left, and so is what ne
   })
 
   events = [fault("c"), fault("a", "30", 10), swap_of("c", "b", "60", 20)]
-  expect assess(rules, case_at("70", 24, events)).verdict == expected
+  expect assess(rules, case_at(events, "70", 24)).verdict == expected
 }

@@ -1,5 +1,6 @@
 // What the tests share: the example tables, and one way to build each part of a test.
 import json
+import /dispatch { Case }
 import ./engine { Name }
 import ./history { Event, History, Reading }
 import ./hours { Count, Hours }
@@ -30,8 +31,32 @@ pub fn entry(combination: List<Name>, allowances: List<Allowance>) -> Entry {
   Entry { combination, allowances }
 }
 
-pub fn fault(component: Str, at: Str = "0", flights: Count = 0) -> Event {
-  Event { event: :fault, component, hours: hours_of(at), flights }
+pub fn reading(hours: Str, flights: Count) -> Reading {
+  Reading { hours: hours_of(hours), flights }
+}
+
+pub fn fault(component: Str, hours: Str = "0", flights: Count = 0) -> Event {
+  Event { event: :fault, component, hours: hours_of(hours), flights }
+}
+
+pub fn repair(component: Str, hours: Str, flights: Count) -> Event {
+  Event { event: :repair, component, hours: hours_of(hours), flights }
+}
+
+// A test that calls this is run with each of the two names first.
+pub fn swap_of(one: Str, other: Str, hours: Str, flights: Count) -> Event {
+  (first, second) = each((one, other), (other, one))
+  Event { event: :swap, component: first, with: second, hours: hours_of(hours), flights }
+}
+
+// A case named x, which is judged at this reading.
+pub fn case_at(
+  history: List<Event>,
+  hours: Str = "0",
+  flights: Count = 0,
+  conditions: List<Name> = [],
+) -> Case {
+  Case { name: "x", history, now: reading(hours, flights), conditions }
 }
 
 pub fn situation_after(
@@ -42,7 +67,7 @@ pub fn situation_after(
   next_flight: Str = "0:01",
 ) -> Situation {
   Situation {
-    history: History.of(example_tables().engine, events, Reading { hours: hours_of(now), flights }),
+    history: History.of(example_tables().engine, events, reading(now, flights)),
     conditions: Set.of(conditions),
     next_flight: hours_of(next_flight),
   }

@@ -252,10 +252,6 @@ fn a_little_later(edit rng: Rng, reading: Reading) -> Reading {
   Reading { hours: Hours { minutes }, flights: reading.flights + rng.below(2) }
 }
 
-fn swap_at(reading: Reading, component: Str, other: Str) -> Event {
-  Event { event: :swap, component, with: other, hours: reading.hours, flights: reading.flights }
-}
-
 fn random_case(edit rng: Rng, with_swaps: Bool = false) -> Case {
   var now = Reading { hours: Hours { minutes: 0 }, flights: 0 }
   var events = List<Event>(), failed = Set<Text>()
@@ -267,7 +263,14 @@ fn random_case(edit rng: Rng, with_swaps: Bool = false) -> Case {
       (had_failed, other_had_failed) = (failed.swap_remove(component), failed.swap_remove(other))
       if had_failed { failed.add(other) }
       if other_had_failed { failed.add(component) }
-      events.push(swap_at(now, component, other))
+      events.push(Event {
+        event: :swap,
+        component,
+        with: other,
+        hours: now.hours,
+        flights: now.flights,
+      })
+
       continue
     }
 

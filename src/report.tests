@@ -1,7 +1,6 @@
 import /dispatch { AllowanceFinding, Case, Repair, assess }
 import ./engine { Component, Name }
-import ./history { Reading }
-import ./helpers { allow, entry, example_tables, fault, hours_of, left }
+import ./helpers { allow, case_at, entry, example_tables, fault, hours_of, left }
 import ./tables { Allowance, Draft, Entry, Tables }
 
 test describe_verdict {
@@ -80,12 +79,8 @@ fn probe_tables(probe: List<Allowance>, valve: List<Allowance> = []) -> Tables {
 }
 
 // The probe failed on a new engine, and the others have failed just now.
-fn probe_case(others: [Str] = [], now: Str = "18", flights: Int = 9) -> Case {
-  Case {
-    name: "x",
-    history: [fault("probe")] + others.map(name => fault(name, now, flights)),
-    now: Reading { hours: hours_of(now), flights },
-  }
+fn probe_case(others: [Str] = [], hours: Str = "18", flights: Int = 9) -> Case {
+  case_at([fault("probe")] + others.map(name => fault(name, hours, flights)), hours, flights)
 }
 
 // The report's lines for the verdict, the deciding combination and the repairs.
@@ -163,7 +158,7 @@ test "a better repair comes first, though one that's neither better nor worse li
 }
 
 fn repairs_for_new_faults(rules: Tables, faults: [Text]) -> List<Text> {
-  case = Case { ..probe_case([], "0", 0), history: faults.map(name => fault(name)) }
+  case = case_at(faults.map(name => fault(name)))
   answer(rules, case).filter(line => line.starts_with("repair "))
 }
 

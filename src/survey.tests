@@ -1,7 +1,7 @@
-import /dispatch { Case, assess }
+import /dispatch { assess }
 import ./engine { Component, Function, Name }
 import ./report
-import ./helpers { allow, entry, example_tables, fault }
+import ./helpers { allow, case_at, entry, example_tables, fault }
 import ./tables { Draft, Entry }
 
 test "every set is counted, by its size and its verdict" {
@@ -92,7 +92,7 @@ test "a pair isn't listed if the conditions already named would do, though it wo
     ],
   )
   met: List<Name> = ["no_icing", "not_etops"]
-  pair = Case { name: "x", history: [fault("a"), fault("b")], now: History().now, conditions: met }
+  pair = case_at([fault("a"), fault("b")], conditions: met)
   expect assess(Tables(draft), pair).required_conditions == ["no_icing"]
   expect printed(draft, 2, met)[2..] == [
     "a: TIME LIMITED, 500:00 hours left (requires not_etops)",
