@@ -1,7 +1,8 @@
 // These tests run the real main on a simulated machine.
 import json
 import server/scenarios { CommandResult, run_command, start_command, write_file }
-import ./helpers { tables_json }
+import /dispatch { Case, Event }
+import ./helpers { case_at, fault, hours_of, repair, swap_of, tables_json }
 
 const cases_json: [u8] = embed "../examples/cases.json"
 const example_report: [u8] = embed "../examples/report.txt"
@@ -15,20 +16,27 @@ fn with_tool(scene: fn()) {
   })
 }
 
-// Judges one case, in which the components fail on a new engine.
-fn run_case(name: Str, faults: [Str], hours: Str, flights: Int) -> CommandResult {
-  events = faults.map(component => {
-    `{"event": "fault", "hours": "0", "flights": 0, "component": ` + "\"{component}\"}"
-  })
-
-  now = "\{\"hours\": \"{hours}\", \"flights\": {flights}}"
-  write_file(
-    "case",
-    "[\{\"name\": \"{name}\", \"history\": [{events.join(",")}], \"now\": {now}, "
-      + `"conditions": ["not_etops"]}]`,
-  )
-  run_command("tables case")
+fn event_json(event: Event) -> Text {
+  var fields = json.object().put("event", event.event.name).put("component", event.component)
+  if event.with is some(other) { fields = fields.put("with", other) }
+  fields.put("hours", "{event.hours}").put("flights", event.flights).finish()
 }
+
+// The fields are spelled out, since `json.encode` would follow a change to the format unnoticed.
+fn case_json(case: Case) -> Text {
+  events = case.history.map(event => event_json(event)).join(", ")
+  now = json.object().put("hours", "{case.now.hours}").put("flights", case.now.flights).finish()
+  "\{\"name\": {json.quote(case.name)}, \"history\": [{events}], \"now\": {now}, "
+    + "\"conditions\": {json.encode(case.conditions)}, \"next_flight\": \"{case.next_flight}\"}"
+}
+
+// Judges the cases against the example tables.
+fn run_cases(cases: [Case]) -> CommandResult {
+  write_file("given", "[{cases.map(case => case_json(case)).join(", ")}]")
+  run_command("tables given")
+}
+
+fn report_lines(case: Case) -> List<Text> { run_cases([case]).stdout.lines().map(line => "{line}") }
 
 test "the example cases" with scenarios {
   with_tool(() => {
@@ -37,24 +45,26 @@ test "the example cases" with scenarios {
 }
 
 test "the report says which limit or entry forbids dispatch" with scenarios {
-  with_tool(() => {
-    expect run_case("x", ["alternator"], "20:00", 1).stdout.contains("ALT: no time left\n")
-    expect run_case("x", ["alternator"], "21:01", 1).stdout.contains("ALT: overrun by 1:01\n")
-    expect run_case("x", ["alternator"], "1:00", 6).stdout.contains("ALT: no flights left\n")
-    expect run_case("x", ["alternator", "channel_a"], "0", 0).stdout
-      .contains("  alternator + channel_a: forbidden by the tables\n")
-  })
+  (faults, hours, flights, reason): (List<Text>, Str, Int, Str) = each(
+    (["alternator"], "20:00", 1, "alternator under ALT: no time left"),
+    (["alternator"], "21:01", 1, "alternator under ALT: overrun by 1:01"),
+    (["alternator"], "1:00", 6, "alternator under ALT: no flights left"),
+    (["alternator", "channel_a"], "0", 0, "alternator + channel_a: forbidden by the tables"),
+  )
+  case = case_at(faults.map(name => fault(name)), hours, flights, ["not_etops"])
+  with_tool(() => { expect report_lines(case).has("  {reason}") })
 }
 
 test "a name can't add a line to the report" with scenarios {
   with_tool(() => {
-    expect run_case(`a\nb`, [], "0", 0) == CommandResult { stdout: "a\u{FFFD}b: UNRESTRICTED\n" }
+    expect run_cases([Case { ..case_at([]), name: "a\nb" }])
+      == CommandResult { stdout: "a\u{FFFD}b: UNRESTRICTED\n" }
   })
 }
 
 test "a mistake in the input gives no verdicts" with scenarios {
   with_tool(() => {
-    expect run_case("x", ["t3_a"], "0", 0) == CommandResult {
+    expect run_cases([case_at([fault("t3_a")])]) == CommandResult {
       exit_code: 1,
       stderr: "dispatch: in case x: t3_a isn't a declared component\n",
     }
@@ -87,38 +97,6 @@ test "a mistake in the last case withholds the verdicts of those before it" with
   })
 }
 
-fn event_json(kind: Str, component: Str, other: Str?, hours: Str, flights: Int) -> Text {
-  var fields = json.object().put("event", kind).put("component", component)
-  if other is some(name) { fields = fields.put("with", name) }
-  fields.put("hours", hours).put("flights", flights).finish()
-}
-
-fn fault(component: Str, hours: Str, flights: Int) -> Text {
-  event_json("fault", component, none, hours, flights)
-}
-
-// Tries the swap with each of its names first.
-fn swap_of(one: Str, other: Str, hours: Str, flights: Int) -> Text {
-  (first, second) = each((one, other), (other, one))
-  event_json("swap", first, second, hours, flights)
-}
-
-fn run_history(
-  events: [Text],
-  hours: Str,
-  flights: Int,
-  met: [Text] = [],
-  next_flight: Str = "0:01",
-) -> CommandResult {
-  now = json.object().put("hours", hours).put("flights", flights).finish()
-  write_file(
-    "case",
-    "[\{\"name\": \"Swapped\", \"history\": [{events.join(",")}], \"now\": {now}, "
-      + "\"conditions\": {json.encode(met)}, \"next_flight\": \"{next_flight}\"}]",
-  )
-  run_command("tables case")
-}
-
 test "an allowance with no flights left doesn't offer time for a shorter one" with scenarios {
   (hours, flights, reason) = each(
     ("318:20", 99, "no flights left"),
@@ -128,23 +106,27 @@ test "an allowance with no flights left doesn't offer time for a shorter one" wi
     ("320:00", 99, "no time left"),
     ("321:00", 99, "overrun by 1:00"),
   )
-  events = [fault("alternator", "300:00", 90)]
+  case = Case {
+    ..case_at([fault("alternator", "300:00", 90)], hours, flights, ["not_etops"]),
+    next_flight: hours_of("2:15"),
+  }
+
   with_tool(() => {
-    lines = run_history(events, hours, flights, ["not_etops"], "2:15").stdout.lines()
-    expect lines[0] == "Swapped: FORBIDDEN" and lines.has("  alternator under ALT: {reason}")
+    lines = report_lines(case)
+    expect lines[0] == "x: FORBIDDEN" and lines.has("  alternator under ALT: {reason}")
   })
 }
 
-fn probe_swapped() -> List<Text> {
+fn probe_swapped() -> List<Event> {
   [fault("t2_a", "1000:10", 400), swap_of("t2_a", "t2_b", "1000:10", 400)]
 }
 
 test "a moved fault is reported by its new position" with scenarios {
   events = probe_swapped()
   with_tool(() => {
-    expect run_history(events, "1030:00", 412) == CommandResult {
+    expect run_cases([case_at(events, "1030:00", 412)]) == CommandResult {
       stdout: """
-        Swapped: TIME LIMITED, 470:10 hours left
+        x: TIME LIMITED, 470:10 hours left
           faults: t2_b
           deciding combination: t2_b
           t2_b under T2-B: 470:10 hours left
@@ -158,21 +140,14 @@ test "a moved fault is reported by its new position" with scenarios {
 
 test "a moved fault is repaired in its new position" with scenarios {
   events = probe_swapped()
+  in_new = case_at(events + [repair("t2_b", "1030:00", 412)], "1030:00", 412)
+  in_old = case_at(events + [repair("t2_a", "1030:00", 412)], "1030:00", 412)
   with_tool(() => {
-    expect run_history(
-      events + [event_json("repair", "t2_b", none, "1030:00", 412)],
-      "1030:00",
-      412,
-    ) == CommandResult { stdout: "Swapped: UNRESTRICTED\n" }
-    expect run_history(
-      events + [event_json("repair", "t2_a", none, "1030:00", 412)],
-      "1030:00",
-      412,
-    )
-      == CommandResult {
-        exit_code: 1,
-        stderr: "dispatch: in case Swapped: t2_a is repaired, but it hadn't failed\n",
-      }
+    expect run_cases([in_new]) == CommandResult { stdout: "x: UNRESTRICTED\n" }
+    expect run_cases([in_old]) == CommandResult {
+      exit_code: 1,
+      stderr: "dispatch: in case x: t2_a is repaired, but it hadn't failed\n",
+    }
   })
 }
 
@@ -180,8 +155,8 @@ test "a moved fault needs an entry for its new position, and puts out what needs
     with scenarios {
   events = [fault("channel_a", "200:00", 80), swap_of("channel_a", "channel_b", "200:00", 80)]
   with_tool(() => {
-    lines = run_history(events, "210:00", 84).stdout.lines()
-    expect lines[0] == "Swapped: FORBIDDEN" and lines.has("  faults: channel_b")
+    lines = report_lines(case_at(events, "210:00", 84))
+    expect lines[0] == "x: FORBIDDEN" and lines.has("  faults: channel_b")
     expect lines.has("  components lost with them: p3_b, t2_b")
     expect lines.has("  no allowance listed: channel_b")
   })
@@ -191,12 +166,11 @@ test "a moved fault joins the combinations of its new position" with scenarios {
   faults = [fault("t2_a", "500:00", 200), fault("p3_a", "500:00", 200)]
   swapped = swap_of("p3_a", "p3_b", "500:00", 200)
   with_tool(() => {
-    lines = run_history(faults + [swapped], "520:00", 208).stdout.lines()
-    expect lines[0] == "Swapped: TIME LIMITED, 130:00 hours left"
+    lines = report_lines(case_at(faults + [swapped], "520:00", 208))
+    expect lines[0] == "x: TIME LIMITED, 130:00 hours left"
     expect lines.has("  faults: p3_b, t2_a")
     expect lines.has("  t2_a + p3_b under CROSSED: 130:00 hours left")
-    expect run_history(faults, "520:00", 208).stdout.lines()[0]
-      == "Swapped: TIME LIMITED, 230:00 hours left"
+    expect report_lines(case_at(faults, "520:00", 208))[0] == "x: TIME LIMITED, 230:00 hours left"
   })
 }
 
@@ -204,7 +178,7 @@ test "a combination that a swap brings about is timed from its members' clocks" 
   faults = [fault("t2_a", "1000:00", 400), fault("p3_a", "1000:00", 400)]
   swapped = swap_of("p3_a", "p3_b", "1200:00", 480)
   with_tool(() => {
-    lines = run_history(faults + [swapped], "1200:00", 480).stdout.lines()
+    lines = report_lines(case_at(faults + [swapped], "1200:00", 480))
     expect lines.has("  t2_a + p3_b under CROSSED: overrun by 50:00")
   })
 }
@@ -213,11 +187,11 @@ test "swapping sound parts changes nothing, even if one of them is out" with sce
   supply = fault("sensor_supply", "2000:00", 800)
   swapped = swap_of("t2_a", "t2_b", "2040:30", 817)
   with_tool(() => {
-    ran = run_history([supply, swapped], "2041:00", 818)
-    expect ran == run_history([supply], "2041:00", 818)
+    ran = run_cases([case_at([supply, swapped], "2041:00", 818)])
+    expect ran == run_cases([case_at([supply], "2041:00", 818)])
 
     lines = ran.stdout.lines()
-    expect lines[0] == "Swapped: TIME LIMITED, 84:00 hours left"
+    expect lines[0] == "x: TIME LIMITED, 84:00 hours left"
     expect lines.has("  faults: sensor_supply")
       and lines.has("  t2_b under T2-B: 459:00 hours left")
   })
@@ -227,8 +201,8 @@ test "swapping two failed parts leaves both failed" with scenarios {
   faults = [fault("t2_a", "1000:00", 400), fault("t2_b", "1000:00", 400)]
   swapped = swap_of("t2_a", "t2_b", "1010:00", 404)
   with_tool(() => {
-    expect run_history(faults + [swapped], "1012:00", 405, ["no_icing"]).stdout.lines()[..2] == [
-      "Swapped: TIME LIMITED, 38:00 hours and 15 flights left (requires no_icing)",
+    expect report_lines(case_at(faults + [swapped], "1012:00", 405, ["no_icing"]))[..2] == [
+      "x: TIME LIMITED, 38:00 hours and 15 flights left (requires no_icing)",
       "  faults: t2_a, t2_b",
     ]
   })
@@ -238,7 +212,7 @@ test "a swap just before a limit wins no time" with scenarios {
   events = [fault("t2_a", "1000:00", 400), swap_of("t2_a", "t2_b", "1499:00", 600)]
   (now, words) = each(("1499:59", "TIME LIMITED, 0:01 hours left"), ("1500:00", "FORBIDDEN"))
   with_tool(() => {
-    expect run_history(events, now, 601).stdout.lines()[0] == "Swapped: {words}"
+    expect report_lines(case_at(events, now, 601))[0] == "x: {words}"
   })
 }
 
@@ -251,12 +225,12 @@ test "a fault that doesn't follow its part keeps its clock, if it shows before t
   events = [
     fault("t2_a", "1000:00", 400),
     swap_of("t2_a", "t2_b", "1490:00", 596),
-    event_json("repair", "t2_b", none, hours, flights),
+    repair("t2_b", hours, flights),
     fault("t2_a", hours, flights),
   ]
   with_tool(() => {
-    lines = run_history(events, "1510:00", 600).stdout.lines()
-    expect lines[0] == "Swapped: {words}" and lines.has("  t2_a under T2-A: {standing}")
+    lines = report_lines(case_at(events, "1510:00", 600))
+    expect lines[0] == "x: {words}" and lines.has("  t2_a under T2-A: {standing}")
   })
 }
 
@@ -266,36 +240,38 @@ test "a position keeps its clock after a swap whatever puts it out, but not afte
   swapped = [
     failed,
     swap_of("t2_a", "t2_b", "1490:00", 596),
-    event_json("repair", "t2_b", none, "1490:00", 596),
+    repair("t2_b", "1490:00", 596),
     channel,
   ]
-  repaired = [failed, event_json("repair", "t2_a", none, "1490:00", 596), channel]
+  repaired = [failed, repair("t2_a", "1490:00", 596), channel]
   with_tool(() => {
-    lines = run_history(swapped, "1495:00", 598).stdout.lines()
-    expect lines[0] == "Swapped: TIME LIMITED, 5:00 hours left"
+    lines = report_lines(case_at(swapped, "1495:00", 598))
+    expect lines[0] == "x: TIME LIMITED, 5:00 hours left"
     expect lines.has("  t2_a under T2-A: 5:00 hours left")
-    expect run_history(repaired, "1495:00", 598).stdout.lines()[0]
-      == "Swapped: TIME LIMITED, 120:10 hours left"
+    expect report_lines(case_at(repaired, "1495:00", 598))[0]
+      == "x: TIME LIMITED, 120:10 hours left"
   })
 }
 
 test "a mistaken swap gives no verdicts" with scenarios {
+  failed = fault("t2_a", "100:00", 40)
+  unpaired = Event { ..failed, event: :swap }
   needless = `a fault or a repair of t2_a can't have a "with"`
   (event, words) = each(
-    (event_json("swap", "t2_a", none, "100:00", 40), `t2_a is swapped, but there's no "with"`),
-    (event_json("fault", "t2_a", "t2_b", "100:00", 40), needless),
-    (event_json("repair", "t2_a", "t2_b", "100:00", 40), needless),
-    (event_json("swap", "t2_a", "t2_c", "100:00", 40), "t2_c isn't a declared component"),
-    (event_json("swap", "t2_a", "power", "100:00", 40), "power isn't a declared component"),
-    (event_json("swap", "t2_a", "t2_a", "100:00", 40), "t2_a is swapped with itself"),
+    (unpaired, `t2_a is swapped, but there's no "with"`),
+    (Event { ..failed, with: "t2_b" }, needless),
+    (Event { ..failed, event: :repair, with: "t2_b" }, needless),
+    (Event { ..unpaired, with: "t2_c" }, "t2_c isn't a declared component"),
+    (Event { ..unpaired, with: "power" }, "power isn't a declared component"),
+    (Event { ..unpaired, with: "t2_a" }, "t2_a is swapped with itself"),
     (
-      event_json("swap", "t2_a", "t2_b", "99:59", 40),
+      Event { ..unpaired, with: "t2_b", hours: hours_of("99:59") },
       "hours 99:59, flights 40 is less than an earlier reading",
     ),
   )
   with_tool(() => {
-    expect run_history([fault("t2_a", "100:00", 40), event], "101:00", 41)
-      == CommandResult { exit_code: 1, stderr: "dispatch: in case Swapped: {words}\n" }
+    expect run_cases([case_at([failed, event], "101:00", 41)])
+      == CommandResult { exit_code: 1, stderr: "dispatch: in case x: {words}\n" }
   })
 }
 
