@@ -1,11 +1,12 @@
-// What the tests share: the example tables, and one way to build each part of a test.
+// What the tests share: two sets of tables, and one way to build each part of a test.
 import json
-import /dispatch { Case }
-import ./engine { Name }
+import /dispatch { Case, assess }
+import ./engine { Component, Name }
 import ./history { Event, History, Reading }
 import ./hours { Count, Hours }
 import ./remaining { Remaining, exactly, unlimited }
-import ./tables { Allowance, Entry, Tables }
+import ./report
+import ./tables { Allowance, Draft, Entry, Tables }
 import ./verdict { Situation, Verdict }
 
 pub const tables_json: [u8] = embed "../examples/tables.json"
@@ -83,6 +84,39 @@ pub fn left(minutes: Int?, flights: Int?) -> Remaining {
 
 pub fn limited(time: Str, flights: Int? = none) -> Verdict {
   :time_limited([left(hours_of(time).minutes, flights)])
+}
+
+// A probe may be carried for 500 hours with its spare working, or for 10 flights with no backup.
+pub fn hours_or_flights() -> List<Allowance> {
+  [allow("H", "500", backups: ["spare"]), allow("F", flights: 10)]
+}
+
+// Tables with these allowances for a probe and a valve. The probe's spare is unrestricted.
+pub fn probe_tables(probe: List<Allowance>, valve: List<Allowance> = []) -> Tables {
+  var entries: List<Entry> = [entry(["probe"], probe), entry(["spare"], [allow("S")])]
+  if not valve.is_empty() { entries.push(entry(["valve"], valve)) }
+
+  Tables(Draft {
+    components: [
+      Component { name: "probe" },
+      Component { name: "spare" },
+      Component { name: "valve" },
+    ],
+    conditions: ["no_icing", "not_etops"],
+    entries,
+  })
+}
+
+// The probe failed on a new engine, and the others have failed just now.
+pub fn probe_case(others: [Str] = [], hours: Str = "18", flights: Int = 9) -> Case {
+  case_at([fault("probe")] + others.map(name => fault(name, hours, flights)), hours, flights)
+}
+
+// The report's lines for the verdict, the deciding combination and the repairs.
+pub fn answer(rules: Tables, case: Case) -> List<Text> {
+  text = report.render(case.name, assess(rules, case))
+  lines = text.lines().map(line => "{line.trim()}")
+  lines.filter(line => ["x: ", "deciding ", "repair "].any(start => line.starts_with(start)))
 }
 
 // Removes a field such as `"a": 1`, and its comma, so that what's left is still valid JSON.

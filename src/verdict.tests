@@ -1,4 +1,8 @@
-import ./helpers { example_tables, fault, limited, situation_after }
+import /dispatch { Case }
+import ./helpers {
+  allow, answer, example_tables, fault, hours_of, hours_or_flights, limited, probe_case,
+  probe_tables, situation_after,
+}
 
 fn judged(situation: Situation) -> Verdict {
   judge(example_tables(), situation, situation.history.failed)
@@ -70,4 +74,44 @@ test "losing an essential function forbids dispatch, whatever the allowances say
   expect judge(Tables.from_json(source), situation, faults) == :forbidden
   expect judge(Tables.from_json(source.replace("true}],", "false}],")), situation, faults)
     == :unrestricted
+}
+
+test "a limit in flights doesn't hide a choice in hours" {
+  rules = probe_tables(hours_or_flights())
+  expect answer(rules, probe_case())[0] == "x: TIME LIMITED, 1 flight left, or 482:00 hours left"
+}
+
+test "an allowance that can't cover the next flight gives no choice" {
+  rules = probe_tables(hours_or_flights())
+  long_flight = Case { ..probe_case(), next_flight: hours_of("482:01") }
+  expect answer(rules, long_flight)[0] == "x: TIME LIMITED, 1 flight left"
+  expect answer(rules, probe_case([], "20", 10))[0] == "x: TIME LIMITED, 480:00 hours left"
+}
+
+test "a failed backup takes a choice away, and its repair gives that back" {
+  backed_flights: List<Allowance> = [allow("H", "500"), allow("F", flights: 10, backups: ["spare"])]
+  (allowances, time_left) = each((hours_or_flights(), "1 flight"), (backed_flights, "482:00 hours"))
+  expect answer(probe_tables(allowances), probe_case(["spare"])) == [
+    "x: TIME LIMITED, {time_left} left",
+    "deciding combination: probe, spare",
+    "repair probe: UNRESTRICTED",
+    "repair spare: TIME LIMITED, 1 flight left, or 482:00 hours left",
+  ]
+}
+
+test "a choice that another beats isn't given" {
+  rules = probe_tables(hours_or_flights(), [allow("V", "100", 40)])
+  expect answer(rules, probe_case(["valve"])) == [
+    "x: TIME LIMITED, 100:00 hours and 40 flights left",
+    "deciding combination: valve",
+    "repair valve: TIME LIMITED, 1 flight left, or 482:00 hours left",
+    "repair probe + valve: UNRESTRICTED",
+  ]
+}
+
+test "the choices of two entries are combined, with the most minutes first" {
+  rules = probe_tables(hours_or_flights(), [allow("V", "600", 5), allow("W", "100", 40)])
+  expect answer(rules, probe_case(["valve"]))[0]
+    == "x: TIME LIMITED, 600:00 hours and 1 flight left, or 482:00 hours and 5 flights left, "
+      + "or 100:00 hours and 40 flights left"
 }
