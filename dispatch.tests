@@ -68,6 +68,13 @@ test "a deciding fault keeps the clock that another fault started" {
   expect assess(rules, case_at([probe], "61", 0)).verdict == limited("49")
 }
 
+test "a repair that holds for a flight gives a new clock, and one that never ran doesn't" {
+  (flights, expected) = each((4, limited("19", 5)), (3, limited("9", 1)))
+  events = [fault("alternator"), repair("alternator", "10", 3), fault("alternator", "10", flights)]
+  found = assess(example_tables(), case_at(events, "11", 5, ["not_etops"]))
+  expect found.verdict == expected and found.required_conditions == ["not_etops"]
+}
+
 test "a limit in flights and one in hours are both choices, for a case and for a repair" {
   by_flights = allow("F", flights: 10, backups: ["b"])
   rules = Tables(Draft {
@@ -156,6 +163,17 @@ test "a swap may be read or built, and no event's `with` may be null" {
 
   expect cases_from_json(with_null_field(source, `"with": "t2_b"`)) fails json.Error { .. }
   expect cases_from_json(source.replace(`"fault"`, `"fault", "with": null`)) fails json.Error { .. }
+}
+
+test "a position that a fault has only passed through keeps that fault's clock" {
+  events = [
+    fault("t2_a", "1000", 400),
+    swap_of("t2_a", "t2_b", "1200", 480),
+    swap_of("t2_b", "recorder", "1200", 480),
+    fault("t2_b", "1200:10", 480),
+  ]
+  found = assess(example_tables(), case_at(events, "1210", 484))
+  expect found.faults == ["recorder", "t2_b"] and found.verdict == limited("290")
 }
 
 // With its twin as backup, a supply may be carried for 500 hours, and the probe that needs it

@@ -55,6 +55,39 @@ test "the report says which limit or entry forbids dispatch" with scenarios {
   with_tool(() => { expect report_lines(case).has("  {reason}") })
 }
 
+test "an overrun in the past isn't reported" with scenarios {
+  events = [fault("t2_a"), repair("t2_a", "600:00", 240), fault("t2_a", "700:00", 280)]
+  with_tool(() => {
+    lines = report_lines(case_at(events, "710:00", 284))
+    expect lines[0] == "x: TIME LIMITED, 490:00 hours left"
+    expect not lines.any(line => line.contains("overrun"))
+  })
+}
+
+test "cases may share a name, and are reported in order with a blank line between" with scenarios {
+  cases = [case_at([fault("fuel_valve")]), case_at([])].map(case => Case { ..case, name: "E1" })
+  with_tool(() => {
+    expect run_cases(cases) == CommandResult {
+      stdout: """
+        E1: FORBIDDEN
+          faults: fuel_valve
+          deciding combination: fuel_valve
+          no allowance listed: fuel_valve
+          repair fuel_valve: UNRESTRICTED
+
+        E1: UNRESTRICTED
+
+        """,
+    }
+  })
+}
+
+test "an empty list of cases prints nothing" with scenarios {
+  with_tool(() => {
+    expect run_cases([]) == CommandResult { exit_code: 0, stdout: "" }
+  })
+}
+
 test "a name can't add a line to the report" with scenarios {
   with_tool(() => {
     expect run_cases([Case { ..case_at([]), name: "a\nb" }])

@@ -121,3 +121,18 @@ test "two repairs are suggested before three that give the same time" {
     "repair channel_a + p3_a + sensor_supply + t2_a + t2_b: UNRESTRICTED",
   ]
 }
+
+test "a smallest way to do better isn't added if the one to unrestricted is as small" {
+  (spares, supplies): (List<Name>, List<Name>) = (["spare_a", "spare_b"], ["supply_a", "supply_b"])
+  var entries = (spares + supplies).map(name => entry([name], [allow(name)]))
+  for name in probes(3) {
+    on_supplies = allow("{name} on supplies", backups: supplies)
+    on_spares = allow("{name} on spares", "100", backups: spares)
+    entries.push(entry([name], [on_supplies, on_spares]))
+  }
+
+  names = entries.map(each => each.combination[0])
+  rules = Tables(Draft { components: names.map(name => Component { name }), entries })
+  expect repairs_for_new_faults(rules, names)
+    == ["repair supply_a + supply_b: UNRESTRICTED", "repair probe1 + probe2 + probe3: UNRESTRICTED"]
+}

@@ -1,6 +1,6 @@
 import /dispatch { AllowanceFinding, Repair }
 import ./engine { Component, Name }
-import ./helpers { allow, answer, case_at, entry, fault, left }
+import ./helpers { allow, answer, case_at, entry, fault, left, probe_tables }
 import ./tables { Draft, Tables }
 
 test describe_verdict {
@@ -24,6 +24,12 @@ test describe_standing {
   :refused(:too_few_minutes(0))   => "no time left"
   :refused(:too_few_minutes(-1))  => "overrun by 0:01"
   :refused(:no_flights_left)      => "no flights left"
+}
+
+test "flights are printed with commas, and hours aren't" {
+  rules = probe_tables([allow("P", "1500", 1200)])
+  expect answer(rules, case_at([fault("probe")]))[0]
+    == "x: TIME LIMITED, 1500:00 hours and 1,200 flights left"
 }
 
 test "a limit in flights alone is shown for the case, its allowance and a repair" {

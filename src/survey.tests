@@ -119,6 +119,28 @@ test "a pair is listed only if it loses a choice that its faults share" {
     ] + added
 }
 
+test "a larger set is listed with the limits and conditions of each entry within it" {
+  names: List<Name> = ["a", "b", "c", "d"]
+  combinations: List<Entry> = [
+    entry(["a", "b", "c"], [allow("THREE", "20", conditions: ["no_icing"])]),
+    entry(names, [allow("FOUR", flights: 3, conditions: ["not_etops"])]),
+  ]
+  draft = draft_of(names, names.map(name => entry([name], [allow(name)])) + combinations)
+  expect printed(draft, 4, ["no_icing", "not_etops"])[4..] == [
+    "a: UNRESTRICTED",
+    "b: UNRESTRICTED",
+    "c: UNRESTRICTED",
+    "d: UNRESTRICTED",
+    "a + b + c: TIME LIMITED, 20:00 hours left (requires no_icing)",
+    "a + b + c + d: TIME LIMITED, 20:00 hours and 3 flights left (requires no_icing, not_etops)",
+  ]
+}
+
+test "names are sorted by their bytes" {
+  listed = Survey.of(Tables(draft_of(["b", "a2", "B", "a10"], [])), 1, []).listed
+  expect listed.map(set => set.faults) == [["B"], ["a10"], ["a2"], ["b"]]
+}
+
 fn probe_and_spare() -> Draft {
   Draft {
     components: [
