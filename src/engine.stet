@@ -3,6 +3,7 @@ part proofs/engine
 
 import graph
 import json { Json }
+import ./repeats { has_no_repeats, repeated_name }
 
 pub type Name = Text where not it.is_blank(), "can't be blank"
 
@@ -40,9 +41,7 @@ pub spec fn is_in_order(items: [Item]) -> Bool {
 
 // An undeclared input would never be out, and one that was listed twice would be its own backup.
 spec fn has_sound_inputs(item: Item, items: [Item]) -> Bool {
-  are_declared(items, item.inputs) and every j in 0..item.inputs.size {
-    every i in 0..j { item.inputs[i] != item.inputs[j] }
-  }
+  are_declared(items, item.inputs) and has_no_repeats(item.inputs)
 }
 
 pub type EngineError =
@@ -62,22 +61,6 @@ pub EngineError is Shown {
       :circular(names) => "these depend on each other in a circle: {names.join(", ")}"
     }
   }
-}
-
-// Returns a name that appears more than once, if there is one.
-pub fn repeated_name(names: [Text]) -> Text? {
-  claim (result is none) == every j in 0..names.size {
-    every i in 0..j { names[i] != names[j] }
-  }
-
-  var seen = Set<Text>()
-  for at, name in names {
-    invariant every each: Text { seen.has(each) == names[..at].has(each) }
-
-    if not seen.add(name) { return name }
-  }
-
-  none
 }
 
 fn Component.item(self) -> Item {
@@ -213,9 +196,7 @@ pub fn Engine.role(self, name: Str) -> Role? {
 // Returns the components' names, sorted.
 pub fn Engine.components(self) -> List<Text> {
   claim every name: Text { result.has(name) == has_role(@items, name, :component) }
-  claim every j in 0..result.size {
-    every i in 0..j { result[i] != result[j] }
-  }
+  claim has_no_repeats(result)
 
   @items.filter(item => item.role is :component).map(item => item.name).sorted()
 }

@@ -1,11 +1,7 @@
 // The sets of faults that a survey tries, or a search for repairs. Each is a sorted list of names.
 part proofs/fault_sets
 
-pub spec fn has_no_repeats<T: Exact + Equal>(items: [T]) -> Bool {
-  every j in 0..items.size {
-    every i in 0..j { items[i] != items[j] }
-  }
-}
+import ./repeats { has_no_repeats }
 
 // Whether `set` has `size` of the names, sorted.
 pub spec fn is_set_of(names: [Text], size: Int, set: [Text]) -> Bool {

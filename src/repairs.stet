@@ -5,9 +5,10 @@
 part proofs/repairs
 
 import ./engine { members }
-import ./fault_sets { has_no_repeats, is_set_of, sets_of }
+import ./fault_sets { is_set_of, sets_of }
 import ./relief { are_required, required_conditions }
 import ./remaining { Remaining, is_within_one, no_limits }
+import ./repeats { has_no_repeats }
 import ./tables { Tables }
 import ./verdict { Situation, Verdict, granted, is_best, is_no_better, judge, permits }
 

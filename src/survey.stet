@@ -1,8 +1,6 @@
 // Tries every small set of faults against the tables, and keeps what's worth reading.
 import ./engine { members }
-import ./fault_sets {
-  each_with_one_more, extensions, has_more_sets, has_no_repeats, is_set_of, sets_of, subsets,
-}
+import ./fault_sets { each_with_one_more, extensions, has_more_sets, is_set_of, sets_of, subsets }
 import ./history { History }
 import ./hours { Count, Hours }
 import ./meaning {
@@ -11,6 +9,7 @@ import ./meaning {
 }
 import ./relief { required_conditions }
 import ./remaining { Remaining, all_cover, shared_choices }
+import ./repeats { has_no_repeats }
 import ./tables { Tables, TablesError, check_conditions }
 import ./verdict { EntryFinding, Situation, Verdict, applies, judge }
 

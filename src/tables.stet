@@ -1,9 +1,8 @@
 // The dispatch tables: what may be carried, with which backups, and for how long.
 import json { Json }
-import ./engine {
-  Component, Engine, EngineError, Function, Item, Name, are_declared, is_made_of, repeated_name,
-}
+import ./engine { Component, Engine, EngineError, Function, Item, Name, are_declared, is_made_of }
 import ./hours { Count, Hours }
+import ./repeats { repeated_name }
 
 // One way to carry an entry's combination. It can be used while all its backups work, all its
 // relief conditions are met and neither limit has run out.
