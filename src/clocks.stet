@@ -1,7 +1,10 @@
 // Where each clock should start, in terms of the engine and its history alone. None of this runs.
 part proofs/clocks
 
-import ./engine { Item, is_in_order, more_faults_put_more_out, what_lacks_inputs_is_out }
+import ./engine {
+  Item, are_well_formed, can_all_work, is_in_order, more_faults_put_more_out,
+  what_lacks_inputs_is_out,
+}
 import ./history { Event, Reading, faults_after, is_possible, moved_by, out_after, reading_of }
 import ./hours { Count, Hours }
 

@@ -23,7 +23,7 @@ pub data Item { name: Text, role: Role, inputs: List<Text>, at_least: Int }
 // Each item comes after its inputs, so one pass finds everything that is out.
 pub type Engine { pub readonly items: List<Item>, roles: Map<Text, Role> }
   claim is_in_order(@items)
-  claim every item in @items { item.at_least <= item.inputs.size }
+  claim can_all_work(@items)
   claim every item in @items { has_sound_inputs(item, @items) }
   claim every item in @items { @roles.get(item.name) == item.role }
   claim every name, _ in @roles {
@@ -38,6 +38,14 @@ pub spec fn is_in_order(items: [Item]) -> Bool {
     }
   }
 }
+
+// No item needs more inputs than it has, so nothing is out until something fails.
+pub spec fn can_all_work(items: [Item]) -> Bool {
+  every item in items { item.at_least <= item.inputs.size }
+}
+
+// What the lemmas about clocks need of an engine's items. It's true of every Engine.
+pub spec fn are_well_formed(items: [Item]) -> Bool { can_all_work(items) and is_in_order(items) }
 
 // An undeclared input would never be out, and one that was listed twice would be its own backup.
 spec fn has_sound_inputs(item: Item, items: [Item]) -> Bool {

@@ -2,9 +2,10 @@
 part proofs/history
 
 import json { Json }
-import ./clocks { Clocks, are_well_formed, clock_start, clocks_after, held_after, nothing_is_held }
+import ./clocks { Clocks, clock_start, clocks_after, held_after, nothing_is_held }
 import ./engine {
-  Engine, Item, has_role, members, more_faults_put_more_out, same_faults_put_same_out, out_with,
+  Engine, Item, are_well_formed, has_role, members, more_faults_put_more_out,
+  same_faults_put_same_out, out_with,
 }
 import ./hours { Count, Hours }
 

@@ -15,10 +15,6 @@ proof fn a_rank_is_a_count(counts: [Count], rank: Int, limit: Int) {
   }
 }
 
-pub spec fn can_all_work(items: [Item]) -> Bool {
-  every item in items { item.at_least <= item.inputs.size }
-}
-
 // Whatever is lost by some mark is lost by then with more out, or with earlier clocks.
 proof fn older_outages_lose_no_less(
   item: Item,
@@ -114,8 +110,6 @@ proof fn a_second_pass_changes_nothing(items: [Item], clocks: Clocks, out: SpecS
     }
   }
 }
-
-pub spec fn are_well_formed(items: [Item]) -> Bool { can_all_work(items) and is_in_order(items) }
 
 // Whether the last event is a swap that moves a failed part.
 spec fn moves_a_fault(events: [Event]) -> Bool {
@@ -275,8 +269,21 @@ pub proof fn most_events_move_no_clock(items: [Item], events: [Event], now: Read
   an_event_that_moves_no_fault(items, events)
 }
 
-// If two histories end in the same event, and one had more faults, more held positions and earlier
-// clocks before it, then it still has.
+// Whether `worse` has each fault and held position that `better` has, and no later clock.
+spec fn is_at_least_as_faulty(
+  items: [Item],
+  worse: [Event],
+  better: [Event],
+  now: Reading,
+) -> Bool {
+  faults_after(worse).has_all(faults_after(better))
+    and held_after(worse, now).has_all(held_after(better, now))
+    and every name: Text {
+      clock_start(items, worse, now, name).is_no_later_than(clock_start(items, better, now, name))
+    }
+}
+
+// If two histories end in the same event, and one was at least as faulty before it, it still is.
 pub proof fn a_worse_history_stays_worse(
   items: [Item],
   worse: [Event],
@@ -288,9 +295,9 @@ pub proof fn a_worse_history_stays_worse(
 
   spec then = reading_of(worse[worse.size - 1])
 
-  require is_no_better(items, worse[..worse.size - 1], better[..better.size - 1], then)
+  require is_at_least_as_faulty(items, worse[..worse.size - 1], better[..better.size - 1], then)
 
-  claim is_no_better(items, worse, better, now)
+  claim is_at_least_as_faulty(items, worse, better, now)
 
   last = worse[worse.size - 1]
   (earlier, other) = (worse[..worse.size - 1], better[..better.size - 1])
@@ -316,14 +323,6 @@ pub proof fn a_worse_history_stays_worse(
   no_clock_starts_after_now(items, worse, now)
   the_last_step(items, worse, now)
   the_last_step(items, better, now)
-}
-
-pub spec fn is_no_better(items: [Item], worse: [Event], better: [Event], now: Reading) -> Bool {
-  faults_after(worse).has_all(faults_after(better))
-    and held_after(worse, now).has_all(held_after(better, now))
-    and every name: Text {
-      clock_start(items, worse, now, name).is_no_later_than(clock_start(items, better, now, name))
-    }
 }
 
 // Running on from one reading to a later one, with no event between them.

@@ -21,7 +21,7 @@ pub proof fn same_faults_put_same_out(items: [Item], one: SpecSet<Text>, other: 
 }
 
 pub proof fn nothing_is_out_without_faults(items: [Item]) {
-  require every item in items { item.at_least <= item.inputs.size }
+  require can_all_work(items)
   claim out_with(items, SpecSet<Text>()).is_empty()
 }
 

@@ -200,7 +200,7 @@ proof fn the_lines_give_the_conditions(
 }
 
 proof fn no_clock_has_run(items: [engine.Item], events: [Event], now: history.Reading) {
-  require clocks.are_well_formed(items), is_possible(items, events, now), all_appear_at(events, now)
+  require engine.are_well_formed(items), is_possible(items, events, now), all_appear_at(events, now)
   claim every name: Text { clock_start(items, events, now, name) == now }
   claim every name: Text {
     faults_after(events).has(name) == any event in events { event.component == name }
