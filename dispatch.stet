@@ -4,7 +4,9 @@ pub module
 // the tables.
 import json { Json }
 import ./src/engine
+import ./src/events
 import ./src/history
+import ./src/history_meaning { faults_after, open_fault }
 import ./src/hours
 import ./src/meaning
 import ./src/relief
@@ -28,9 +30,9 @@ pub type Allowance = tables.Allowance
 pub type Name = engine.Name
 
 // What a case is made of.
-pub type Event = history.Event
-pub type Change = history.Change
-pub type Reading = history.Reading
+pub type Event = events.Event
+pub type Change = events.Change
+pub type Reading = events.Reading
 pub type Hours = hours.Hours
 pub type Count = hours.Count
 pub type FlightTime = verdict.FlightTime
@@ -107,23 +109,21 @@ pub fn assess(rules: Tables, case: Case) -> Assessment fails HistoryError | Tabl
     meaning.requires_just(
       rules,
       case,
-      history.faults_after(case.history),
+      faults_after(case.history),
       result.verdict,
       result.required_conditions,
     )
   }
 
   claim if succeeds { meaning.lists_what_is_out(rules, case, result) }
-  claim if succeeds {
-    result.faults.size == history.faults_after(case.history).size()
-  }
+  claim if succeeds { result.faults.size == faults_after(case.history).size() }
 
   // Nobody flies with an unrepaired fault that has no allowance, on a failed backup, or past a
   // limit, whichever choice they take and wherever the fault has been moved.
   claim if succeeds {
     every left in verdict.granted(result.verdict) {
       every at, event in case.history {
-        if history.open_fault(case.history, at) is some(position) {
+        if open_fault(case.history, at) is some(position) {
           meaning.may_be_carried(rules, case, event, position, left)
         }
       }
@@ -156,9 +156,9 @@ pub fn assess(rules: Tables, case: Case) -> Assessment fails HistoryError | Tabl
   proof engine.same_faults_put_same_out(
     rules.engine.items,
     engine.members(failed),
-    history.faults_after(case.history),
+    faults_after(case.history),
   )
-  proof engine.same_faults_are_as_many(failed, history.faults_after(case.history))
+  proof engine.same_faults_are_as_many(failed, faults_after(case.history))
   prove every name: Text { faults.has(name) == failed.has(name) }
   prove every name: Text { lost.has(name) == (out.has(name) and not failed.has(name)) }
   applicable = rules.entries.filter(entry => verdict.applies(entry, out))

@@ -5,7 +5,8 @@ import ./engine {
   Item, are_well_formed, can_all_work, is_in_order, more_faults_put_more_out,
   what_lacks_inputs_is_out,
 }
-import ./history { Event, Reading, faults_after, is_possible, moved_by, out_after, reading_of }
+import ./events { Event, Reading }
+import ./history_meaning { faults_after, is_possible, moved_by, out_after, reading_of }
 import ./hours { Count, Hours }
 
 // Where each clock started, as seen at the reading `now`.

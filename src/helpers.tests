@@ -2,7 +2,8 @@
 import json
 import /dispatch { Case, assess }
 import ./engine { Component, Name }
-import ./history { Event, History, Reading }
+import ./events { Event, Reading }
+import ./history { History }
 import ./hours { Count, Hours }
 import ./remaining { Remaining, exactly, unlimited }
 import ./report

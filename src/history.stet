@@ -1,33 +1,22 @@
 // One engine's faults, repairs and swaps, and the clock that each outage has started.
 part proofs/history
 
-import json { Json }
 import ./clocks { Clocks, clock_start, clocks_after, held_after, nothing_is_held }
 import ./engine {
-  Engine, Item, are_well_formed, has_role, members, more_faults_put_more_out,
-  same_faults_put_same_out, out_with,
+  Engine, Item, are_well_formed, members, more_faults_put_more_out, same_faults_put_same_out,
+  out_with,
 }
-import ./hours { Count, Hours }
-
-// The engine's running totals at some moment: its operating time, and the flights it has completed.
-pub data Reading is Json { hours: Hours, flights: Count }
-
-pub fn Reading.is_no_later_than(self, other: Reading) -> Bool {
-  @hours.minutes <= other.hours.minutes and @flights <= other.flights
+import ./events { Event, Reading }
+import ./history_meaning {
+  faults_after, has_right_names, is_possible, moved_by, open_fault, out_after, reading_of,
+  swaps_sound_parts,
 }
+import ./hours { Hours }
 
 fn earlier_of(one: Reading, other: Reading) -> Reading {
   minutes = min(one.hours.minutes, other.hours.minutes)
   Reading { hours: Hours { minutes }, flights: min(one.flights, other.flights) }
 }
-
-pub type Change = fault | repair | swap
-
-// In a swap, the parts in the positions `component` and `with` change places. No other event has a
-// `with`.
-pub data Event { event: Change, component: Text, with: Text? = none, hours: Hours, flights: Count }
-
-pub Event is Json { null_is_none = false }
 
 pub type HistoryError =
   | goes_backward(Reading)
@@ -50,69 +39,6 @@ pub HistoryError is Shown {
       :swapped_with_itself(name) => "{name} is swapped with itself"
     }
   }
-}
-
-pub spec fn reading_of(event: Event) -> Reading {
-  Reading { hours: event.hours, flights: event.flights }
-}
-
-// Where the part in this position is after the event, which is also where its replacement was.
-pub spec fn moved_by(event: Event, position: Text) -> Text {
-  other = event.with else return position
-  if event.event is not :swap { return position }
-  if position == event.component {
-    other
-  } else if position == other {
-    event.component
-  } else {
-    position
-  }
-}
-
-spec fn with_fault_if(faults: SpecSet<Text>, position: Text, has_failed: Bool) -> SpecSet<Text> {
-  if has_failed { faults.with_key(position) } else { faults.without(position) }
-}
-
-// The positions that hold a failed part.
-pub spec fn faults_after(events: [Event]) -> SpecSet<Text> {
-  last = events.last() else return SpecSet<Text>()
-  before = faults_after(events[..events.size - 1])
-  if last.event is :swap {
-    other = moved_by(last, last.component)
-    with_fault_if(
-      with_fault_if(before, last.component, before.has(other)),
-      other,
-      before.has(last.component),
-    )
-  } else {
-    with_fault_if(before, last.component, last.event is :fault)
-  }
-}
-
-pub spec fn out_after(items: [Item], events: [Event]) -> SpecSet<Text> {
-  out_with(items, faults_after(events))
-}
-
-// A swap names two different components, and any other event names just one.
-spec fn has_right_names(items: [Item], event: Event) -> Bool {
-  has_role(items, event.component, :component)
-    and if event.with is some(other) {
-      event.event is :swap and has_role(items, other, :component) and other != event.component
-    } else {
-      event.event is not :swap
-    }
-}
-
-// No reading goes backward, each event has the right names, and each repair is of a component that
-// had failed.
-pub spec fn is_possible(items: [Item], events: [Event], now: Reading) -> Bool {
-  last = events.last() else return true
-  earlier = events[..events.size - 1]
-  is_possible(items, earlier, reading_of(last))
-    and last.hours.minutes <= now.hours.minutes
-    and last.flights <= now.flights
-    and has_right_names(items, last)
-    and (last.event is not :repair or faults_after(earlier).has(last.component))
 }
 
 pub type History {

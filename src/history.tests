@@ -1,4 +1,5 @@
 import ./engine { Component, Function }
+import ./events { Change }
 import ./helpers { fault, reading, repair, swap_of }
 
 fn replay(events: List<Event>, now: Reading = reading("16:40", 100)) -> History {

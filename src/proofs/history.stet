@@ -200,19 +200,6 @@ pub proof fn later_faults_never_restart_a_clock(
   }
 }
 
-// Follows the part that this event reports as failed, and returns the position that it's in now.
-// That's none if it has been repaired, or the event isn't a fault.
-pub spec fn open_fault(events: [Event], at: Int) -> Text? {
-  if not 0 <= at < events.size { return none }
-  last = events[events.size - 1]
-  if at == events.size - 1 {
-    return if last.event is :fault { last.component } else { none }
-  }
-
-  position = try open_fault(events[..events.size - 1], at)
-  if last.event is :repair and last.component == position { none } else { moved_by(last, position) }
-}
-
 // A fault that hasn't been repaired is never forgotten, and all the time since its report counts,
 // wherever it has been moved.
 pub proof fn an_open_fault_is_timed_from_its_report(
@@ -319,15 +306,6 @@ pub proof fn a_swap_never_restarts_a_clock(
   }
 
   clocks.the_last_step(items, events, now)
-}
-
-// Whether this event swaps two components of which neither has failed.
-pub spec fn swaps_sound_parts(events: [Event], at: Int) -> Bool {
-  0 <= at < events.size
-    and events[at].event is :swap
-    and events[at].with is some(other)
-    and not faults_after(events[..at]).has(events[at].component)
-    and not faults_after(events[..at]).has(other)
 }
 
 // Such a swap, anywhere in a history, can be left out without changing a fault or a clock.

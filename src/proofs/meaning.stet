@@ -271,7 +271,7 @@ pub proof fn swapping_sound_parts_changes_nothing(
   swapped: Case,
   at: Int,
 ) {
-  require history.swaps_sound_parts(swapped.history, at)
+  require swaps_sound_parts(swapped.history, at)
   require case.history == swapped.history.without(at), differ_only_in_history(case, swapped)
   claim if assess(rules, case) returns without_it and assess(rules, swapped) returns with_it {
     with_it.verdict == without_it.verdict and lists_what_is_out(rules, case, with_it)
@@ -292,7 +292,7 @@ spec fn has_repairs_entered(case: Case, repaired: Case, components: [Text]) -> B
   differ_only_in_history(case, repaired)
     and case.history.is_prefix_of(repaired.history)
     and (every event in repaired.history[case.history.size..] {
-      event.event is :repair and history.reading_of(event) == case.now
+      event.event is :repair and reading_of(event) == case.now
     })
     and every name: Text {
       components.has(name)

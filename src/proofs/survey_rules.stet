@@ -10,8 +10,8 @@ spec fn is_case_of(faults: [Text], case: Case) -> Bool {
   }
 }
 
-spec fn all_appear_at(events: [Event], now: history.Reading) -> Bool {
-  every event in events { event.event is :fault and history.reading_of(event) == now }
+spec fn all_appear_at(events: [Event], now: Reading) -> Bool {
+  every event in events { event.event is :fault and reading_of(event) == now }
 }
 
 spec fn meets_just(case: Case, met: SpecSet<Text>) -> Bool {
@@ -199,7 +199,7 @@ proof fn the_lines_give_the_conditions(
   verdict.no_other_verdict_grants_the_same(outcome)
 }
 
-proof fn no_clock_has_run(items: [engine.Item], events: [Event], now: history.Reading) {
+proof fn no_clock_has_run(items: [engine.Item], events: [Event], now: Reading) {
   require engine.are_well_formed(items), is_possible(items, events, now), all_appear_at(events, now)
   claim every name: Text { clock_start(items, events, now, name) == now }
   claim every name: Text {
