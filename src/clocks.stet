@@ -1,12 +1,17 @@
 // Where each clock should start, in terms of the engine and its history alone. None of this runs.
-part proofs/clocks
+//
+// `clock_start` gives the answer. It goes through the history, and at each event takes three steps:
+// `swapped`, `passed_on` and `run_to`. proofs/clock_rules.stet has the rules that follow from that.
+part proofs/clock_rules, proofs/clocks
 
 import ./engine {
   Item, are_well_formed, can_all_work, is_in_order, more_faults_put_more_out,
-  what_lacks_inputs_is_out,
+  same_faults_put_same_out, what_lacks_inputs_is_out,
 }
 import ./events { Event, Reading }
-import ./history_meaning { faults_after, is_possible, moved_by, out_after, reading_of }
+import ./history_meaning {
+  faults_after, is_possible, moved_by, open_fault, out_after, reading_of, swaps_sound_parts,
+}
 import ./hours { Count, Hours }
 
 // Where each clock started, as seen at the reading `now`.
@@ -14,7 +19,7 @@ pub spec data Clocks { now: Reading, started: SpecMap<Text, Reading> }
 
 pub spec fn Clocks.start(self, name: Text) -> Reading { @started.get(name) else @now }
 
-pub spec fn first_of(one: Reading, other: Reading) -> Reading {
+spec fn first_of(one: Reading, other: Reading) -> Reading {
   Reading {
     hours: if one.hours.minutes <= other.hours.minutes { one.hours } else { other.hours },
     flights: if one.flights <= other.flights { one.flights } else { other.flights },
@@ -145,10 +150,42 @@ pub spec fn clocks_after(items: [Item], events: [Event], now: Reading) -> Clocks
   }
 }
 
+// The reading from which the limits on this component or function are counted.
 pub spec fn clock_start(items: [Item], events: [Event], now: Reading, name: Text) -> Reading {
   opaque
 
   clocks_after(items, events, now).start(name)
+}
+
+// The rest are the terms in which claims about clocks are stated.
+
+// Whether the engine ran with this item working, between the first `count` events and the next
+// reading.
+spec fn ran_with(items: [Item], events: [Event], now: Reading, name: Text, count: Int) -> Bool {
+  require 1 <= count <= events.size
+
+  next = if count == events.size { now } else { reading_of(events[count]) }
+  next != reading_of(events[count - 1]) and not out_after(items, events[..count]).has(name)
+}
+
+// Whether a swap has moved a failed part since the count of flights last went up, as of this event.
+spec fn follows_a_swap(events: [Event], at: Int) -> Bool {
+  require 0 <= at < events.size
+
+  not nothing_is_held(events[..at + 1], reading_of(events[at]))
+}
+
+// Where a clock would start if none were passed on or held. Looking back from `now`, that's the end
+// of the first stretch between two readings in which the engine ran with the item working. If a
+// fault was swapped in since then, and its clock had started earlier, it's that one.
+spec fn own_clock_start(items: [Item], events: [Event], now: Reading, name: Text) -> Reading {
+  last = events.last() else return now
+  if now != reading_of(last) and not out_after(items, events).has(name) { return now }
+  earlier = events[..events.size - 1]
+  own = own_clock_start(items, earlier, reading_of(last), name)
+  source = moved_by(last, name)
+  if source == name or not faults_after(earlier).has(source) { return own }
+  first_of(own, own_clock_start(items, earlier, reading_of(last), source))
 }
 
 // Whether nothing has a later clock than it gets from what puts it out, in minutes or in flights.

@@ -2,14 +2,10 @@
 part proofs/history
 
 import ./clocks { Clocks, clock_start, clocks_after, held_after, nothing_is_held }
-import ./engine {
-  Engine, Item, are_well_formed, members, more_faults_put_more_out, same_faults_put_same_out,
-  out_with,
-}
+import ./engine { Engine, Item, are_well_formed, members, same_faults_put_same_out, out_with }
 import ./events { Event, Reading }
 import ./history_meaning {
-  faults_after, has_right_names, is_possible, moved_by, open_fault, out_after, reading_of,
-  swaps_sound_parts,
+  faults_after, has_right_names, is_possible, moved_by, out_after, reading_of,
 }
 import ./hours { Hours }
 

@@ -7,7 +7,6 @@ import ./clocks { clock_start }
 import ./engine { has_role, members, more_faults_put_more_out, out_with, same_faults_put_same_out }
 import ./events { Event, Reading }
 import ./fault_sets { has_each_once, is_set_of, sets_of }
-import ./history
 import ./history_meaning {
   faults_after, is_possible, open_fault, out_after, reading_of, swaps_sound_parts,
 }

@@ -204,7 +204,7 @@ pub proof fn open_faults_may_be_carried(rules: Tables, case: Case, outcome: Verd
         and began.flights <= event.flights
     }
   } by {
-    history.an_open_fault_is_timed_from_its_report(rules.engine.items, case.history, case.now, at)
+    clocks.an_open_fault_is_timed_from_its_report(rules.engine.items, case.history, case.now, at)
   }
 }
 
@@ -223,7 +223,7 @@ pub proof fn one_more_fault_is_never_better(rules: Tables, case: Case, worse: Ca
   }
 
   if is_valid(rules, worse) {
-    history.one_more_fault_delays_no_clock(rules.engine.items, worse.history, worse.now, at)
+    clocks.one_more_fault_delays_no_clock(rules.engine.items, worse.history, worse.now, at)
     a_worse_case_permits_no_more(
       rules,
       case,
@@ -278,7 +278,7 @@ pub proof fn swapping_sound_parts_changes_nothing(
   }
 
   if assess(rules, swapped) returns with_it {
-    history.swapping_sound_parts_moves_nothing(rules.engine.items, swapped.history, swapped.now, at)
+    clocks.swapping_sound_parts_moves_nothing(rules.engine.items, swapped.history, swapped.now, at)
     (faults, same_faults) = (faults_after(case.history), faults_after(swapped.history))
     same_faults_put_same_out(rules.engine.items, faults, same_faults)
     a_worse_case_permits_no_more(rules, case, faults, swapped, same_faults)
@@ -314,7 +314,7 @@ pub proof fn a_repair_gives_what_it_promised(
   }
 
   if is_valid(rules, repaired) {
-    history.repairs_made_now_move_no_clock(
+    clocks.repairs_made_now_move_no_clock(
       rules.engine.items, repaired.history, case.now, case.history.size,
     )
     promised = faults_left(case, SpecSet.of(repair.components))
