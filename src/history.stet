@@ -55,16 +55,16 @@ pub fn History.new() -> History {
   History { now, failed: Set(), clocks: Map(), held: Set() }
 }
 
-// The last reading up to which this component or function worked, unless a swap has left it on an
-// earlier clock. Its limits are counted from there.
-pub fn History.last_worked(self, name: Str) -> Reading {
+// The reading from which the limits on this component or function are counted. That's when it went
+// out, unless a swap has left it on an earlier clock. It's now for one that has no clock running.
+pub fn History.clock_start(self, name: Str) -> Reading {
   claim result.is_no_later_than(@now)
 
   @clocks.get(name) else @now
 }
 
 pub spec fn History.all_clocks(self) -> Clocks {
-  claim every name: Text { result.start(name) == @last_worked(name) }
+  claim every name: Text { result.start(name) == @clock_start(name) }
 
   Clocks { now: @now, started: SpecMap.of(@clocks) }
 }
@@ -88,7 +88,7 @@ pub fn History.run_to(edit self, engine: Engine, reading: Reading) {
     every name: Text {
       keeps_clock =
         out_with(engine.items, members(@failed)).has(name) or @held.has(name) or reading == old @now
-      @last_worked(name) == if keeps_clock { (old self).last_worked(name) } else { reading }
+      @clock_start(name) == if keeps_clock { (old self).clock_start(name) } else { reading }
     }
   }
 
@@ -103,7 +103,7 @@ pub fn History.run_to(edit self, engine: Engine, reading: Reading) {
 
   if reading.flights > @now.flights { @held.clear() }
   var kept = Map<Text, Reading>()
-  for name in engine.out(@failed).union(@held) { kept[name] = @last_worked(name) }
+  for name in engine.out(@failed).union(@held) { kept[name] = @clock_start(name) }
 
   @clocks = kept
   @now = reading
@@ -116,7 +116,7 @@ fn History.fit(edit self, position: Str, has_failed: Bool, began: Reading) {
 
   if @failed.has(position) { @held.add(position) }
   if has_failed {
-    @clocks[position] = earlier_of(@last_worked(position), began)
+    @clocks[position] = earlier_of(@clock_start(position), began)
     @failed.add(position)
   } else {
     @failed.swap_remove(position)
@@ -124,8 +124,8 @@ fn History.fit(edit self, position: Str, has_failed: Bool, began: Reading) {
 }
 
 fn History.swap_parts(edit self, one: Str, other: Str) {
-  (one_failed, one_began) = (@failed.has(one), @last_worked(one))
-  @fit(one, @failed.has(other), @last_worked(other))
+  (one_failed, one_began) = (@failed.has(one), @clock_start(one))
+  @fit(one, @failed.has(other), @clock_start(other))
   @fit(other, one_failed, one_began)
 }
 
@@ -136,7 +136,7 @@ fn History.lost_at(self, item: Item, out: Set<Text>) -> Reading? {
   claim result == @all_clocks().lost_at(item, members(out))
   claim if result is some(began) { began.is_no_later_than(@now) }
 
-  starts = item.inputs.filter(input => out.has(input)).map(input => @last_worked(input))
+  starts = item.inputs.filter(input => out.has(input)).map(input => @clock_start(input))
   prove item.inputs.filter(input => out.has(input))
     == item.inputs.filter(input => members(out).has(input))
   prove starts
@@ -153,7 +153,7 @@ fn History.lost_at(self, item: Item, out: Set<Text>) -> Reading? {
 fn History.pass_on_clocks(edit self, engine: Engine) {
   claim identical(self, History { ..old self, clocks: @clocks })
   claim every name: Text {
-    @last_worked(name).is_no_later_than((old self).last_worked(name))
+    @clock_start(name).is_no_later_than((old self).clock_start(name))
   }
 
   claim @all_clocks().start_as(
@@ -174,7 +174,7 @@ fn History.pass_on_clocks(edit self, engine: Engine) {
 
     prove engine.items[..at + 1][..at] == engine.items[..at]
     if out.has(item.name) and @lost_at(item, out) is some(began) {
-      @clocks[item.name] = earlier_of(@last_worked(item.name), began)
+      @clocks[item.name] = earlier_of(@clock_start(item.name), began)
     }
   }
 
@@ -206,11 +206,11 @@ fn History.apply(edit self, engine: Engine, event: Event) {
   }
 
   claim every name: Text {
-    @last_worked(name).is_no_later_than((old self).last_worked(name))
+    @clock_start(name).is_no_later_than((old self).clock_start(name))
   }
 
   claim every name: Text {
-    not @held.is_empty() or @last_worked(name) == (old self).last_worked(name)
+    not @held.is_empty() or @clock_start(name) == (old self).clock_start(name)
   }
 
   claim every events: List<Event> {
@@ -271,9 +271,9 @@ pub fn History.record(edit self, engine: Engine, event: Event) {
   // only be given an earlier one, and only if a fault has been swapped since the last flight.
   claim every earlier: Text {
     if (old @failed).has(earlier) or engine.out(old @failed).has(earlier) {
-      began = (old self).last_worked(earlier)
-      @last_worked(earlier) == began
-        or (not @held.is_empty() and @last_worked(earlier).is_no_later_than(began))
+      began = (old self).clock_start(earlier)
+      @clock_start(earlier) == began
+        or (not @held.is_empty() and @clock_start(earlier).is_no_later_than(began))
     }
   }
 
@@ -282,7 +282,7 @@ pub fn History.record(edit self, engine: Engine, event: Event) {
       and @held.is_empty()
       and @now != old @now
       and not engine.out(old @failed).has(event.component) {
-    @last_worked(event.component) == Reading { hours: event.hours, flights: event.flights }
+    @clock_start(event.component) == Reading { hours: event.hours, flights: event.flights }
   }
 
   // The faults, the held positions and the clocks are those of the history with this event added.
@@ -318,7 +318,7 @@ pub spec fn History.follows(self, items: [Item], events: [Event]) -> Bool {
     and members(@failed) == faults_after(events)
     and every name: Text {
       @held.has(name) == held_after(events, @now).has(name)
-        and @last_worked(name) == clock_start(items, events, @now, name)
+        and @clock_start(name) == clock_start(items, events, @now, name)
     }
 }
 
@@ -329,9 +329,9 @@ pub spec fn History.is_timed_from_causes(self, items: [Item]) -> Bool {
   every item in items {
     every reading: Reading {
       lost =
-        item.inputs.count(input => out.has(input) and @last_worked(input).is_no_later_than(reading))
+        item.inputs.count(input => out.has(input) and @clock_start(input).is_no_later_than(reading))
       if item.inputs.size - lost < item.at_least {
-        @last_worked(item.name).is_no_later_than(reading)
+        @clock_start(item.name).is_no_later_than(reading)
       }
     }
   }

@@ -260,7 +260,7 @@ pub spec fn is_verdict_at_once(
 // Whether no clock has run in this situation, and it gives no next flight.
 pub spec fn is_at_once(situation: Situation, met: SpecSet<Text>) -> Bool {
   situation.next_flight.minutes == 1 and every name: Text {
-    situation.history.last_worked(name) == situation.history.now
+    situation.history.clock_start(name) == situation.history.now
       and situation.conditions.has(name) == met.has(name)
   }
 }

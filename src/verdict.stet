@@ -40,11 +40,11 @@ pub spec fn has_room(limit: Count?, used: Int, wanted: Amount) -> Bool {
 // A combination has been out only for as long as each of its members has.
 pub spec fn lasts(allowance: Allowance, entry: Entry, past: History, wanted: Remaining) -> Bool {
   (any name in entry.combination {
-    used = past.now.hours.minutes - past.last_worked(name).hours.minutes
+    used = past.now.hours.minutes - past.clock_start(name).hours.minutes
     has_room(allowance.hours?.minutes, used, wanted.minutes)
   })
     and any name in entry.combination {
-      has_room(allowance.flights, past.now.flights - past.last_worked(name).flights, wanted.flights)
+      has_room(allowance.flights, past.now.flights - past.clock_start(name).flights, wanted.flights)
     }
 }
 
@@ -147,19 +147,19 @@ fn remaining_of(allowance: Allowance, entry: Entry, past: History) -> Remaining 
   var minutes_began: Count = 0, flights_began: Count = 0
   for at, name in entry.combination {
     invariant every done in entry.combination[..at] {
-      past.last_worked(done).hours.minutes <= minutes_began
-        and past.last_worked(done).flights <= flights_began
+      past.clock_start(done).hours.minutes <= minutes_began
+        and past.clock_start(done).flights <= flights_began
     }
 
     invariant if at == 0 {
       minutes_began == 0 and flights_began == 0
     } else {
       (any done in entry.combination[..at] {
-        past.last_worked(done).hours.minutes == minutes_began
-      }) and any done in entry.combination[..at] { past.last_worked(done).flights == flights_began }
+        past.clock_start(done).hours.minutes == minutes_began
+      }) and any done in entry.combination[..at] { past.clock_start(done).flights == flights_began }
     }
 
-    began = past.last_worked(name)
+    began = past.clock_start(name)
     minutes_began = max(minutes_began, began.hours.minutes)
     flights_began = max(flights_began, began.flights)
   }

@@ -91,7 +91,7 @@ test "a position that's out again before the next flight has won no time by a sw
             continue
           }
 
-          expect after.last_worked(position).is_no_later_than(before.last_worked(position))
+          expect after.clock_start(position).is_no_later_than(before.clock_start(position))
           if later.now != before.now { out_again += 1 }
         }
       }

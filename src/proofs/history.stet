@@ -13,7 +13,7 @@ proof fn a_run_is_followed(items: [Item], events: [Event], before: History, afte
     keeps_clock = out_with(items, members(after.failed)).has(name)
       or after.held.has(name)
       or after.now == before.now
-    after.last_worked(name) == if keeps_clock { before.last_worked(name) } else { after.now }
+    after.clock_start(name) == if keeps_clock { before.clock_start(name) } else { after.now }
   }
 
   claim after.follows(items, events)
@@ -94,15 +94,15 @@ proof fn a_history_is_timed_from_causes(items: [Item], events: [Event], history:
   prove every item in items {
     every reading: Reading {
       lost = item.inputs.count(
-        input => out.has(input) and history.last_worked(input).is_no_later_than(reading)
+        input => out.has(input) and history.clock_start(input).is_no_later_than(reading)
       )
       if item.inputs.size - lost < item.at_least {
-        history.last_worked(item.name).is_no_later_than(reading)
+        history.clock_start(item.name).is_no_later_than(reading)
       }
     }
   } by {
     lost = item.inputs.count(
-      input => out.has(input) and history.last_worked(input).is_no_later_than(reading)
+      input => out.has(input) and history.clock_start(input).is_no_later_than(reading)
     )
     if item.inputs.size - lost < item.at_least {
       prove right.is_lost_by(item, out, clocks.minutes_of(reading))
