@@ -1,4 +1,5 @@
-// One engine's faults, repairs and swaps, and the clock that each outage has started.
+// Replays one engine's faults, repairs and swaps, and keeps the clock that each outage has started.
+// history_meaning.stet and clocks.stet say what the result should be.
 part proofs/history
 
 import ./clocks { Clocks, clock_start, clocks_after, held_after, nothing_is_held }
@@ -8,11 +9,6 @@ import ./history_meaning {
   faults_after, has_right_names, is_possible, moved_by, out_after, reading_of,
 }
 import ./hours { Hours }
-
-fn earlier_of(one: Reading, other: Reading) -> Reading {
-  minutes = min(one.hours.minutes, other.hours.minutes)
-  Reading { hours: Hours { minutes }, flights: min(one.flights, other.flights) }
-}
 
 pub type HistoryError =
   | goes_backward(Reading)
@@ -63,12 +59,6 @@ pub fn History.clock_start(self, name: Str) -> Reading {
   @clocks.get(name) else @now
 }
 
-pub spec fn History.all_clocks(self) -> Clocks {
-  claim every name: Text { result.start(name) == @clock_start(name) }
-
-  Clocks { now: @now, started: SpecMap.of(@clocks) }
-}
-
 // Runs the engine, with the faults that it has, up to a later reading. Nothing else stops a
 // clock, so a repair or a swap only does if the engine then runs with that item working.
 pub fn History.run_to(edit self, engine: Engine, reading: Reading) {
@@ -109,6 +99,11 @@ pub fn History.run_to(edit self, engine: Engine, reading: Reading) {
   @now = reading
 }
 
+fn earlier_of(one: Reading, other: Reading) -> Reading {
+  minutes = min(one.hours.minutes, other.hours.minutes)
+  Reading { hours: Hours { minutes }, flights: min(one.flights, other.flights) }
+}
+
 // Puts a part in a position. A failed one brings the clock that `began`, since a new clock would
 // let it be carried past its limits.
 fn History.fit(edit self, position: Str, has_failed: Bool, began: Reading) {
@@ -127,6 +122,22 @@ fn History.swap_parts(edit self, one: Str, other: Str) {
   (one_failed, one_began) = (@failed.has(one), @clock_start(one))
   @fit(one, @failed.has(other), @clock_start(other))
   @fit(other, one_failed, one_began)
+}
+
+// Does what the event says to the parts that it names. Nothing that depends on them is touched.
+fn History.change_parts(edit self, event: Event) {
+  proved require (event.event is :swap) == (event.with is not none)
+    and event.with != event.component
+  claim @now == old @now
+  claim @all_clocks().start_as((old self).all_clocks().swapped(members(old @failed), event))
+  claim @has_held_after(old self, event)
+
+  match event.event {
+    :fault => @failed.add(event.component)
+    :repair => @failed.swap_remove(event.component)
+    :swap =>
+      @swap_parts(event.component, event.with else panic("a swap has been checked for its `with`"))
+  }
 }
 
 // The reading at which too few of an item's inputs were left, going by the clocks of those that are
@@ -162,29 +173,14 @@ fn History.pass_on_clocks(edit self, engine: Engine) {
 
   out = engine.out(@failed)
   for at, item in engine.items {
-    invariant identical(self, History { ..old self, clocks: @clocks })
-    invariant @all_clocks()
-      .start_as((old self).all_clocks().passed_on(engine.items[..at], members(out)))
+    invariant @has_passed_on(old self, engine.items, at)
 
-    spec right = (old self).all_clocks().passed_on(engine.items[..at], members(out))
-    proof clocks.same_clocks_lose_alike(item, @all_clocks(), right, members(out))
-    prove if not out.has(item.name) { right.lost_at(item, members(out)) is none } by {
-      prove item.inputs.count(input => members(out).has(input)) <= item.inputs.size - item.at_least
-    }
+    proof passing_on_to_one_more_item(engine.items, at, old self, self, out)
 
-    prove engine.items[..at + 1][..at] == engine.items[..at]
     if out.has(item.name) and @lost_at(item, out) is some(began) {
       @clocks[item.name] = earlier_of(@clock_start(item.name), began)
     }
   }
-
-  proof clocks.same_outages_pass_on_the_same(
-    engine.items,
-    (old self).all_clocks(),
-    members(out),
-    (old self).all_clocks(),
-    out_with(engine.items, members(@failed)),
-  )
 }
 
 fn check_component(engine: Engine, name: Str) {
@@ -196,15 +192,7 @@ fn History.apply(edit self, engine: Engine, event: Event) {
   proved require has_right_names(engine.items, event) and @now == reading_of(event)
   proved require event.event is not :repair or @failed.has(event.component)
   claim @now == old @now
-  claim every position: Text {
-    @failed.has(position)
-      == if position == event.component and event.event is not :swap {
-        event.event is :fault
-      } else {
-        (old @failed).has(moved_by(event, position))
-      }
-  }
-
+  claim @has_faults_after(old self, event)
   claim every name: Text {
     @clock_start(name).is_no_later_than((old self).clock_start(name))
   }
@@ -219,33 +207,13 @@ fn History.apply(edit self, engine: Engine, event: Event) {
     }
   }
 
-  spec before = self
-  match event.event {
-    :fault => @failed.add(event.component)
-    :repair => @failed.swap_remove(event.component)
-    :swap =>
-      @swap_parts(event.component, event.with else panic("a swap has been checked for its `with`"))
-  }
-
-  spec moved = @all_clocks()
-  prove moved.start_as(before.all_clocks().swapped(members(before.failed), event))
-  prove every position: Text {
-    @held.has(position)
-      == (before.held.has(position)
-        or (before.failed.has(position) and moved_by(event, position) != position))
-  }
+  @change_parts(event)
+  spec changed = @all_clocks()
 
   // Only a swap can leave a clock later than its cause's, and only until the next flight. Looking
   // after every event would slow down long histories.
   if not @held.is_empty() { @pass_on_clocks(engine) }
-
-  prove every events: List<Event> {
-    if events.last() == event and before.follows(engine.items, events[..events.size - 1]) {
-      @follows(engine.items, events)
-    }
-  } by {
-    an_event_is_followed(engine.items, events, before, moved, self)
-  }
+  proof an_event_is_followed(engine.items, event, old self, changed, self)
 }
 
 // A fault that is already known may be reported again, and that changes nothing.
@@ -256,16 +224,7 @@ pub fn History.record(edit self, engine: Engine, event: Event) {
       and (old @now).is_no_later_than(reading_of(event)))
   claim if fails { identical(self, old self) }
   claim if succeeds { @now == reading_of(event) }
-  claim if succeeds {
-    every position: Text {
-      @failed.has(position)
-        == if position == event.component and event.event is not :swap {
-          event.event is :fault
-        } else {
-          (old @failed).has(moved_by(event, position))
-        }
-    }
-  }
+  claim if succeeds { @has_faults_after(old self, event) }
 
   // No event restarts the clock of an earlier fault, or of anything that was lost with it. It can
   // only be given an earlier one, and only if a fault has been swapped since the last flight.
@@ -311,6 +270,40 @@ pub fn History.record(edit self, engine: Engine, event: Event) {
   @apply(engine, event)
 }
 
+// Replays the events, oldest first, and then runs on to the reading `now`.
+pub fn History.of(engine: Engine, events: [Event], now: Reading) -> History {
+  claim succeeds == is_possible(engine.items, events, now)
+  claim if succeeds { result.now == now and result.follows(engine.items, events) }
+  claim if succeeds { result.is_timed_from_causes(engine.items) }
+
+  var history = History()
+  for at, event in events {
+    invariant history.follows(engine.items, events[..at])
+    invariant history.now
+      == if at == 0 {
+        Reading { hours: Hours { minutes: 0 }, flights: 0 }
+      } else {
+        reading_of(events[at - 1])
+      }
+
+    proof earlier_part_is_possible(engine.items, events, now, at)
+    history.record(engine, event)
+    prove events[..at + 1][..at] == events[..at]
+  }
+
+  history.run_to(engine, now)
+  proof a_history_is_timed_from_causes(engine.items, events, history)
+  history
+}
+
+// The rest are the terms in which the claims above describe a History. None of it runs.
+
+pub spec fn History.all_clocks(self) -> Clocks {
+  claim every name: Text { result.start(name) == @clock_start(name) }
+
+  Clocks { now: @now, started: SpecMap.of(@clocks) }
+}
+
 // The events are possible, and the faults, the held positions and the clocks are the ones they
 // give.
 pub spec fn History.follows(self, items: [Item], events: [Event]) -> Bool {
@@ -337,28 +330,23 @@ pub spec fn History.is_timed_from_causes(self, items: [Item]) -> Bool {
   }
 }
 
-// Replays the events, oldest first, and then runs on to the reading `now`.
-pub fn History.of(engine: Engine, events: [Event], now: Reading) -> History {
-  claim succeeds == is_possible(engine.items, events, now)
-  claim if succeeds { result.now == now and result.follows(engine.items, events) }
-  claim if succeeds { result.is_timed_from_causes(engine.items) }
-
-  var history = History()
-  for at, event in events {
-    invariant history.follows(engine.items, events[..at])
-    invariant history.now
-      == if at == 0 {
-        Reading { hours: Hours { minutes: 0 }, flights: 0 }
+// Whether the faults are those of `before`, with the one that the event adds, repairs or moves.
+pub spec fn History.has_faults_after(self, before: History, event: Event) -> Bool {
+  every position: Text {
+    @failed.has(position)
+      == if position == event.component and event.event is not :swap {
+        event.event is :fault
       } else {
-        reading_of(events[at - 1])
+        before.failed.has(moved_by(event, position))
       }
-
-    proof earlier_part_is_possible(engine.items, events, now, at)
-    history.record(engine, event)
-    prove events[..at + 1][..at] == events[..at]
   }
+}
 
-  history.run_to(engine, now)
-  proof a_history_is_timed_from_causes(engine.items, events, history)
-  history
+// Whether the held positions are those of `before`, and any that the event took a failed part from.
+spec fn History.has_held_after(self, before: History, event: Event) -> Bool {
+  every position: Text {
+    @held.has(position)
+      == (before.held.has(position)
+        or (before.failed.has(position) and moved_by(event, position) != position))
+  }
 }

@@ -33,11 +33,18 @@ proof fn older_outages_lose_no_less(
   claim if newer.is_lost_by(item, fewer, mark) { older.is_lost_by(item, more, mark) }
 }
 
-pub proof fn same_clocks_lose_alike(item: Item, one: Clocks, other: Clocks, out: SpecSet<Text>) {
-  require one.start_as(other)
-  claim one.lost_at(item, out) == other.lost_at(item, out)
+pub proof fn same_clocks_lose_alike(
+  item: Item,
+  one: Clocks,
+  out: SpecSet<Text>,
+  other: Clocks,
+  same_out: SpecSet<Text>,
+) {
+  require one.start_as(other), out == same_out
+  claim one.lost_at(item, out) == other.lost_at(item, same_out)
 
   lost = item.inputs.filter(input => out.has(input))
+  prove lost == item.inputs.filter(input => same_out.has(input))
   prove lost.map(input => one.start(input)) == lost.map(input => other.start(input))
 }
 

@@ -22,60 +22,88 @@ proof fn a_run_is_followed(items: [Item], events: [Event], before: History, afte
   clocks.running_on(items, events, before.now, after.now)
 }
 
+// Whether this is `before`, with clocks passed on to the first `count` items.
+spec fn History.has_passed_on(self, before: History, items: [Item], count: Int) -> Bool {
+  require 0 <= count <= items.size
+
+  out = out_with(items, members(before.failed))
+  identical(self, History { ..before, clocks: @clocks })
+    and @all_clocks().start_as(before.all_clocks().passed_on(items[..count], out))
+}
+
+// What the spec does to the next item is what a turn of `pass_on_clocks` does.
+proof fn passing_on_to_one_more_item(
+  items: [Item],
+  at: Int,
+  before: History,
+  so_far: History,
+  out: Set<Text>,
+) {
+  spec all_out = out_with(items, members(before.failed))
+
+  require are_well_formed(items), 0 <= at < items.size, so_far.has_passed_on(before, items, at)
+  require every name: Text { out.has(name) == all_out.has(name) }
+
+  spec item = items[at]
+  spec lost = so_far.all_clocks().lost_at(item, members(out))
+  claim out.has(item.name) or lost is none
+  claim every name: Text {
+    own = so_far.clock_start(name)
+    before.all_clocks().passed_on(items[..at + 1], all_out).start(name)
+      == if name == item.name and lost is some(began) { earlier_of(own, began) } else { own }
+  }
+
+  right = before.all_clocks().passed_on(items[..at], all_out)
+  clocks.same_clocks_lose_alike(item, so_far.all_clocks(), members(out), right, all_out)
+  engine.what_lacks_inputs_is_out(items, members(before.failed))
+  prove item.inputs.count(input => members(out).has(input))
+    == item.inputs.count(input => all_out.has(input))
+  prove items[..at + 1][..at] == items[..at]
+}
+
 // This is why clocks needn't be passed on while no position is held.
 proof fn an_event_is_followed(
   items: [Item],
-  events: [Event],
+  event: Event,
   before: History,
-  moved: Clocks,
+  changed: Clocks,
   after: History,
 ) {
-  require are_well_formed(items), events.size > 0
+  require are_well_formed(items), has_right_names(items, event)
+  require event.event is not :repair or before.failed.has(event.component)
+  require before.now == reading_of(event), after.now == before.now
+  require after.has_faults_after(before, event), after.has_held_after(before, event)
+  require changed.start_as(before.all_clocks().swapped(members(before.failed), event))
 
-  spec event = events[events.size - 1]
-  spec earlier = events[..events.size - 1]
+  spec out = out_with(items, members(after.failed))
 
-  require before.follows(items, earlier), before.now == reading_of(event), after.now == before.now
-  require is_possible(items, events, after.now), members(after.failed) == faults_after(events)
-  require every position: Text {
-    after.held.has(position)
-      == (before.held.has(position)
-        or (before.failed.has(position) and moved_by(event, position) != position))
-  }
+  require after.all_clocks()
+    .start_as(if after.held.is_empty() { changed } else { changed.passed_on(items, out) })
 
-  require moved.start_as(before.all_clocks().swapped(members(before.failed), event))
-  require after.all_clocks().start_as(
-    if after.held.is_empty() {
-      moved
-    } else {
-      moved.passed_on(items, out_with(items, members(after.failed)))
+  claim every events: List<Event> {
+    if events.last() == event and before.follows(items, events[..events.size - 1]) {
+      after.follows(items, events)
     }
-  )
-
-  claim after.follows(items, events)
-
-  prove every name: Text {
-    after.held.has(name) == held_after(events, after.now).has(name)
-  }
-
-  if after.held.is_empty() {
-    prove nothing_is_held(events, after.now)
-    clocks.most_events_move_no_clock(items, events, after.now)
-    prove moved.start_as(before.all_clocks())
-  } else {
-    ran = clocks_after(items, earlier, after.now)
+  } by {
+    earlier = events[..events.size - 1]
+    prove is_possible(items, events, after.now) and members(after.failed) == faults_after(events)
     prove every name: Text {
-      ran.start(name) == clock_start(items, earlier, after.now, name)
+      after.held.has(name) == held_after(events, after.now).has(name)
     }
 
-    swapped = ran.swapped(faults_after(earlier), event)
-    clocks.same_outages_pass_on_the_same(
-      items,
-      moved,
-      out_with(items, members(after.failed)),
-      swapped,
-      out_after(items, events),
-    )
+    if after.held.is_empty() {
+      prove nothing_is_held(events, after.now)
+      clocks.most_events_move_no_clock(items, events, after.now)
+      prove changed.start_as(before.all_clocks())
+    } else {
+      ran = clocks_after(items, earlier, after.now)
+      prove every name: Text {
+        ran.start(name) == clock_start(items, earlier, after.now, name)
+      }
+
+      swapped = ran.swapped(faults_after(earlier), event)
+      clocks.same_outages_pass_on_the_same(items, changed, out, swapped, out_after(items, events))
+    }
   }
 }
 
