@@ -152,7 +152,7 @@ fn forbidden_cases(tables_json: [u8], cases_json: [u8]) -> List<Text> {
 
 ## What's proved
 These hold for all tables and cases, whether the command or the library judges them.
-[src/meaning.stet](src/meaning.stet) says what the right verdict is, from the tables and the case alone,
+[src/case_meaning.stet](src/case_meaning.stet) says what the right verdict is, from the tables and the case alone,
 and [src/clocks.stet](src/clocks.stet) where each clock starts.
 
 Of the tables and the case:

@@ -3,16 +3,17 @@ pub module
 // The library's entry point: judges one case against the tables and explains the answer, or surveys
 // the tables.
 import json { Json }
+import ./src/case_meaning
 import ./src/engine
 import ./src/events
 import ./src/history
 import ./src/history_meaning { faults_after, open_fault }
 import ./src/hours
-import ./src/meaning
 import ./src/relief
 import ./src/remaining
 import ./src/repairs
 import ./src/survey as surveys
+import ./src/survey_meaning
 import ./src/tables
 import ./src/verdict
 
@@ -90,8 +91,8 @@ pub fn cases_from_json(source: [u8]) -> List<Case> fails json.Error {
 }
 
 fn Case.situation(self, rules: Tables) -> verdict.Situation {
-  claim succeeds == meaning.is_valid(rules, self)
-  claim if succeeds { meaning.describes(rules, self, result) }
+  claim succeeds == case_meaning.is_valid(rules, self)
+  claim if succeeds { case_meaning.describes(rules, self, result) }
 
   tables.check_conditions(rules.conditions, @conditions)
   verdict.Situation {
@@ -103,10 +104,10 @@ fn Case.situation(self, rules: Tables) -> verdict.Situation {
 
 // Fails if the case names something that the tables don't declare, or its history is impossible.
 pub fn assess(rules: Tables, case: Case) -> Assessment fails HistoryError | TablesError {
-  claim succeeds == meaning.is_valid(rules, case)
-  claim if succeeds { meaning.is_verdict(rules, case, result.verdict) }
+  claim succeeds == case_meaning.is_valid(rules, case)
+  claim if succeeds { case_meaning.is_verdict(rules, case, result.verdict) }
   claim if succeeds {
-    meaning.requires_just(
+    case_meaning.requires_just(
       rules,
       case,
       faults_after(case.history),
@@ -115,7 +116,7 @@ pub fn assess(rules: Tables, case: Case) -> Assessment fails HistoryError | Tabl
     )
   }
 
-  claim if succeeds { meaning.lists_what_is_out(rules, case, result) }
+  claim if succeeds { case_meaning.lists_what_is_out(rules, case, result) }
   claim if succeeds { result.faults.size == faults_after(case.history).size() }
 
   // Nobody flies with an unrepaired fault that has no allowance, on a failed backup, or past a
@@ -124,32 +125,32 @@ pub fn assess(rules: Tables, case: Case) -> Assessment fails HistoryError | Tabl
     every left in verdict.granted(result.verdict) {
       every at, event in case.history {
         if open_fault(case.history, at) is some(position) {
-          meaning.may_be_carried(rules, case, event, position, left)
+          case_meaning.may_be_carried(rules, case, event, position, left)
         }
       }
     }
   } by {
-    meaning.open_faults_may_be_carried(rules, case, result.verdict)
+    case_meaning.open_faults_may_be_carried(rules, case, result.verdict)
   }
 
   claim if succeeds {
     every repair in result.repairs {
-      faults_left = meaning.faults_left(case, SpecSet.of(repair.components))
-      meaning.is_verdict_with(rules, case, faults_left, repair.verdict)
-        and meaning.requires_just(
+      faults_left = case_meaning.faults_left(case, SpecSet.of(repair.components))
+      case_meaning.is_verdict_with(rules, case, faults_left, repair.verdict)
+        and case_meaning.requires_just(
           rules, case, faults_left, repair.verdict, repair.required_conditions,
         )
     }
   }
 
   claim if succeeds and result.faults.size <= 12 {
-    meaning.suggests_the_smallest(rules, case, result.verdict, result.repairs)
+    case_meaning.suggests_the_smallest(rules, case, result.verdict, result.repairs)
   }
 
   situation = case.situation(rules)
   failed = situation.history.failed
-  proof meaning.a_situation_is_judged_as_its_case(rules, case, situation)
-  proof meaning.a_case_requires_what_its_situation_does(rules, case, situation)
+  proof case_meaning.a_situation_is_judged_as_its_case(rules, case, situation)
+  proof case_meaning.a_case_requires_what_its_situation_does(rules, case, situation)
   faults = failed.keys().sorted()
   out = rules.engine.out(failed)
   lost = out.difference(failed).keys().sorted()
@@ -163,7 +164,7 @@ pub fn assess(rules: Tables, case: Case) -> Assessment fails HistoryError | Tabl
   prove every name: Text { lost.has(name) == (out.has(name) and not failed.has(name)) }
   applicable = rules.entries.filter(entry => verdict.applies(entry, out))
   outcome = verdict.judge(rules, situation, failed)
-  proof meaning.a_case_has_the_same_smallest_repairs(rules, case, situation, outcome)
+  proof case_meaning.a_case_has_the_same_smallest_repairs(rules, case, situation, outcome)
 
   Assessment {
     verdict: outcome,
@@ -185,7 +186,7 @@ pub fn assess(rules: Tables, case: Case) -> Assessment fails HistoryError | Tabl
 pub fn survey(rules: Tables, largest: Int, met: [Text] = []) -> Survey
     fails SurveyError | TablesError {
   claim if succeeds {
-    meaning.is_survey(rules, largest, SpecSet.of(met), rules.engine.components(), result)
+    survey_meaning.is_survey(rules, largest, SpecSet.of(met), rules.engine.components(), result)
   }
 
   Survey.of(rules, largest, met)

@@ -3,13 +3,13 @@ import ./engine { members }
 import ./fault_sets { each_with_one_more, extensions, has_more_sets, is_set_of, sets_of, subsets }
 import ./history { History }
 import ./hours { Count, Hours }
-import ./meaning {
-  counts_each_once, hides_nothing, is_at_once, is_inside, is_right_line, is_tally_of,
-  is_verdict_at_once, lines_allow,
-}
 import ./relief { required_conditions }
 import ./remaining { Remaining, all_cover, shared_choices }
 import ./repeats { has_no_repeats }
+import ./survey_meaning {
+  counts_each_once, hides_nothing, is_at_once, is_inside, is_right_line, is_tally_of,
+  is_verdict_at_once, lines_allow,
+}
 import ./tables { Tables, TablesError, check_conditions }
 import ./verdict { EntryFinding, Situation, Verdict, applies, judge }
 
@@ -89,7 +89,13 @@ fn verdict_of(rules: Tables, situation: Situation, faults: [Text]) -> Verdict {
   claim is_verdict_at_once(rules, met, faults, result)
 
   failed = Set.of(faults)
-  proof meaning.a_new_engine_is_judged_at_once(rules, situation, met, members(failed), faults)
+  proof survey_meaning.a_new_engine_is_judged_at_once(
+    rules,
+    situation,
+    met,
+    members(failed),
+    faults,
+  )
   judge(rules, situation, failed)
 }
 
@@ -127,8 +133,8 @@ fn Listing.tells(
 
   if shared_choices(offers) != outcome.choices() { return false }
 
-  proof meaning.less_is_permitted_at_once(rules, met, faults, outcome)
-  proof meaning.less_is_permitted_at_once(rules, members(named), faults, outcome)
+  proof survey_meaning.less_is_permitted_at_once(rules, met, faults, outcome)
+  proof survey_meaning.less_is_permitted_at_once(rules, members(named), faults, outcome)
 
   // The set's own line might name other conditions that would do as well, so it's judged again.
   named == situation.conditions
@@ -153,9 +159,15 @@ fn Listing.consider(
   if faults.size > 1 and @tells(rules, situation, faults, outcome) { return }
 
   failed = Set.of(faults)
-  proof meaning.a_new_engine_is_judged_at_once(rules, situation, met, members(failed), faults)
+  proof survey_meaning.a_new_engine_is_judged_at_once(
+    rules,
+    situation,
+    met,
+    members(failed),
+    faults,
+  )
   required = required_conditions(rules, situation, failed, outcome)
-  proof meaning.the_required_are_enough_at_once(
+  proof survey_meaning.the_required_are_enough_at_once(
     rules,
     situation,
     met,
@@ -164,7 +176,7 @@ fn Listing.consider(
     outcome,
     required,
   )
-  proof meaning.less_is_permitted_at_once(rules, SpecSet.of(required), faults, outcome)
+  proof survey_meaning.less_is_permitted_at_once(rules, SpecSet.of(required), faults, outcome)
   reasons = reasons_against(rules, situation, faults)
   @positions[faults] = @sets.size
   @sets.push(ListedSet { faults, verdict: outcome, required_conditions: required, reasons })
@@ -240,12 +252,12 @@ fn survey_size(
       invariant tally.size == size and is_tally_of(rules, met, done, tally)
 
       outcome = verdict_of(rules, situation, faults)
-      proof meaning.a_set_has_one_category(rules, met, faults, outcome)
+      proof survey_meaning.a_set_has_one_category(rules, met, faults, outcome)
       tally.add(outcome)
       if outcome is not :forbidden { usage.add(rules, situation, faults) }
       spec before = listing.sets
       listing.consider(rules, situation, faults, outcome)
-      proof meaning.more_lines_hide_nothing(rules, before, listing.sets)
+      proof survey_meaning.more_lines_hide_nothing(rules, before, listing.sets)
       spec done = done + [faults]
     }
   }
@@ -259,7 +271,7 @@ fn survey_size(
 pub fn Survey.of(rules: Tables, largest: Int, met: [Text]) -> Survey
     fails SurveyError | TablesError {
   claim if succeeds {
-    meaning.is_survey(rules, largest, SpecSet.of(met), rules.engine.components(), result)
+    survey_meaning.is_survey(rules, largest, SpecSet.of(met), rules.engine.components(), result)
   }
 
   if SetSize.of(largest) is none { fail SurveyError.size_out_of_range(largest) }
@@ -290,7 +302,7 @@ pub fn Survey.of(rules: Tables, largest: Int, met: [Text]) -> Survey
     counts.push(survey_size(rules, situation, names, size, edit listing, edit usage))
   }
 
-  proof meaning.same_conditions_survey_alike(
+  proof survey_meaning.same_conditions_survey_alike(
     rules,
     members(situation.conditions),
     SpecSet.of(met),

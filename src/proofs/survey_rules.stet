@@ -1,4 +1,4 @@
-part of meaning
+part of survey_meaning
 
 // The rules that a survey must keep, in terms of what `survey` and `assess` return.
 

@@ -1,4 +1,4 @@
-part of meaning
+part of survey_meaning
 
 // Carries what's proved of `judge` over to faults that have only just appeared.
 pub proof fn a_new_engine_is_judged_at_once(
