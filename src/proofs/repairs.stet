@@ -66,7 +66,7 @@ proof fn a_verdict_shows_whether_a_goal_is_met(
   claim goal.is_met_by(outcome) == goal.is_met_with(rules, situation, left)
 
   if goal is :better_than(present) {
-    verdict.the_best_depends_on_the_faults(
+    verdict.more_faults_are_never_better(
       rules,
       situation,
       left,

@@ -1,19 +1,24 @@
 part of verdict
 
-// More faults never make a verdict better, which the searches in repairs.stet rely on.
+// More faults never make a verdict better, which the searches in repairs.stet rely on. That goes
+// for any two that `judge` gives, since it claims `is_best`.
 pub proof fn more_faults_are_never_better(
   rules: Tables,
   situation: Situation,
-  fewer: Set<Text>,
-  more: Set<Text>,
+  fewer: SpecSet<Text>,
+  with_fewer: Verdict,
+  more: SpecSet<Text>,
+  with_more: Verdict,
 ) {
-  require every fault in fewer { more.has(fault) }
-  claim if judge(rules, situation, more) returns with_more
-      and judge(rules, situation, fewer) returns with_fewer {
-    is_no_better(with_more, with_fewer)
+  require every name: Text {
+    if fewer.has(name) { more.has(name) }
   }
 
-  fewer_faults_are_permitted(rules, situation, members(fewer), members(more))
+  require is_best(rules, situation, fewer, with_fewer), is_best(rules, situation, more, with_more)
+
+  claim is_no_better(with_more, with_fewer)
+
+  fewer_faults_are_permitted(rules, situation, fewer, more)
 }
 
 pub proof fn fewer_faults_are_permitted(
@@ -40,25 +45,6 @@ proof fn same_out_is_excused_alike(
   claim every wanted: Remaining {
     all_excused(entries, situation, one, wanted) == all_excused(entries, situation, other, wanted)
   }
-}
-
-pub proof fn the_best_depends_on_the_faults(
-  rules: Tables,
-  situation: Situation,
-  fewer: SpecSet<Text>,
-  with_fewer: Verdict,
-  more: SpecSet<Text>,
-  with_more: Verdict,
-) {
-  require every name: Text {
-    if fewer.has(name) { more.has(name) }
-  }
-
-  require is_best(rules, situation, fewer, with_fewer), is_best(rules, situation, more, with_more)
-
-  claim is_no_better(with_more, with_fewer)
-
-  fewer_faults_are_permitted(rules, situation, fewer, more)
 }
 
 pub proof fn same_faults_have_the_same_best(
