@@ -1,7 +1,13 @@
 // Finds the faults that decide a verdict, and the repairs that would improve it.
 //
-// There can be exponentially many such sets, so these searches don't list them all. They rely on
-// the rule that one more fault never makes a verdict better (`more_faults_are_never_better`).
+// There are exponentially many sets of repairs, so there are two searches for them:
+// - The quick one, `Search.quick_ways`, always runs. It judges the engine just a few times for each
+//   fault. It finds every single repair that helps, but a larger set may not be a smallest.
+// - The exhaustive one, `Search.smallest_way_missing_from`, makes up for that. It may have to try
+//   every set, so it only runs with 12 faults or fewer. It adds one set at most for each goal.
+//
+// Both rely on the rule that more faults never make a verdict better, which is proved as
+// `more_faults_are_never_better`.
 part proofs/repairs
 
 import ./engine { members }
@@ -37,6 +43,82 @@ pub fn deciding_faults(rules: Tables, situation: Situation) -> List<Text> {
   pared_down(failed.keys().sorted(), faults => judge(rules, situation, faults) == present)
 }
 
+// Returns ways to get any better verdict, and ways to get to unrestricted. They include every
+// single repair that helps and, unless there are too many faults, a smallest way to each. The
+// smallest come first, and among those a better verdict does.
+pub fn suggest_repairs(rules: Tables, situation: Situation) -> List<Repair> {
+  claim every repair in result { is_right(rules, situation, repair) }
+  claim if situation.history.failed.size <= 12 { are_smallest(rules, situation, result) }
+
+  present = judge(rules, situation, situation.history.failed)
+  if present is :unrestricted {
+    proof nothing_beats_unrestricted(rules, situation)
+    return []
+  }
+
+  proof the_smallest_are_suggested(rules, situation, present)
+  in_order(find_repairs(rules, situation, present))
+}
+
+// Runs both searches for both goals. `present` is the engine's verdict as it stands.
+fn find_repairs(rules: Tables, situation: Situation, take present: Verdict) -> List<Repair> {
+  proved require is_best(rules, situation, members(situation.history.failed), present)
+  claim every repair in result { is_right(rules, situation, repair) }
+  claim if situation.history.failed.size <= max_faults_for_smallest {
+    Goal.better_than(old present).has_a_smallest_in(result, rules, situation)
+      and Goal.unrestricted.has_a_smallest_in(result, rules, situation)
+  }
+
+  faults = situation.history.failed.keys().sorted()
+  to_better = Search(rules, situation, faults, :better_than(present))
+  to_unrestricted = Search(rules, situation, faults, :unrestricted)
+  ways = Set.of(to_better.quick_ways() + to_unrestricted.quick_ways()).keys()
+  var repairs = ways.map(components => repair_of(rules, situation, components))
+  if faults.size <= max_faults_for_smallest {
+    // Unrestricted is looked for first, since the same set may be a smallest way to do better.
+    to_unrestricted.add_smallest_if_missing(edit repairs)
+    to_better.add_smallest_if_missing(edit repairs)
+  }
+
+  repairs
+}
+
+// Puts the smallest first, and among those of one size a better verdict.
+//
+// That takes two sorts, with the lesser key first. The second has to be stable, as `sort_by` is, or
+// it would lose the order of the verdicts. It's a sort of its own because the proof that a smallest
+// comes first then needs nothing about verdicts.
+fn in_order(take repairs: List<Repair>) -> List<Repair> {
+  claim every repair in result { (old repairs).has(repair) }
+  claim has_smallest_first(result, old repairs)
+
+  // A sort can't go by `is_better_than`, which leaves some pairs unordered. This order agrees with
+  // it, since a better verdict has the greater choice where the two first differ.
+  repairs.sort_with((a, b) => a.verdict.choices() > b.verdict.choices())
+  repairs.sort_by(repair => repair.components.size)
+  repairs
+}
+
+fn repair_of(rules: Tables, situation: Situation, components: List<Text>) -> Repair {
+  claim is_right(rules, situation, result)
+
+  faults = situation.history.failed.difference(Set.of(components))
+  outcome = judge(rules, situation, faults)
+  required = required_conditions(rules, situation, faults, outcome)
+
+  spec left = left_after(situation, SpecSet.of(components))
+  proof verdict.same_faults_have_the_same_best(rules, situation, members(faults), left, outcome)
+  proof relief.same_faults_require_the_same(
+    rules,
+    situation,
+    members(faults),
+    left,
+    outcome,
+    required,
+  )
+  Repair { components, verdict: outcome, required_conditions: required }
+}
+
 // What a set of repairs is meant to give.
 type Goal = better_than(Verdict) | unrestricted
 
@@ -66,7 +148,7 @@ fn Goal.needs_repair_of(self, fault: Text, rules: Tables, situation: Situation) 
   not @is_met_by(outcome)
 }
 
-// A search for sets of repairs that are enough to meet a goal.
+// What both searches start from. A "way" is a set of repairs that's enough to meet the goal.
 type Search {
   rules: read Tables,
   situation: read Situation,
@@ -119,9 +201,10 @@ fn Search.is_enough(self, repaired: Set<Text>) -> Bool {
   @goal.is_met_by(outcome)
 }
 
-// Returns sets of repairs that are enough, with none to spare. Each has the repairs that can't be
-// avoided. If one more is enough, every such choice is given, and otherwise one larger set is.
-fn Search.ways(self) -> List<List<Text>> {
+// The quick search. Returns sets of repairs that are enough, with none to spare. Each has the
+// repairs that can't be avoided. If one more is enough, every such choice is given. Otherwise one
+// larger set is, which depends on the order of the names and may not be a smallest.
+fn Search.quick_ways(self) -> List<List<Text>> {
   if @is_enough(Set.of(@unavoidable)) { return [@unavoidable] }
 
   ways = @faults.map(fault => @unavoidable + [fault]).filter(way => @is_enough(Set.of(way)))
@@ -129,8 +212,10 @@ fn Search.ways(self) -> List<List<Text>> {
   ways.map(way => way.sorted())
 }
 
-// Returns a smallest set of repairs that's enough, unless one of `known` is already as small.
-fn Search.smaller_way(self, known: [Repair]) -> List<Text>? {
+// The exhaustive search. It tries the unavoidable repairs with each set of the others, from the
+// smallest up, and returns the first that's enough. It stops with none once it reaches the size of
+// one of `known` that meets the goal, which is then a smallest.
+fn Search.smallest_way_missing_from(self, known: [Repair]) -> List<Text>? {
   claim if result is some(way) { @would_do(SpecSet.of(way)) }
   claim every repaired: SpecSet<Text> {
     if @would_do(repaired) {
@@ -172,44 +257,13 @@ fn Search.smaller_way(self, known: [Repair]) -> List<Text>? {
   none
 }
 
-pub spec fn left_after(situation: Situation, repaired: SpecSet<Text>) -> SpecSet<Text> {
-  members(situation.history.failed).difference(repaired)
-}
-
-// Whether a repair has the right verdict and conditions for the faults that it leaves.
-pub spec fn is_right(rules: Tables, situation: Situation, repair: Repair) -> Bool {
-  faults = left_after(situation, SpecSet.of(repair.components))
-  is_best(rules, situation, faults, repair.verdict)
-    and are_required(rules, situation, faults, repair.verdict, repair.required_conditions)
-}
-
-fn repair_of(rules: Tables, situation: Situation, components: List<Text>) -> Repair {
-  claim is_right(rules, situation, result)
-
-  faults = situation.history.failed.difference(Set.of(components))
-  outcome = judge(rules, situation, faults)
-  required = required_conditions(rules, situation, faults, outcome)
-
-  spec left = left_after(situation, SpecSet.of(components))
-  proof verdict.same_faults_have_the_same_best(rules, situation, members(faults), left, outcome)
-  proof relief.same_faults_require_the_same(
-    rules,
-    situation,
-    members(faults),
-    left,
-    outcome,
-    required,
-  )
-  Repair { components, verdict: outcome, required_conditions: required }
-}
-
-// Adds a smallest set that meets the goal, if the suggestions lack one.
-fn Search.add_a_smallest(self, edit repairs: List<Repair>) {
-  claim @has_a_smallest_in(repairs)
+// Makes a suggestion of what the exhaustive search finds, if it finds anything.
+fn Search.add_smallest_if_missing(self, edit repairs: List<Repair>) {
+  claim @goal.has_a_smallest_in(repairs, @rules, @situation)
   claim (old repairs).is_prefix_of(repairs)
   claim every repair in repairs[old repairs.size..] { is_right(@rules, @situation, repair) }
 
-  way = @smaller_way(repairs) else return
+  way = @smallest_way_missing_from(repairs) else return
   repair = repair_of(@rules, @situation, way)
   proof a_verdict_shows_whether_a_goal_is_met(
     @goal,
@@ -219,6 +273,19 @@ fn Search.add_a_smallest(self, edit repairs: List<Repair>) {
     repair.verdict,
   )
   repairs.push(repair)
+}
+
+// The rest are the terms in which the claims on `suggest_repairs` are stated. None of it runs.
+
+pub spec fn left_after(situation: Situation, repaired: SpecSet<Text>) -> SpecSet<Text> {
+  members(situation.history.failed).difference(repaired)
+}
+
+// Whether a repair has the right verdict and conditions for the faults that it leaves.
+pub spec fn is_right(rules: Tables, situation: Situation, repair: Repair) -> Bool {
+  faults = left_after(situation, SpecSet.of(repair.components))
+  is_best(rules, situation, faults, repair.verdict)
+    and are_required(rules, situation, faults, repair.verdict, repair.required_conditions)
 }
 
 // Whether the first suggestion is no larger than any set of repairs that improves the verdict, and
@@ -243,47 +310,4 @@ pub spec fn are_smallest(rules: Tables, situation: Situation, repairs: [Repair])
       }
     }
   }
-}
-
-// Returns ways to get any better verdict, and ways to get to unrestricted. They include every
-// single repair that helps and, unless there are too many faults, a smallest way to each. The
-// smallest come first, and among those a better verdict does.
-pub fn suggest_repairs(rules: Tables, situation: Situation) -> List<Repair> {
-  claim every repair in result { is_right(rules, situation, repair) }
-  claim if situation.history.failed.size <= 12 { are_smallest(rules, situation, result) }
-
-  present = judge(rules, situation, situation.history.failed)
-  if present is :unrestricted {
-    proof nothing_beats_unrestricted(rules, situation)
-    return []
-  }
-
-  faults = situation.history.failed.keys().sorted()
-  spec before = present
-  to_better = Search(rules, situation, faults, :better_than(present))
-  to_unrestricted = Search(rules, situation, faults, :unrestricted)
-  ways = Set.of(to_better.ways() + to_unrestricted.ways()).keys()
-  var repairs = ways.map(components => repair_of(rules, situation, components))
-  if faults.size <= max_faults_for_smallest {
-    // Unrestricted is looked for first, since the same set may be a smallest way to do better.
-    to_unrestricted.add_a_smallest(edit repairs)
-    to_better.add_a_smallest(edit repairs)
-    prove to_unrestricted.has_a_smallest_in(repairs)
-  }
-
-  spec unsorted = repairs
-
-  // A sort can't go by `is_better_than`, which leaves some pairs unordered. This order agrees with
-  // it, since a better verdict has the greater choice where the two first differ.
-  repairs.sort_with((a, b) => a.verdict.choices() > b.verdict.choices())
-  repairs.sort_by(repair => repair.components.size)
-  prove every repair in unsorted {
-    repairs.has(repair) and repairs[0].components.size <= repair.components.size
-  }
-
-  prove if faults.size <= max_faults_for_smallest { are_smallest(rules, situation, repairs) } by {
-    the_smallest_are_suggested(rules, situation, before, unsorted, repairs)
-  }
-
-  repairs
 }

@@ -24,9 +24,23 @@ spec fn has_one_within(repairs: [Repair], goal: Goal, size: Int) -> Bool {
 }
 
 // Whether no set of repairs that meets the goal is smaller than all the suggestions that do.
-spec fn Search.has_a_smallest_in(self, repairs: [Repair]) -> Bool {
+spec fn Goal.has_a_smallest_in(
+  self,
+  repairs: [Repair],
+  rules: Tables,
+  situation: Situation,
+) -> Bool {
   every repaired: SpecSet<Text> {
-    if @would_do(repaired) { has_one_within(repairs, @goal, repaired.size()) }
+    if @is_met_with(rules, situation, left_after(situation, repaired)) {
+      has_one_within(repairs, self, repaired.size())
+    }
+  }
+}
+
+// Whether `sorted` has each repair that was found, and begins with one that's no larger.
+spec fn has_smallest_first(sorted: [Repair], found: [Repair]) -> Bool {
+  every repair in found {
+    sorted.has(repair) and sorted[0].components.size <= repair.components.size
   }
 }
 
@@ -137,31 +151,21 @@ proof fn nothing_beats_unrestricted(rules: Tables, situation: Situation) {
   claim are_smallest(rules, situation, [])
 }
 
-proof fn the_smallest_are_suggested(
-  rules: Tables,
-  situation: Situation,
-  present: Verdict,
-  found: [Repair],
-  sorted: [Repair],
-) {
+// It's enough to find a smallest way to each goal, and then to put the smallest first.
+proof fn the_smallest_are_suggested(rules: Tables, situation: Situation, present: Verdict) {
   spec failed = members(situation.history.failed)
 
   require is_best(rules, situation, failed, present)
-  require every repair in found {
-    sorted.has(repair) and sorted[0].components.size <= repair.components.size
-  }
 
-  require every repaired: SpecSet<Text> {
-    left = left_after(situation, repaired)
-    (if Goal.better_than(present).is_met_with(rules, situation, left) {
-      has_one_within(found, :better_than(present), repaired.size())
-    })
-      and if Goal.unrestricted.is_met_with(rules, situation, left) {
-        has_one_within(found, :unrestricted, repaired.size())
+  claim every found: List<Repair> {
+    every sorted: List<Repair> {
+      if Goal.better_than(present).has_a_smallest_in(found, rules, situation)
+          and Goal.unrestricted.has_a_smallest_in(found, rules, situation)
+          and has_smallest_first(sorted, found) {
+        are_smallest(rules, situation, sorted)
       }
+    }
   }
-
-  claim are_smallest(rules, situation, sorted)
 
   prove every other: Verdict {
     if is_best(rules, situation, failed, other) { other == present }
