@@ -26,7 +26,7 @@ Allowances:
 - Only the present is judged, so a past overrun isn't reported.
 
 Clocks:
-- Hours are engine hours, so time on the ground doesn't count.
+- Hours are engine hours, read from the same meter as the history. Time on the ground doesn't count.
 - A fault counts from its own reading. To count the flight on which it appeared, give the flights completed before that one.
 - Reporting a known fault again changes nothing.
 - A repair that holds for a minute or a flight gives a new clock, unless its position is keeping one after a swap. A repair and a new fault at the same reading leave the old one running.
@@ -48,8 +48,8 @@ The report:
 The input:
 - Names are compared exactly, including their case.
 - A null limit is the same as one that's left out.
-- Tables are refused for an unknown field, an undeclared name, a circular dependency, two entries for one combination, a name that two items or two allowances share, or a name repeated among an item's inputs or in a combination.
-- A case is refused for an unknown field, and for a null `with`, even on a fault or a repair.
+- Besides the reasons in README.md, tables are refused for an unknown field, a circular dependency, two entries for one combination, a name that two items or two allowances share, or a name repeated among an item's inputs or in a combination.
+- A case is also refused for an unknown field, and for a null `with`, even on a fault or a repair.
 
 The survey:
 - One surveyed set is within another only if the other has each of its faults. A component that's merely out doesn't count.

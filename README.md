@@ -1,59 +1,137 @@
 # Dispatch With Known Faults
 
-A library, and a small command, that judge engine control faults against dispatch tables. For each
-fault history they say whether operation is unrestricted, time limited or forbidden, which faults
-decide that, and which repairs would improve it. They can also [survey](#the-survey) a draft of the
-tables, by trying every small set of faults. They're written in Stet.
+An aircraft may fly with some faults in its engine controls, so long as they're repaired in time.
+Dispatch tables say which faults may be carried, with which backups, and for how long. This library,
+and the small command that drives it, judge an engine's fault history against such tables. They say
+whether operation is unrestricted, time limited or forbidden, which faults decide that, and which
+repairs would improve it. They can also [survey](#the-survey) a draft of the tables, by trying every
+small set of faults. They're for the engineers who draft the tables, and are written in Stet.
 
-    stet build
-    tmp/main examples/tables.json examples/cases.json
+## Judging a case
+The command takes a file of tables and a file of cases. [examples/tables.json](examples/tables.json)
+describes a made-up engine. In this case, its two temperature probes have failed, about 30 hours apart.
+Run these lines from the top of the project:
 
-That prints [examples/report.txt](examples/report.txt), which includes this case:
+```sh
+stet build
+cat > tmp/case.json <<'EOF'
+[
+  {
+    "name": "Second probe",
+    "history": [
+      {"event": "fault", "component": "t2_a", "hours": "1000:10", "flights": 400},
+      {"event": "fault", "component": "t2_b", "hours": "1030:00", "flights": 412}
+    ],
+    "now": {"hours": "1031:45", "flights": 413},
+    "conditions": ["no_icing"]
+  }
+]
+EOF
+tmp/main examples/tables.json tmp/case.json
+```
 
-    Second probe: TIME LIMITED, 18:25 hours and 7 flights left (requires no_icing)
-      faults: t2_a, t2_b
-      deciding combination: t2_a, t2_b
-      t2_a under T2-A: backup t2_b is out
-      t2_a under T2-A-AIR: 18:25 hours and 7 flights left
-      t2_b under T2-B: backup t2_a is out
-      t2_b under T2-B-AIR: 48:15 hours and 19 flights left
-      repair t2_a: TIME LIMITED, 498:15 hours left
-      repair t2_b: TIME LIMITED, 468:25 hours left
-      repair t2_a + t2_b: UNRESTRICTED
+The last one prints this answer:
+
+```text
+Second probe: TIME LIMITED, 18:25 hours and 7 flights left (requires no_icing)
+  faults: t2_a, t2_b
+  deciding combination: t2_a, t2_b
+  t2_a under T2-A: backup t2_b is out
+  t2_a under T2-A-AIR: 18:25 hours and 7 flights left
+  t2_b under T2-B: backup t2_a is out
+  t2_b under T2-B-AIR: 48:15 hours and 19 flights left
+  repair t2_a: TIME LIMITED, 498:15 hours left
+  repair t2_b: TIME LIMITED, 468:25 hours left
+  repair t2_a + t2_b: UNRESTRICTED
+```
+
+It comes from the tables' entry for `t2_a`, and a similar one for `t2_b`:
+
+```json
+{"combination": ["t2_a"], "allowances": [
+  {"name": "T2-A", "backups": ["t2_b"], "hours": "500"},
+  {"name": "T2-A-AIR", "backups": ["air_data"], "conditions": ["no_icing"], "hours": "50", "flights": 20}
+]}
+```
+
+`t2_a` could be carried for 500 hours with `t2_b` as its backup, but `t2_b` has failed too. That leaves
+the allowance T2-A-AIR, which gives 50 hours and 20 flights while there's no icing. They're counted
+from when `t2_a` failed, which was 31:35 hours and 13 flights ago, so 18:25 and 7 are left.
+[examples/cases.json](examples/cases.json) has more cases, and [examples/report.txt](examples/report.txt)
+has their answers.
 
 The command exits with 0 once every case or set is judged, **whatever the verdicts**. It exits with 1
-for a mistake in either file or a survey that's refused, 2 for a usage error or a file that can't be
-read, and 3 if the report can't be written.
+for a mistake in either file or a survey that's refused, and then prints no verdicts at all. It exits
+with 2 for a usage error or a file that can't be read, and with 3 if the report can't be written.
 
-## The tables
-[examples/tables.json](examples/tables.json) is a made-up engine that uses every field.
+## What an answer means
+The first line gives one of three verdicts.
+- **UNRESTRICTED** means that the engine may fly, and that the tables set no limit on its faults.
+- **TIME LIMITED** means that it may fly for the hours and flights that are given.
+- **FORBIDDEN** means that it may not make its next flight.
+
+A time limited verdict gives every **choice** of time left, as in `TIME LIMITED, 1 flight left, or
+482:00 hours left`. A choice is an amount of minutes and of flights, either of which may have no limit.
+Each entry that applies has one usable allowance that covers both. No choice equals or beats another in
+both numbers, and the one with the most minutes comes first.
+
+A verdict ends with any conditions that it **requires**, sorted, as in `UNRESTRICTED (requires
+no_icing, not_etops)`, and holds only while they stay met. They're a set of the case's met conditions
+that would still give the whole verdict if no others were met, with none to spare. If several sets would
+do, just one is given.
+
+The lines below the verdict name the faults and whatever is lost with them. They say how each allowance
+stands, for every entry that applies. They also give the deciding combination and the repairs.
+
+The **deciding combination** is a set of faults that would still give the verdict, with just the same
+choices, if all the others were repaired now. It has no fault to spare. Its clocks may have been started
+by a fault outside it, such as a shared supply's. If several sets would do, just one is given.
+
+Each **repair** line gives components to repair together, and the better verdict that would follow. A
+verdict is **better** if it permits all that the other does, and more, so it may be that neither of two
+is better. The conditions that they require don't count.
+- The lines include every single repair that helps, even if it only adds or widens a later choice. They
+  include at least one way to a better verdict, and at least one way to unrestricted.
+- No set has a repair that it could do without, and not every set is listed.
+- **With 12 faults or fewer,** they include a smallest set that gives a better verdict, and a smallest
+  that gives unrestricted. With more faults, a smaller set may exist.
+- The smallest sets come first, and among those a better verdict does.
+
+## Writing the tables
+The tables are a JSON object with up to four lists. [examples/tables.json](examples/tables.json) uses
+every field.
 
 | List | Each one has | Meaning |
 |-|-|-|
-| `components` | `name`, and optionally `needs` | A sensor, channel, supply or anything else that can fail. It's *out* if it has failed, or if anything that it needs is out. |
-| `functions` | `name`, `sources`, `essential`, and `at_least`, which is 1 by default | It's out if fewer than `at_least` sources work. Losing an essential one forbids dispatch. A component that can use either of two supplies needs a function of the two. |
-| `conditions` | a name | A relief condition, such as `no_icing`. |
-| `entries` | `combination` and `allowances` | It applies while every component and function in the combination is out. Dispatch then needs one of its allowances, so an entry with none forbids the combination. |
+| `components` | `name`, and optionally `needs` | A component is a sensor, a channel, a supply or anything else that can fail. It's *out* if it has failed, or if anything that it needs is out. |
+| `functions` | `name`, `sources`, `essential`, and `at_least`, which is 1 by default | A function is out if fewer than `at_least` of its sources work. Losing an essential one forbids dispatch. A component that can use either of two supplies needs a function of the two. |
+| `conditions` | a name | A relief condition, such as `no_icing`, is something that a case may say is met. |
+| `entries` | `combination` and `allowances` | An entry applies while every component and function in its combination is out. Dispatch then needs one of its allowances, so an entry with none forbids the combination. |
 
 An allowance has a `name`, the `backups` that have to work, and any `conditions` that have to be met.
 It has a limit in `hours`, `flights` or both, or else `"unrestricted": true`. Hours are text, such as
 `"125"` or `"125:30"`.
 
 Each failed component needs an entry to itself. Every other entry that applies has to be satisfied
-too. An entry's clock starts when the last of its combination goes out.
+too, so to restrict or forbid a pair of faults, list it. An entry's limits are counted by its *clock*,
+which starts when the last of its combination goes out.
 
-## The cases
-[examples/cases.json](examples/cases.json) is a list of cases. Each has a `name`, a `history` of
-`fault`, `repair` and `swap` events with the oldest first, and a reading `now`. The `hours` and
-`flights` of an event and of `now` are the engine's running totals. A case may list the `conditions`
-that are met, and the length of the `next_flight`, which then has to fit in the time that's left.
-Without one, a minute has to be left.
+## Writing the cases
+The cases are a JSON list. Each has a `name`, a `history` of `fault`, `repair` and `swap` events with the
+oldest first, and a reading `now`. A reading is the `hours` and `flights` on the engine's running totals,
+and each event has one too. A case may list the `conditions` that are met. It may also give the length
+of the `next_flight`, such as `"2:15"`, which then has to fit in the time that's left. Without one, a
+minute has to be left.
 
-A **swap** says that the parts in two positions changed places at that reading:
+### Swaps
+A swap says that the parts in two positions changed places, as when a mechanic wants to see whether a
+fault follows its part:
 
-    {"event": "swap", "component": "t2_a", "with": "t2_b", "hours": "1000:10", "flights": 400}
+```json
+{"event": "swap", "component": "t2_a", "with": "t2_b", "hours": "1000:10", "flights": 400}
+```
 
-- It names any two different components, in either order. No other event has a `with`.
+- A swap names any two different components, in either order. No other event has a `with`.
 - **A fault goes with its part.** If just one of the two had failed, the fault is now in the other
   position. If both had, both still have. If neither had, nothing changes, even if one is out.
 - **Names are positions, and don't move.** A moved fault is judged by the entries, backups and
@@ -73,29 +151,13 @@ A **swap** says that the parts in two positions changed places at that reading:
   the new position and a fault in the old one.
 - **If a fault is only found not to have moved after the count of flights has gone up, leave the swap
   out** of the history. A history can't show that it's the same fault, so it would get a new clock.
-
-## The answer
-- A time limited verdict gives every **choice** of time left, as in `TIME LIMITED, 1 flight left, or
-  482:00 hours left`. A choice is an amount of minutes and of flights, either of which may have no
-  limit, such that each entry that applies has one usable allowance that covers both. None equals or
-  beats another in both numbers, and the most minutes come first.
-- A verdict ends with the conditions that it **requires**, sorted, as in `UNRESTRICTED (requires
-  no_icing, not_etops)`, and holds only while they stay met. They're a set of the case's met conditions
-  that would still give the whole verdict if no others were met, with none to spare. If several sets
-  would do, just one is given. If none is needed, nothing is added.
-- A **better** verdict permits all that the other does, and more, so it may be that neither of two is
-  better. Unrestricted is best, and forbidden worst. The conditions that they require don't count.
-- The **deciding combination** is a set of faults that would still give the verdict, with just the
-  same choices, if all the others were repaired now, with none to spare. Its clocks may have been
-  started by a fault outside it, such as a shared supply's. If several sets would do, just one is
-  given.
-- The **repairs** include every single repair that helps, at least one way to a better verdict, and at
-  least one way to unrestricted. One that only adds or widens a later choice helps too. No set has a
-  repair that it could do without, and not every set is listed. **With 12 faults or fewer,** they
-  include a smallest set that gives a better verdict, and a smallest that gives unrestricted. With more,
-  a smaller set may exist. The smallest come first, and among those a better verdict does.
+- **A swap can ground an engine early.** Whatever stays out keeps the earliest clock that it has had,
+  even after the fault that brought it is repaired or swapped back. A combination that a swap brings
+  about may also be charged for time before the swap.
 
 ## The survey
+A survey shows what a draft of the tables allows, with no cases to write:
+
     tmp/main examples/tables.json --survey 3 --met no_icing --met not_etops
 
 `--survey N` takes the place of the cases, and judges every set of 1 to N components, where N is from
@@ -117,17 +179,17 @@ with just the conditions named by `--met`. That command prints
     out with no entry: cross_check, as with channel_a
 
 It has four parts:
-1. **The counts** of each size, which include the sets that aren't listed.
-2. **The listed sets,** with the smallest first, and then sorted name by name. Every single fault is
+1. **The counts** are given for each size, and include the sets that aren't listed.
+2. **The listed sets** come smallest first, and then sorted name by name. Every single fault is
    listed. A larger set is left out if the smaller listed sets within it already tell its verdict: it's
    permitted just the minutes and flights that all of them are, and the conditions that their lines
    require are enough for it. Under a forbidden set come the essential functions lost, the faults with
    no allowance listed, and each entry that applies and has no usable allowance.
-3. **What can be out with no entry:** each component or function that has no entry to itself, but is
+3. **What can be out with no entry** is each component or function that has no entry to itself, but is
    out in some set that may be dispatched. They're sorted, and each has the first such set.
-4. **The unused allowances,** in the tables' order, as in `unused allowance: T2-A-AIR`. An allowance is
-   used if its entry applies and it's usable in some set that may be dispatched, even if another gives
-   more time.
+4. **The unused allowances** follow in the tables' order, as in `unused allowance: T2-A-AIR`. An
+   allowance is used if its entry applies and it's usable in some set that may be dispatched, even if
+   another gives more time.
 
 A survey is refused for an undeclared condition, or if it would have more than 5,000,000 sets. That
 leaves room for 3,161 components with an N of 2, 310 with 3, and 105 with 4.
@@ -150,12 +212,32 @@ fn forbidden_cases(tables_json: [u8], cases_json: [u8]) -> List<Text> {
 }
 ```
 
-## What's proved
-These hold for all tables and cases, whether the command or the library judges them.
-[src/case_meaning.stet](src/case_meaning.stet) says what the right verdict is, from the tables and the case alone,
-and [src/clocks.stet](src/clocks.stet) where each clock starts.
+## How long it takes
+Judging is quick, even for tables far larger than a real engine's. Each of these takes well under a
+second in test/large.py:
+- 300 faults among 2,000 sensors, with 1,000 conditions
+- a history of 20,000 events, or of as many swaps
+- a swap at the end of a chain of 100,000 needs
+- a batch of 4,950 cases
+- a search for the fewest of 12 repairs, or a verdict with 101 choices.
 
-Of the tables and the case:
+Hundreds of choices take longer, and 300 faults that leave 301 choices, and as many repairs, take 2 to 3
+seconds. Each event between a swap and the next flight takes a pass over the tables, so 200,000 swaps
+among 2,000 sensors take 3 to 5 seconds.
+
+A survey's time grows with the number of sets times the size of the tables. test/survey.py surveys 150
+sensors in sets of up to 3, which is 562,625 sets and takes about 5 seconds. At the limit, 310 sensors in
+sets of up to 3, or 105 in sets of up to 4, take about a minute. 1,000 in sets of up to 2 take 15 seconds,
+so expect 7 to 10 minutes for 3,160. Those need little memory, but the listed sets are all kept until the
+end, and tables contrived to list 4.8 million take 2.8 GB.
+
+## What's proved
+`stet prove` shows that these rules hold for all tables and cases, whether the command or the library
+judges them. [src/case_meaning.stet](src/case_meaning.stet) says what the right verdict is, from the
+tables and the case alone. [src/clocks.stet](src/clocks.stet) says where each clock starts, and
+[src/survey_meaning.stet](src/survey_meaning.stet) says what the right survey is.
+
+### The tables and the case
 - **The tables that are applied are the ones that were drafted.** No component, function, condition or
   entry is dropped, added or changed.
 - **Tables with an undeclared name are never accepted,** so a misspelled backup, supply or source can't
@@ -166,7 +248,7 @@ Of the tables and the case:
 - **A component or function is out exactly when it has failed or too little of what it needs works.**
   The lists of faults, of faults with no allowance and of losses hold just the names that they should.
 
-Of the verdict:
+### The verdict
 - **No fault is carried without an allowance, on a failed backup, or past its limit.** Each unrepaired
   fault has an allowance for the position that it's in now, with no backup out. Its limits cover any
   choice that's given, on top of all the minutes and flights since the fault was reported.
@@ -185,7 +267,7 @@ Of the verdict:
 - **An allowance that's refused with some time left would cover a flight of just that length.** One
   that's refused for having no flights left would cover none.
 
-Of the clocks:
+### The clocks
 - **A component's or function's clock starts when it goes out,** and no later fault restarts it. It
   starts earlier only if some failed part was swapped during that outage, or before it with no flight
   between.
@@ -193,17 +275,14 @@ Of the clocks:
   minutes or in flights.
 - **The position that a failed part leaves gets no later clock** until the count of flights goes up, or
   after that for as long as it stays out.
-- **Those two rules never make a clock start later,** and change none in a history with no swap.
+- **Passing a clock on, or keeping one after a swap, never makes a clock start later.** In a history with
+  no swap, it changes none.
 - **A swap moves each fault with its part.** It never restarts that fault's clock, or changes how many
   faults there are.
 - **Swapping two parts of which neither has failed changes no verdict,** no clock, and nothing about
   what has failed or is lost.
 
-All these rules count time by those clocks, so **a swap can ground an engine early.** Whatever stays out
-keeps the earliest clock that it has had, even after the fault that brought it is repaired or swapped
-back. A combination that a swap brings about may also be charged for time before the swap.
-
-Of any survey that isn't refused, as [src/proofs/survey_rules.stet](src/proofs/survey_rules.stet) states:
+### Any survey that isn't refused
 - **The listed sets hide no limit or condition.** Any surveyed set is permitted just the minutes and
   flights that every listed set within it is, itself included. It keeps its verdict if only the
   conditions that those sets require are met.
@@ -212,47 +291,39 @@ Of any survey that isn't refused, as [src/proofs/survey_rules.stet](src/proofs/s
 - **With the same conditions met, no history is given more than any listed set** within its unrepaired
   faults.
 
+### What the proofs leave out
 Reading the JSON and printing the report are only tested, except that the words UNRESTRICTED, TIME
 LIMITED, FORBIDDEN and "no limit" are proved to match the verdict or allowance that they describe. The
 proofs don't rule out a panic. They rely on components and functions being sorted by what they need,
-with none left out, which is checked whenever tables are loaded.
+with none left out, which is checked whenever tables are loaded. All the rules count time by the clocks
+that [Swaps](#swaps) describes, so none of them stops a swap from grounding an engine early.
 
 ## What's only tested
-On 9,000 random sets of tables and histories, a third of them drawn with swaps, against a model that
-flies a minute at a time:
-- what's said under "The answer" of the deciding combination, and the rest of what's said there of which
-  repairs are suggested
-- that each suggested repair improves the verdict, and the order in which they're given
-- that each verdict's line in the report names the conditions that it requires
-- which entries are reported, and the time left or the reason given for each allowance.
+`stet test --scripts` runs the tests. Those in [src/model/](src/model) compare the library with a slow
+model that flies a minute at a time.
 
-The model also checks the verdicts, their conditions and the losses, in case a claim says the wrong
-thing. The histories with swaps also check that the whole assessment is the same whichever component a
-swap names first, and without a swap of two that haven't failed. The repairs are also checked on 450 more
-tables, with 4 to 12 faults that are each other's backups.
+They try 9,000 random tables and histories, a third of them drawn with swaps, and check these things:
+- The deciding combination gives the verdict, and has no fault to spare.
+- Each suggested repair improves the verdict, and has no component to spare. Every single repair that
+  helps is suggested, as is a way to unrestricted, and they're in the right order. The repairs are also
+  checked on 450 more tables, with 4 to 12 faults that are each other's backups.
+- Each verdict's line in the report names the conditions that it requires.
+- The right entries are reported, with the right time left or reason for each allowance.
+- The whole assessment is the same whichever component a swap names first, and without a swap of two
+  that haven't failed.
 
-On 1,500 random surveys, against the same model:
-- that a survey lists every single fault, and no larger set whose verdict is already told, and their
-  order
-- that a listed set names the same conditions as its case would, and the reasons under a forbidden one
-- what can be out with no entry, and the unused allowances.
+They also check the verdicts, their conditions and the losses, in case a claim says the wrong thing.
 
-By examples:
-- reading the JSON, including the defaults, the fields that can't be left out, and hours and minutes
-- that sound tables are accepted, the other reasons for refusing them, and the words for each mistake
-- the rest of the printed report, including its numbers and which line each verdict goes on
-- the printed survey, and which surveys are refused
-- the command's exit codes, and that it prints no verdicts if any case is mistaken.
+They try 1,500 random surveys, and check these things:
+- A survey lists every single fault, and no larger set whose verdict is already told, in the right order.
+- A listed set names the same conditions as its case would, and a forbidden one has the right reasons.
+- The lists of what can be out with no entry, and of the unused allowances, are right.
 
-test/large.py runs 2,000 sensors with 300 faults and 1,000 conditions, a history of 20,000 events and
-one of as many swaps, a swap at the end of a chain of 100,000 needs, a batch of 4,950 cases, a search for
-the fewest of 12 repairs and a verdict with 101 choices, each in well under a second.
-Hundreds of choices take longer: 300 faults that leave 301 choices, and as many repairs, take 2 to 3
-seconds. Each event between a swap and the next flight takes a pass over the tables, so 200,000 swaps
-among 2,000 sensors take about 5 seconds.
-
-test/survey.py surveys 150 sensors in sets of up to 3, which is 562,625 sets and takes about 5 seconds.
-The time grows with the number of sets times the size of the tables. At the limit, 310 sensors in sets
-of up to 3, or 105 in sets of up to 4, take about a minute. 1,000 in sets of up to 2 take 15 seconds, so
-expect 7 to 10 minutes for 3,160. Those need little memory, but the listed sets are all kept until the
-end, and tables contrived to list 4.8 million take 2.8 GB.
+The rest is tested by examples:
+- The JSON is read correctly, including its defaults, the fields that can't be left out, and hours and
+  minutes.
+- Sound tables are accepted, and mistaken ones are refused with the right words.
+- The report and the survey are printed correctly, including their numbers and which line each verdict
+  goes on.
+- The right surveys are refused.
+- The command exits with the right code, and prints no verdicts if any case is mistaken.
