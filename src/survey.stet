@@ -239,6 +239,7 @@ fn survey_size(
   var tally = Tally { size }
   spec var done = each_with_one_more(names, [])
   for i, smaller in smaller_sets {
+    // `done` is the sets that have been judged so far.
     invariant done == each_with_one_more(names, smaller_sets[..i])
     invariant tally.size == size and is_tally_of(rules, met, done, tally)
     invariant every set in listing.sets { is_right_line(rules, met, set) }

@@ -74,7 +74,6 @@ pub proof fn swapping_sound_parts_changes_nothing(
   if assess(rules, swapped) returns with_it {
     clocks.swapping_sound_parts_moves_nothing(rules.engine.items, swapped.history, swapped.now, at)
     (faults, same_faults) = (faults_after(case.history), faults_after(swapped.history))
-    same_faults_put_same_out(rules.engine.items, faults, same_faults)
     a_worse_case_permits_no_more(rules, case, faults, swapped, same_faults)
     a_worse_case_permits_no_more(rules, swapped, same_faults, case, faults)
     verdict.no_other_verdict_grants_the_same(with_it.verdict)

@@ -15,8 +15,10 @@ pub proof fn same_faults_put_same_out(items: [Item], one: SpecSet<Text>, other: 
   require one == other
   claim out_with(items, one) == out_with(items, other)
 
-  // Each set has all of the other.
+  // `other` has all of `one`.
   more_faults_put_more_out(items, one, other)
+
+  // And `one` has all of `other`.
   more_faults_put_more_out(items, other, one)
 }
 
